@@ -1,0 +1,29 @@
+# Notes
+
+## Open questions for the owner
+SPEC.md is a brief, so each of these was decided without it.
+
+1. **How large is the reserve?** For each part, it's the damage rate times the parts at risk,
+   rounded up, and it's kept in good parts. The rate is the parts graded damaged, plus the members'
+   approved reports, over all the parts graded. A blemish isn't damage. At risk are the parts that
+   are allocated and haven't arrived safely, and those in stock that paid orders wait for.
+2. **Should the reserve keep the very last order waiting?** Here it doesn't. Once the factory owes
+   none of a part, all others have arrived and one order is left, that order may take the reserve.
+3. **What's a fair division of grades?** A member who accepts blemishes gets a blemished part only
+   when the good ones are gone, or are needed by the reserve and by paid members who refuse
+   blemishes. Spare good parts go to the earliest payers.
+4. **Does the factory owe a remake of a blemished part?** Here it does, even if a member took it.
+5. **May an order that accepts splits take parts that would complete a later one?** Here it may,
+   since it paid first.
+6. **What's the payment sequence?** It's the sequence in which the organizer records the payments.
+   The service handles no money, and a payment can't be backdated.
+7. **Is there one group order?** Here each database holds one, and the organizer makes the accounts.
+
+## Rules that must always hold
+1. I never get a blemished part unless I agreed to it, and I can change my mind until it's posted.
+2. Someone who paid after me is served first only if my order can't be completed.
+3. Extras aren't released until every paid order and the reserve are covered, in whole parts.
+4. No part is promised twice, and nobody gets more than they paid for.
+5. My order comes in one parcel, unless I agreed to a split.
+6. Parts held back as replacements don't go to ordinary orders, except as question 2 says.
+7. Only I, my region's volunteers and the organizer see my order and my address.
