@@ -1,0 +1,12 @@
+// The values that several routes read and send.
+import json { Json }
+import sql { Row }
+import server/owned
+
+pub type Name = Text where 1 <= it.char_count() <= 100
+
+// The reply to a request that adds a row.
+pub data Added is Json, Row { id: Int }
+
+// A list's `after` and `limit`, from the query string.
+pub type Paging = owned.Wanted<100>
