@@ -1,0 +1,131 @@
+// What follows from the counts of each part: the reserve, the factory's debt and the extras.
+import sql { Row }
+import ./allocation { Pile, Units }
+
+// All that's known of one part.
+pub data Supply is Row {
+  part_id: Int,
+  ordered: Size,
+
+  // From the factory. A shipment is `uninspected` until all of it is graded.
+  uninspected: Size,
+  graded_good: Size,
+  graded_blemished: Size,
+  graded_damaged: Size,
+
+  // In stock, which includes the reserve.
+  good: Size,
+  blemished: Size,
+
+  // What paid orders and their replacements still need, and how much of that has to be good.
+  waiting: Size,
+  waiting_for_good: Size,
+  waiting_orders: Size,
+
+  // Allocated, and not yet known to have arrived safely.
+  on_the_way: Size,
+
+  // The parts in members' damage reports.
+  reports_open: Size,
+  reports_approved: Size,
+}
+
+// A flawed part doesn't count as delivered. One that isn't graded yet does, until it is.
+pub fn Supply.factory_owes(self) -> Size {
+  claim result + @graded_good + @uninspected >= @ordered
+  claim result == 0 or result + @graded_good + @uninspected == @ordered
+
+  max(@ordered - @graded_good - @uninspected, 0)
+}
+
+// Whether `spares` would replace every part in an open report, and also as many of `at_risk` parts
+// as the damage so far leads us to expect. Nothing is rounded here.
+spec fn is_cover(spares: Int, at_risk: Int, supply: Supply) -> Bool {
+  graded = supply.graded_good + supply.graded_blemished + supply.graded_damaged
+  damaged = supply.graded_damaged + supply.reports_approved
+  spares >= supply.reports_open
+    and (graded == 0 or (spares - supply.reports_open) * graded >= damaged * at_risk)
+}
+
+fn Supply.spares_for(self, at_risk: Size) -> Size {
+  claim is_cover(result, at_risk, self) and not is_cover(result - 1, at_risk, self)
+
+  graded = @graded_good + @graded_blemished + @graded_damaged
+  if graded == 0 { return @reports_open }
+  @reports_open + ((@graded_damaged + @reports_approved) * at_risk).ceil_div(graded)
+}
+
+// How many good parts to hold back. Parts that the factory has yet to send need no spares yet, or
+// the reserve for a whole run could swallow its first installment. Allocating a part moves it from
+// one term of the sum to the other, so that doesn't change the reserve.
+pub fn Supply.reserve(self) -> Size {
+  spec at_risk = @on_the_way + min(@waiting, @good + @blemished)
+  claim is_cover(result, at_risk, self) and not is_cover(result - 1, at_risk, self)
+
+  @spares_for(@on_the_way + min(@waiting, @good + @blemished))
+}
+
+// If nobody else can need the reserve and no more parts are coming, holding it back would keep the
+// last order waiting forever, for the sake of that order's own replacements.
+fn Supply.is_down_to_last_order(self) -> Bool {
+  @waiting_orders == 1
+    and @on_the_way == 0
+    and @reports_open == 0
+    and @factory_owes() == 0
+    and @uninspected == 0
+}
+
+pub fn Supply.pile(self) -> Pile {
+  claim result.good == @good and result.blemished == @blemished
+  claim result.reserve == @reserve()
+    or (@waiting_orders == 1
+      and @on_the_way == 0
+      and @reports_open == 0
+      and @uninspected == 0
+      and @graded_good >= @ordered)
+
+  Pile {
+    good: @good,
+    blemished: @blemished,
+    reserve: if @is_down_to_last_order() { 0 } else { @reserve() },
+  }
+}
+
+// How many more good parts it would take to cover every paid order, and their reserve.
+pub fn Supply.shortfall(self) -> Size {
+  for_orders = max(@waiting_for_good, @waiting - @blemished)
+  max(for_orders + @spares_for(@on_the_way + @waiting) - @good, 0)
+}
+
+pub type ExtrasBlock = orders_waiting | reserve_short
+
+// Why no extras can be released. A shortage of one part holds back the extras of all of them.
+pub fn extras_block(supplies: [Supply]) -> ExtrasBlock? {
+  if supplies.any(supply => supply.waiting > 0) { return :orders_waiting }
+  if supplies.any(supply => supply.good < supply.reserve()) { return :reserve_short }
+  none
+}
+
+// The most of the part at this position that may be released.
+pub fn extras(supplies: [Supply], part: Size) -> Units {
+  require part < supplies.size
+  spec supply = supplies[part]
+  spec is_all_covered = every each in supplies {
+    each.waiting == 0 and is_cover(each.good, each.on_the_way, each)
+  }
+
+  claim is_all_covered or (result.good == 0 and result.blemished == 0)
+
+  // Selling them all leaves the reserve covered, and no more than that.
+  claim if is_all_covered {
+    is_cover(supply.good - result.good, supply.on_the_way, supply)
+      and not is_cover(supply.good - result.good - 1, supply.on_the_way, supply)
+      and result.blemished == supply.blemished
+  }
+
+  if extras_block(supplies) is not none { return Units { good: 0, blemished: 0 } }
+  Units {
+    good: supplies[part].good - supplies[part].reserve(),
+    blemished: supplies[part].blemished,
+  }
+}
