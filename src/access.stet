@@ -5,13 +5,15 @@ import json { Json }
 import keys
 import sql { Row }
 import server/auth
+import server/db { Tx }
 import server/http { SignedIn, Staff }
+import server/row
 import server/tables
 
 // ## Callers
 
-// In order of rank, since the library knows a role by its number.
-pub type Role = member | organizer
+// In order of rank, since the library knows a role by its number. Anyone may place an order.
+pub type Role = member | volunteer | inspector | organizer
 pub Role is Json
 pub Role is Row
 
@@ -39,6 +41,21 @@ pub fn sign_in(request: http.SignInRequest, organizer_token: keys.Key) -> auth.S
   })
 }
 
+// ## Taking turns
+
+type GroupOrder {}
+GroupOrder is tables.Shared { name = "group_order" }
+
+// Shows that this transaction holds the group order's lock. A table that bears on allocation can
+// only be written through one.
+pub check Turn {}
+
+// package.stet lets only stock.stet call this.
+pub fn take_turn(edit tx: Tx) -> Turn {
+  _ = row.required(tx.one<Int>("select id from {GroupOrder.rows()} for update"))
+  Turn {}
+}
+
 // ## Accounts
 
 pub type Accounts {}
@@ -58,3 +75,10 @@ pub type Parts {}
 Parts is tables.Shared { name = "part" }
 
 pub fn parts() -> sql.Rows<Parts> { Parts.rows().read_only() }
+pub fn Turn.parts(self) -> sql.Writable<Parts, sql.Everyone> { Parts.rows() }
+
+pub type Regions {}
+Regions is tables.Shared { name = "region" }
+
+pub fn regions() -> sql.Rows<Regions> { Regions.rows().read_only() }
+pub fn regions_for(_: Organizer) -> sql.Writable<Regions, sql.Everyone> { Regions.rows() }

@@ -1,26 +1,41 @@
 // The organizer adds accounts, and hands out their tokens.
+import error
 import json { Json }
+import sql { Row }
 import server/auth
-import server/db { Tx }
+import server/db { Page, Tx }
 import server/http { Created }
 import server/row
 import server/verbs { Verbs }
 import ./access { Organizer, Role }
-import ./api { Added, Name }
+import ./api { Added, Name, Paging }
+import ./catalog
 
 pub fn add_routes(edit router: http.Router<Text>) {
+  router.read("GET /accounts", list_accounts)
   router.change("POST /accounts", add_account)
 
   // A token is never stored, so a retry can't be sent the same one. It gets a new one.
   router.change("POST /accounts/:id/token", replace_token, key: :ignored)
 }
 
-data NewAccount is Json { name: Name, role: Role }
+data Account is Json, Row { id: Int, name: Text, role: Role, region_id: Int? }
+
+fn list_accounts(organizer: Organizer, paging: Paging) -> Page<Account> {
+  db.page<Account>(access.accounts_for(organizer), "id", paging.page())
+}
+
+data NewAccount is Json { name: Name, role: Role, region_id: Int? }
 
 fn add_account(organizer: Organizer, edit tx: Tx, new: NewAccount) -> Created<Added> {
+  if (new.role == :volunteer) != (new.region_id is not none) {
+    fail error.bad_request("A volunteer needs a region_id, and nobody else has one.")
+  }
+
+  if new.region_id is some(id) { catalog.check_region(edit tx, id) }
   Created(row.required(tx.execute_one<Added>("""
-    insert into {access.accounts_for(organizer)} (name, role) values ({new.name}, {new.role})
-    returning *
+    insert into {access.accounts_for(organizer)} (name, role, region_id)
+    values ({new.name}, {new.role}, {new.region_id}) returning id
     """)))
 }
 

@@ -1,17 +1,76 @@
-// The parts that the factory makes.
+// The parts that the factory makes, and the regions that they're forwarded to.
+import error
 import json { Json }
 import sql { Row }
-import server/db { Page }
-import server/http
+import server/db { Page, Tx }
+import server/http { Created }
+import server/row
 import server/verbs { Verbs }
-import ./access { User }
-import ./api { Paging }
+import ./access { Organizer, User }
+import ./api { Added, Count, Name, Paging }
+import ./stock
 
-pub fn add_routes(edit router: http.Router<Text>) { router.read("GET /parts", list_parts) }
+pub fn add_routes(edit router: http.Router<Text>) {
+  router.read("GET /parts", list_parts)
+  router.change("POST /parts", add_part)
+  router.change("PUT /parts/:id", change_part)
+  router.read("GET /regions", list_regions)
+  router.change("POST /regions", add_region)
+}
+
+// Each allocation looks at every part.
+const max_parts = 200
 
 // `ordered` is how many the factory agreed to make.
 data Part is Json, Row { id: Int, name: Text, ordered: Int }
+data NewPart is Json { name: Name, ordered: Count }
 
 fn list_parts(_: User, paging: Paging) -> Page<Part> {
   db.page<Part>(access.parts(), "id", paging.page())
+}
+
+fn add_part(_: Organizer, edit outer: Tx, new: NewPart) -> Created<Added> {
+  stock.change(edit outer, (tx, turn) => {
+    if row.required(tx.one<Int>("select count(*) from {access.parts()}")) >= max_parts {
+      fail error.conflict("There are too many parts.", code: "too_many_parts")
+    }
+
+    added = tx.execute_one<Added>("""
+      insert into {turn.parts()} (name, ordered) values ({new.name}, {new.ordered})
+      on conflict (name) do nothing returning id
+      """)
+
+    Created(added else fail api.name_taken())
+  })
+}
+
+fn change_part(_: Organizer, edit outer: Tx, id: Int, new: NewPart) {
+  stock.change(edit outer, (tx, turn) => {
+    namesake = tx.one<Int>("select id from {access.parts()} where name = {new.name} and id <> {id}")
+    if namesake is not none { fail api.name_taken() }
+    tx.must_change(
+      "update {turn.parts()} set name = {new.name}, ordered = {new.ordered} where id = {id}"
+    )
+  })
+}
+
+data Region is Json, Row { id: Int, name: Text }
+data NewRegion is Json { name: Name }
+
+fn list_regions(_: User, paging: Paging) -> Page<Region> {
+  db.page<Region>(access.regions(), "id", paging.page())
+}
+
+fn add_region(organizer: Organizer, edit tx: Tx, new: NewRegion) -> Created<Added> {
+  added = tx.execute_one<Added>("""
+    insert into {access.regions_for(organizer)} (name) values ({new.name})
+    on conflict (name) do nothing returning id
+    """)
+
+  Created(added else fail api.name_taken())
+}
+
+// Fails with 400 unless the request's `region_id` is a region's.
+pub fn check_region(edit tx: Tx, id: Int) {
+  _ = error.check_field("region_id", tx.find<Region>(access.regions(), id), "isn't a region")
 }

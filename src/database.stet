@@ -32,5 +32,21 @@ pub Migrations is db.Schema {
           ordered bigint not null check (ordered >= 0))
         """,
     ),
+    db.step(
+      "create_group_order",
+      """
+        create table group_order (id bigint primary key check (id = 1));
+        insert into group_order values (1)
+        """,
+    ),
+    db.step(
+      "create_region",
+      """
+        create table region (id bigserial primary key, name text not null unique);
+        alter table account
+          add region_id bigint references region,
+          add constraint volunteer_has_region check ((role = 'volunteer') = (region_id is not null))
+        """,
+    ),
   ]
 }

@@ -1,0 +1,31 @@
+import keys
+import server/scenarios { anonymous }
+import ./harness { add_member, add_volunteer, organizer, with_server }
+
+with scenarios
+with Keys, keys.KeyChecks = harness.fake_keys()
+
+test "only the organizer hands out tokens, and a new token ends the last one" {
+  with_server(() => {
+    ann = add_member("ann")
+    expect ann.get("/parts").status() == 200 and anonymous().get("/parts").status() == 401
+    expect ann.post("/accounts/2/token", "").status() == 403
+    expect organizer().post("/accounts/2/token", "").status() == 201
+    expect ann.get("/parts").status() == 401
+  })
+}
+
+test "a volunteer has a region, and nobody else does" {
+  with_server(() => {
+    for body in [
+      `{"name":"vi","role":"volunteer"}`,
+      `{"name":"vi","role":"volunteer","region_id":9}`,
+      `{"name":"vi","role":"member","region_id":1}`,
+    ] {
+      expect organizer().post("/accounts", body).status() == 400
+    }
+
+    expect add_volunteer("vi").get("/accounts").status() == 403
+    expect organizer().get("/accounts").int_at("items.1.region_id") == harness.europe
+  })
+}

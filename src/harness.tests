@@ -1,0 +1,67 @@
+// Runs the real server beside an empty database, on a simulated network and clock.
+import json
+import keys { FakeKeys }
+import server/db { Schema }
+import server/scenarios { Reply, TestClient, as_user }
+import server/test_db
+import ./database
+import ./main
+
+const organizer_token: Str = "the organizer's token for tests"
+
+// The test database accepts any client, so its password is empty.
+pub fn fake_keys() -> FakeKeys {
+  FakeKeys.with_keys([("DATABASE_URL", "".bytes), ("ORGANIZER_TOKEN", organizer_token.bytes)])
+}
+
+// Each scene starts with these regions and parts, and 100 of each part are ordered.
+pub const europe = 1
+pub const asia = 2
+pub const case = 1
+pub const plate = 2
+
+pub fn with_server(scene: fn()) {
+  test_db.run(main.main, database.Migrations.steps, () => {
+    for name in ["Europe", "Asia"] {
+      expect organizer().post("/regions", json.object().put("name", name).finish()).status() == 201
+    }
+
+    for name in ["case", "plate"] {
+      expect organizer().post("/parts", part(name, 100)).status() == 201
+    }
+
+    scene()
+  })
+}
+
+pub fn part(name: Str, ordered: Int) -> Text {
+  json.object().put("name", name).put("ordered", ordered).finish()
+}
+
+fn with_token(name: Str, token: Str) -> TestClient {
+  as_user(name).with_header("authorization", "Bearer {token}")
+}
+
+pub fn organizer() -> TestClient { with_token("organizer", organizer_token) }
+
+fn add_account(name: Str, body: Str) -> TestClient {
+  id = organizer().post("/accounts", body).int_at("id")
+  with_token(name, organizer().post("/accounts/{id}/token", "").text_at("token"))
+}
+
+pub fn add_member(name: Str, role: Str = "member") -> TestClient {
+  add_account(name, json.object().put("name", name).put("role", role).finish())
+}
+
+pub fn add_volunteer(name: Str, region: Int = europe) -> TestClient {
+  add_account(
+    name,
+    json.object().put("name", name).put("role", "volunteer").put("region_id", region).finish(),
+  )
+}
+
+// The code of a 409.
+pub fn conflict(reply: Reply) -> Text {
+  expect reply.status() == 409
+  reply.text_at("code")
+}
