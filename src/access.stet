@@ -20,6 +20,12 @@ pub Role is Row
 pub type User = SignedIn<Text>
 pub type Organizer = Staff<Text>
 
+pub fn id_of(user: User) -> Int {
+  user.id.to_int() else panic("sign_in gives each user a number")
+}
+
+fn role_of(user: User) -> Role { Role.all[user.role] }
+
 // The first migration adds this account.
 const organizer_id: Str = "1"
 
@@ -82,3 +88,44 @@ Regions is tables.Shared { name = "region" }
 
 pub fn regions() -> sql.Rows<Regions> { Regions.rows().read_only() }
 pub fn regions_for(_: Organizer) -> sql.Writable<Regions, sql.Everyone> { Regions.rows() }
+
+// ## Orders
+
+pub type Orders {}
+
+Orders is tables.Shared {
+  name = "orders"
+  fixed = ["member_id"]
+}
+
+pub type OrderLines {}
+OrderLines is tables.Shared { name = "order_line" }
+
+// The orders whose parcels this user may forward.
+fn orders_handled_by(user: User) -> sql.Rows<Orders> {
+  every_order = Orders.rows().read_only()
+  match role_of(user) {
+    :organizer => every_order
+    :volunteer => every_order.where(
+      "region_id = (select account.region_id from {Accounts.readable(user.owner())})"
+    )
+    :member | :inspector => every_order.where("false")
+  }
+}
+
+pub fn orders_seen_by(user: User) -> sql.Rows<Orders> {
+  Orders.rows()
+    .read_only()
+    .where("member_id = {id_of(user)} or id in (select orders.id from {orders_handled_by(user)})")
+}
+
+pub fn order_lines_seen_by(user: User) -> sql.Rows<OrderLines> {
+  OrderLines.rows().read_only().where("order_id in (select orders.id from {orders_seen_by(user)})")
+}
+
+pub fn Turn.own_orders(self, user: User) -> sql.Writable<Orders, sql.Everyone> {
+  Orders.rows().restrict_to("member_id = {id_of(user)}")
+}
+
+pub fn Turn.orders(self) -> sql.Writable<Orders, sql.Everyone> { Orders.rows() }
+pub fn Turn.order_lines(self) -> sql.Writable<OrderLines, sql.Everyone> { OrderLines.rows() }

@@ -6,6 +6,11 @@ import server/owned
 
 pub type Name = Text where 1 <= it.char_count() <= 100
 pub type Count = Int where 0 <= it <= 1_000_000
+pub type Quantity = Int where 1 <= it <= 1_000_000
+
+// The contents of an order or a shipment.
+pub data Line is Json { part_id: Int, quantity: Quantity }
+pub type Lines = List<Line> where not it.is_empty(), "can't be empty"
 
 // The reply to a request that adds a row.
 pub data Added is Json, Row { id: Int }

@@ -7,7 +7,7 @@ import server/http { Created }
 import server/row
 import server/verbs { Verbs }
 import ./access { Organizer, User }
-import ./api { Added, Count, Name, Paging }
+import ./api { Added, Count, Line, Name, Paging }
 import ./stock
 
 pub fn add_routes(edit router: http.Router<Text>) {
@@ -73,4 +73,13 @@ fn add_region(organizer: Organizer, edit tx: Tx, new: NewRegion) -> Created<Adde
 // Fails with 400 unless the request's `region_id` is a region's.
 pub fn check_region(edit tx: Tx, id: Int) {
   _ = error.check_field("region_id", tx.find<Region>(access.regions(), id), "isn't a region")
+}
+
+// Fails with 400 unless each line has a different part of the catalog.
+pub fn check_lines(edit tx: Tx, lines: [Line]) {
+  ids = lines.map(line => line.part_id)
+  known = row.required(tx.one<Int>("select count(*) from {access.parts()} where id = any({ids})"))
+  if known != lines.size {
+    fail error.with_field(error.bad_request("Each line needs a different, known part_id."), "lines")
+  }
 }

@@ -48,5 +48,25 @@ pub Migrations is db.Schema {
           add constraint volunteer_has_region check ((role = 'volunteer') = (region_id is not null))
         """,
     ),
+    db.step(
+      "create_orders",
+      """
+        create table orders (
+          id bigserial primary key,
+          member_id bigint not null references account,
+          region_id bigint not null references region,
+          address text not null,
+          accepts_blemishes boolean not null,
+          accepts_splits boolean not null,
+          paid_position bigint unique);
+        create index on orders (member_id);
+        create index on orders (region_id);
+        create table order_line (
+          order_id bigint not null references orders,
+          part_id bigint not null references part,
+          quantity bigint not null check (quantity > 0),
+          primary key (order_id, part_id))
+        """,
+    ),
   ]
 }

@@ -65,3 +65,33 @@ pub fn conflict(reply: Reply) -> Text {
   expect reply.status() == 409
   reply.text_at("code")
 }
+
+// Each pair is a part and its quantity.
+fn lines_of(pairs: [(Int, Int)]) -> List<Wanted> {
+  pairs.map(((part_id, quantity)) => Wanted { part_id, quantity })
+}
+
+data Wanted is json.Json { part_id: Int, quantity: Int }
+
+pub fn order_body(lines: [(Int, Int)], blemishes: Bool = false, splits: Bool = false) -> Text {
+  json.object()
+    .put("region_id", europe)
+    .put("address", "1 Key Street")
+    .put("accepts_blemishes", blemishes)
+    .put("accepts_splits", splits)
+    .put("lines", lines_of(lines))
+    .finish()
+}
+
+pub fn place(
+  member: TestClient,
+  lines: [(Int, Int)],
+  blemishes: Bool = false,
+  splits: Bool = false,
+) -> Int {
+  member.post("/orders", order_body(lines, blemishes, splits)).int_at("id")
+}
+
+pub fn pay(order: Int) {
+  expect organizer().post("/orders/{order}/payment", "").status() == 204
+}

@@ -1,0 +1,117 @@
+// Members place orders, and the organizer records their payments.
+import error
+import format
+import json { Json }
+import sql { Row }
+import server/db { Page, Tx }
+import server/http { Created }
+import server/row
+import server/verbs { Verbs }
+import ./access { Organizer, User }
+import ./api { Added, Lines, Paging }
+import ./catalog
+import ./stock
+
+pub fn add_routes(edit router: http.Router<Text>) {
+  router.query("GET /orders", list_orders)
+  router.query("GET /orders/:id", show_order)
+  router.change("POST /orders", place_order)
+  router.change("POST /orders/:id/payment", record_payment)
+}
+
+const max_orders_each = 20
+
+type Address = Text where 1 <= it.char_count() <= 500
+
+// `paid_position` is the order's place in the payment sequence, from 1.
+data Order is Json, Row {
+  id: Int,
+  member_id: Int,
+  region_id: Int,
+  address: Text,
+  accepts_blemishes: Bool,
+  accepts_splits: Bool,
+  paid_position: Int?,
+}
+
+data OrderLine is Row { order_id: Int, part_id: Int, quantity: Int }
+data LineView is Json { part_id: Int, quantity: Int }
+
+type Status = unpaid | waiting
+data OrderView is Json { order: format.Flat<Order>, status: Status, lines: List<LineView> }
+
+fn Order.status(self) -> Status {
+  if @paid_position is none { :unpaid } else { :waiting }
+}
+
+fn views_of(edit tx: Tx, user: User, orders: [Order]) -> List<OrderView> {
+  ids = orders.map(order => order.id)
+  lines = tx.all<OrderLine>(
+    "select * from {access.order_lines_seen_by(user)} where order_id = any({ids}) order by part_id"
+  )
+
+  orders.map(order => {
+    own = lines
+      .filter(line => line.order_id == order.id)
+      .map(line => LineView { part_id: line.part_id, quantity: line.quantity })
+    OrderView { order: format.Flat(order), status: order.status(), lines: own }
+  })
+}
+
+fn list_orders(user: User, edit tx: Tx, paging: Paging) -> Page<OrderView> {
+  page = tx.page<Order>(access.orders_seen_by(user), "id", paging.page())
+  Page { items: views_of(edit tx, user, page.items), next: page.next }
+}
+
+fn show_order(user: User, edit tx: Tx, id: Int) -> OrderView {
+  order = error.found(tx.find<Order>(access.orders_seen_by(user), id))
+  views_of(edit tx, user, [order])[0]
+}
+
+data NewOrder is Json {
+  region_id: Int,
+  address: Address,
+  accepts_blemishes: Bool,
+  accepts_splits: Bool,
+  lines: Lines,
+}
+
+fn place_order(user: User, edit outer: Tx, new: NewOrder) -> Created<Added> {
+  stock.change(edit outer, (tx, turn) => {
+    catalog.check_region(edit tx, new.region_id)
+    catalog.check_lines(edit tx, new.lines)
+
+    own = turn.own_orders(user)
+    if row.required(tx.one<Int>("select count(*) from {own}")) >= max_orders_each {
+      fail error.conflict("You have too many orders.", code: "too_many_orders")
+    }
+
+    added = row.required(tx.execute_one<Added>("""
+      insert into {own} (member_id, region_id, address, accepts_blemishes, accepts_splits)
+      values ({access.id_of(user)}, {new.region_id}, {new.address}, {new.accepts_blemishes}, {new.accepts_splits})
+      returning id
+      """))
+
+    lines = new.lines.map(line => OrderLine {
+      order_id: added.id,
+      part_id: line.part_id,
+      quantity: line.quantity,
+    })
+
+    _ = tx.insert_all(turn.order_lines(), lines)
+    Created(added)
+  })
+}
+
+// Puts the order at the back of the queue.
+fn record_payment(_: Organizer, edit outer: Tx, id: Int) {
+  stock.change(edit outer, (tx, turn) => {
+    order = error.found(tx.find<Order>(turn.orders(), id))
+    if order.paid_position is not none {
+      fail error.conflict("That order is paid.", code: "already_paid")
+    }
+
+    last = row.required(tx.one<Int>("select coalesce(max(paid_position), 0) from {turn.orders()}"))
+    tx.must_change("update {turn.orders()} set paid_position = {last + 1} where id = {id}")
+  })
+}
