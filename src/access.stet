@@ -9,6 +9,7 @@ import server/db { Tx }
 import server/http { SignedIn, Staff }
 import server/row
 import server/tables
+import server/verbs
 
 // ## Callers
 
@@ -17,7 +18,11 @@ pub type Role = member | volunteer | inspector | organizer
 pub Role is Json
 pub Role is Row
 
+const inspector_rank = 2
+claim inspector_rank == Int(Role.inspector)
+
 pub type User = SignedIn<Text>
+pub type Inspector = verbs.HasRole<Text, inspector_rank>  // Or the organizer.
 pub type Organizer = Staff<Text>
 
 pub fn id_of(user: User) -> Int {
@@ -129,3 +134,16 @@ pub fn Turn.own_orders(self, user: User) -> sql.Writable<Orders, sql.Everyone> {
 
 pub fn Turn.orders(self) -> sql.Writable<Orders, sql.Everyone> { Orders.rows() }
 pub fn Turn.order_lines(self) -> sql.Writable<OrderLines, sql.Everyone> { OrderLines.rows() }
+
+// ## Shipments
+
+pub type Shipments {}
+Shipments is tables.Shared { name = "shipment" }
+
+pub type Lots {}
+Lots is tables.Shared { name = "lot" }
+
+pub fn shipments() -> sql.Rows<Shipments> { Shipments.rows().read_only() }
+pub fn lots() -> sql.Rows<Lots> { Lots.rows().read_only() }
+pub fn Turn.shipments(self) -> sql.Writable<Shipments, sql.Everyone> { Shipments.rows() }
+pub fn Turn.lots(self) -> sql.Writable<Lots, sql.Everyone> { Lots.rows() }

@@ -68,5 +68,29 @@ pub Migrations is db.Schema {
           primary key (order_id, part_id))
         """,
     ),
+    db.step(
+      "create_shipment",
+      """
+        create table shipment (
+          id bigserial primary key,
+          reference text not null unique,
+          received_at timestamptz not null default now(),
+          is_inspected boolean not null default false);
+        create table lot (
+          shipment_id bigint not null references shipment on delete cascade,
+          part_id bigint not null references part,
+          quantity bigint not null check (quantity > 0),
+          inspector_id bigint references account,
+          good bigint not null check (good >= 0),
+          blemished bigint not null check (blemished >= 0),
+          damaged bigint not null check (damaged >= 0),
+          missing bigint not null check (missing >= 0),
+          primary key (shipment_id, part_id),
+          constraint grades_add_up check (
+            good + blemished + damaged + missing
+              = case when inspector_id is null then 0 else quantity end));
+        create index on lot (part_id)
+        """,
+    ),
   ]
 }

@@ -95,3 +95,22 @@ pub fn place(
 pub fn pay(order: Int) {
   expect organizer().post("/orders/{order}/payment", "").status() == 204
 }
+
+pub fn receive(inspector: TestClient, reference: Str, lines: [(Int, Int)]) -> Reply {
+  inspector.post(
+    "/shipments",
+    json.object().put("reference", reference).put("lines", lines_of(lines)).finish(),
+  )
+}
+
+pub fn grade(
+  inspector: TestClient,
+  shipment: Int,
+  part_id: Int,
+  good: Int,
+  blemished: Int = 0,
+  damaged: Int = 0,
+) -> Reply {
+  body = json.object().put("good", good).put("blemished", blemished).put("damaged", damaged)
+  inspector.put("/shipments/{shipment}/grades/{part_id}", body.finish())
+}

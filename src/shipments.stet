@@ -1,0 +1,127 @@
+// The factory's shipments, and how the inspectors grade them. A lot is all of one part in one
+// shipment.
+import error
+import format
+import json { Json }
+import sql { Row }
+import server/db { Page, Tx }
+import server/http { Created }
+import server/verbs { Verbs }
+import ./access { Inspector }
+import ./api { Added, Count, Lines, Name, Paging }
+import ./catalog
+import ./stock
+
+pub fn add_routes(edit router: http.Router<Text>) {
+  router.query("GET /shipments", list_shipments)
+  router.query("GET /shipments/:id", show_shipment)
+  router.change("POST /shipments", receive_shipment)
+  router.change("DELETE /shipments/:id", remove_shipment)
+  router.change("PUT /shipments/:id/grades/:part_id", grade_lot)
+}
+
+data Shipment is Json, Row { id: Int, reference: Text, received_at: Moment, is_inspected: Bool }
+
+// The counts are 0 until the lot has an inspector.
+data Lot is Json, Row {
+  shipment_id: Int,
+  part_id: Int,
+  quantity: Int,
+  inspector_id: Int? = none,
+  good: Int = 0,
+  blemished: Int = 0,
+  damaged: Int = 0,
+  missing: Int = 0,
+}
+
+data ShipmentView is Json { shipment: format.Flat<Shipment>, lines: List<Lot> }
+
+fn views_of(edit tx: Tx, shipments: [Shipment]) -> List<ShipmentView> {
+  ids = shipments.map(shipment => shipment.id)
+  lots =
+    tx.all<Lot>("select * from {access.lots()} where shipment_id = any({ids}) order by part_id")
+  shipments.map(shipment => {
+    ShipmentView {
+      shipment: format.Flat(shipment),
+      lines: lots.filter(lot => lot.shipment_id == shipment.id),
+    }
+  })
+}
+
+fn list_shipments(_: Inspector, edit tx: Tx, paging: Paging) -> Page<ShipmentView> {
+  page = tx.page<Shipment>(access.shipments(), "id", paging.page())
+  Page { items: views_of(edit tx, page.items), next: page.next }
+}
+
+fn show_shipment(_: Inspector, edit tx: Tx, id: Int) -> ShipmentView {
+  views_of(edit tx, [error.found(tx.find<Shipment>(access.shipments(), id))])[0]
+}
+
+// `reference` is the factory's name for it, so two people can't both record the same shipment.
+data NewShipment is Json { reference: Name, lines: Lines }
+
+fn receive_shipment(_: Inspector, edit outer: Tx, new: NewShipment) -> Created<Added> {
+  stock.change(edit outer, (tx, turn) => {
+    catalog.check_lines(edit tx, new.lines)
+    added = tx.execute_one<Added>("""
+      insert into {turn.shipments()} (reference) values ({new.reference})
+      on conflict (reference) do nothing returning id
+      """)
+      else fail error.conflict("That shipment is recorded.", code: "already_recorded")
+
+    lots = new.lines.map(line => Lot {
+      shipment_id: added.id,
+      part_id: line.part_id,
+      quantity: line.quantity,
+    })
+
+    _ = tx.insert_all(turn.lots(), lots)
+    Created(added)
+  })
+}
+
+// For one that was recorded by mistake.
+fn remove_shipment(_: Inspector, edit outer: Tx, id: Int) {
+  stock.change(edit outer, (tx, turn) => {
+    if error.found(tx.find<Shipment>(access.shipments(), id)).is_inspected {
+      fail error.conflict(
+        "Its parts are in stock. Correct their grades instead.",
+        code: "inspected",
+      )
+    }
+
+    tx.must_change("delete from {turn.shipments()} where id = {id}")
+  })
+}
+
+// `missing` parts were on the packing list, and not in the box.
+data Grades is Json { good: Count, blemished: Count = 0, damaged: Count = 0, missing: Count = 0 }
+
+// A shipment joins the stock all at once, with its last lot. Otherwise the lot that happened to be
+// graded first would go to later orders, while an earlier one's other parts sat on the bench.
+fn grade_lot(inspector: Inspector, edit outer: Tx, id: Int, part_id: Int, grades: Grades) {
+  stock.change(edit outer, (tx, turn) => {
+    lot = error.found(
+      tx.one<Lot>("select * from {access.lots()} where shipment_id = {id} and part_id = {part_id}")
+    )
+    if grades.good + grades.blemished + grades.damaged + grades.missing != lot.quantity {
+      fail error.bad_request(
+        "The grades have to add up to the lot's quantity.",
+        code: "wrong_total",
+      )
+    }
+
+    tx.must_change("""
+      update {turn.lots()}
+      set inspector_id = {access.id_of(inspector.caller)}, good = {grades.good}, blemished = {grades.blemished},
+        damaged = {grades.damaged}, missing = {grades.missing}
+      where shipment_id = {id} and part_id = {part_id}
+      """)
+
+    tx.execute("""
+      update {turn.shipments()} set is_inspected = true
+      where id = {id} and not exists (
+        select 1 from {access.lots()} where lot.shipment_id = {id} and lot.inspector_id is null)
+      """)
+  })
+}

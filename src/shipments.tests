@@ -1,0 +1,49 @@
+import keys
+import server/scenarios
+import ./harness {
+  add_member, add_volunteer, case, conflict, grade, organizer, plate, receive, with_server,
+}
+
+with scenarios
+with Keys, keys.KeyChecks = harness.fake_keys()
+
+test "a shipment is inspected once each of its lots is graded" {
+  with_server(() => {
+    ivy = add_member("ivy", "inspector")
+    id = receive(ivy, "one", [(case, 10), (plate, 5)]).int_at("id")
+    expect grade(ivy, id, case, 7, 2, 1).status() == 204
+    expect ivy.get("/shipments/{id}").json_at("is_inspected") == "false"
+    expect ivy.put("/shipments/{id}/grades/{plate}", `{"good":4,"missing":1}`).status() == 204
+
+    shown = ivy.get("/shipments")
+    expect shown.json_at("items.0.is_inspected") == "true"
+    expect shown.int_at("items.0.lines.0.blemished") == 2
+      and shown.int_at("items.0.lines.0.inspector_id") == 2
+    expect conflict(ivy.delete("/shipments/{id}")) == "inspected"
+  })
+}
+
+test "grades account for the whole lot, and only inspectors give them" {
+  with_server(() => {
+    id = receive(organizer(), "one", [(case, 10)]).int_at("id")
+    expect grade(organizer(), id, case, 9).status() == 400
+    expect grade(organizer(), id, case, 10, 1).status() == 400
+    expect grade(organizer(), id, case, 11, -1).status() == 400
+    expect grade(organizer(), id, plate, 10).status() == 404
+
+    for other in [add_member("ann"), add_volunteer("vi")] {
+      expect grade(other, id, case, 10).status() == 403
+      expect receive(other, "two", [(case, 1)]).status() == 403
+      expect other.delete("/shipments/{id}").status() == 403
+    }
+  })
+}
+
+test "a shipment is recorded once, and a mistaken one can be removed" {
+  with_server(() => {
+    id = receive(organizer(), "one", [(case, 10)]).int_at("id")
+    expect conflict(receive(organizer(), "one", [(case, 1)])) == "already_recorded"
+    expect organizer().delete("/shipments/{id}").status() == 204
+    expect receive(organizer(), "one", [(case, 1)]).status() == 201
+  })
+}
