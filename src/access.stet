@@ -108,13 +108,11 @@ OrderLines is tables.Shared { name = "order_line" }
 
 // The orders whose parcels this user may forward.
 fn orders_handled_by(user: User) -> sql.Rows<Orders> {
-  every_order = Orders.rows().read_only()
   match role_of(user) {
-    :organizer => every_order
-    :volunteer => every_order.where(
-      "region_id = (select account.region_id from {Accounts.readable(user.owner())})"
-    )
-    :member | :inspector => every_order.where("false")
+    :organizer => every_order()
+    :volunteer => every_order()
+      .where("region_id = (select account.region_id from {Accounts.readable(user.owner())})")
+    :member | :inspector => every_order().where("false")
   }
 }
 
@@ -147,3 +145,33 @@ pub fn shipments() -> sql.Rows<Shipments> { Shipments.rows().read_only() }
 pub fn lots() -> sql.Rows<Lots> { Lots.rows().read_only() }
 pub fn Turn.shipments(self) -> sql.Writable<Shipments, sql.Everyone> { Shipments.rows() }
 pub fn Turn.lots(self) -> sql.Writable<Lots, sql.Everyone> { Lots.rows() }
+
+// ## Parcels
+
+pub type Parcels {}
+
+Parcels is tables.Shared {
+  name = "parcel"
+  fixed = ["order_id"]
+}
+
+pub type ParcelLines {}
+ParcelLines is tables.Shared { name = "parcel_line" }
+
+pub fn parcels_seen_by(user: User) -> sql.Rows<Parcels> {
+  Parcels.rows().read_only().where("order_id in (select orders.id from {orders_seen_by(user)})")
+}
+
+pub fn parcel_lines_seen_by(user: User) -> sql.Rows<ParcelLines> {
+  ParcelLines.rows().read_only().where("order_id in (select orders.id from {orders_seen_by(user)})")
+}
+
+pub fn Turn.parcels(self) -> sql.Writable<Parcels, sql.Everyone> { Parcels.rows() }
+pub fn Turn.parcel_lines(self) -> sql.Writable<ParcelLines, sql.Everyone> { ParcelLines.rows() }
+
+// ## Counting
+// Everyone's rows, with no caller. package.stet lets only stock.stet call these.
+
+pub fn every_order() -> sql.Rows<Orders> { Orders.rows().read_only() }
+pub fn every_order_line() -> sql.Rows<OrderLines> { OrderLines.rows().read_only() }
+pub fn every_parcel_line() -> sql.Rows<ParcelLines> { ParcelLines.rows().read_only() }

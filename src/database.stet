@@ -92,5 +92,27 @@ pub Migrations is db.Schema {
         create index on lot (part_id)
         """,
     ),
+    db.step(
+      "create_parcel",
+      """
+        create table parcel (
+          id bigserial primary key,
+          order_id bigint not null references orders,
+          allocated_at timestamptz not null default now(),
+          unique (order_id, id));
+        create table parcel_line (
+          parcel_id bigint not null,
+          order_id bigint not null,
+          part_id bigint not null,
+          good bigint not null check (good >= 0),
+          blemished bigint not null check (blemished >= 0),
+          check (good + blemished > 0),
+          primary key (parcel_id, part_id),
+          foreign key (order_id, parcel_id) references parcel (order_id, id) on delete cascade,
+          foreign key (order_id, part_id) references order_line);
+        create index on parcel_line (order_id, part_id);
+        create index on parcel_line (part_id)
+        """,
+    ),
   ]
 }

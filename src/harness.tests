@@ -114,3 +114,40 @@ pub fn grade(
   body = json.object().put("good", good).put("blemished", blemished).put("damaged", damaged)
   inspector.put("/shipments/{shipment}/grades/{part_id}", body.finish())
 }
+
+// Places an order and pays for it.
+pub fn buy(
+  member: TestClient,
+  lines: [(Int, Int)],
+  blemishes: Bool = false,
+  splits: Bool = false,
+) -> Int {
+  id = place(member, lines, blemishes, splits)
+  pay(id)
+  id
+}
+
+// Receives and grades a shipment of one part, and returns its id.
+pub fn deliver(part_id: Int, good: Int, blemished: Int = 0, damaged: Int = 0) -> Int {
+  reference = "shipment {organizer().get("/shipments").int_at("items.size")}"
+  id = receive(organizer(), reference, [(part_id, good + blemished + damaged)]).int_at("id")
+  expect grade(organizer(), id, part_id, good, blemished, damaged).status() == 204
+  id
+}
+
+// An order's parcels, as in "case 1+0, plate 0+1 | plate 1+0". Each sum is good+blemished.
+pub fn given(order: Int) -> Text {
+  listed = json.parse(organizer().get("/parcels?order_id={order}").body)
+  var parcels = List<Text>()
+  for parcel in listed.at("items").items() {
+    var lines = List<Text>()
+    for line in parcel.at("lines").items() {
+      name = if line.at("part_id").int() == case { "case" } else { "plate" }
+      lines.push("{name} {line.at("good").int()}+{line.at("blemished").int()}")
+    }
+
+    parcels.push(lines.join(", "))
+  }
+
+  parcels.join(" | ")
+}

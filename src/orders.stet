@@ -10,7 +10,7 @@ import server/verbs { Verbs }
 import ./access { Organizer, User }
 import ./api { Added, Lines, Paging }
 import ./catalog
-import ./stock
+import ./stock { Need }
 
 pub fn add_routes(edit router: http.Router<Text>) {
   router.query("GET /orders", list_orders)
@@ -35,26 +35,45 @@ data Order is Json, Row {
 }
 
 data OrderLine is Row { order_id: Int, part_id: Int, quantity: Int }
-data LineView is Json { part_id: Int, quantity: Int }
 
-type Status = unpaid | waiting
+// `waiting` is how many are paid for and not yet allocated.
+data LineView is Json { part_id: Int, quantity: Int, waiting: Int }
+
+type Status = unpaid | waiting | allocated
 data OrderView is Json { order: format.Flat<Order>, status: Status, lines: List<LineView> }
 
-fn Order.status(self) -> Status {
-  if @paid_position is none { :unpaid } else { :waiting }
+fn Order.view(self, lines: [OrderLine], needs: [Need]) -> OrderView {
+  status: Status = if @paid_position is none {
+    :unpaid
+  } else if needs.is_empty() {
+    :allocated
+  } else {
+    :waiting
+  }
+
+  OrderView {
+    order: format.Flat(self),
+    status,
+    lines: lines.map(line => LineView {
+      part_id: line.part_id,
+      quantity: line.quantity,
+      waiting: needs.sum(need => if need.part_id == line.part_id { need.quantity } else { 0 }),
+    }),
+  }
 }
 
 fn views_of(edit tx: Tx, user: User, orders: [Order]) -> List<OrderView> {
   ids = orders.map(order => order.id)
+  needs = tx.all<Need>("select * from {stock.needs()} need where order_id = any({ids})")
   lines = tx.all<OrderLine>(
     "select * from {access.order_lines_seen_by(user)} where order_id = any({ids}) order by part_id"
   )
 
   orders.map(order => {
-    own = lines
-      .filter(line => line.order_id == order.id)
-      .map(line => LineView { part_id: line.part_id, quantity: line.quantity })
-    OrderView { order: format.Flat(order), status: order.status(), lines: own }
+    order.view(
+      lines.filter(line => line.order_id == order.id),
+      needs.filter(need => need.order_id == order.id),
+    )
   })
 }
 

@@ -1,10 +1,145 @@
-// The one way to change anything that bears on who gets which part.
+// Reads the stock and the queue from the database, and saves what allocation.stet decides. No
+// total is stored, so none can drift from the rows that it counts.
 import error
+import sql { Row }
 import server/db { Tx }
+import server/row
 import ./access { Turn }
+import ./allocation { Request, Share }
+import ./supply { Supply }
 
-// Such changes take turns, so what `make` reads is still true when it's saved.
+// The one way to change anything that bears on who gets which part. Such changes take turns, so
+// what `make` reads is still true when it's saved. Whatever can then be allocated is, in the same
+// transaction.
 pub fn change<T: Owned>(edit tx: Tx, make: fn(edit Tx, Turn) -> T fails error.Error) -> T {
   turn = access.take_turn(edit tx)
-  make(edit tx, turn)
+  outcome = make(edit tx, turn)
+  allocate(edit tx, turn)
+  outcome
+}
+
+// How many of one part a paid order is still waiting for.
+pub data Need is Row {
+  order_id: Int,
+  part_id: Int,
+  quantity: Size,
+  paid_position: Int,
+  accepts_blemishes: Bool,
+  accepts_splits: Bool,
+}
+
+pub fn needs() -> sql.Rows<Need> {
+  """
+    select order_id, part_id, quantity, paid_position, accepts_blemishes, accepts_splits
+    from (
+      select order_id, part_id, sum(quantity)::bigint as quantity
+      from (
+        select order_id, part_id, quantity from {access.every_order_line()}
+        union all
+        select order_id, part_id, -(good + blemished) from {access.every_parcel_line()}
+      ) entry
+      group by order_id, part_id
+    ) balance
+    join {access.every_order()} on orders.id = order_id
+    where quantity > 0 and paid_position is not null
+    """
+}
+
+// Every part's counts, in the order of their ids.
+pub fn supplies(edit tx: Tx) -> List<Supply> {
+  tx.all<Supply>("""
+    with received as materialized (
+      select part_id,
+        sum(quantity) filter (where not is_inspected) as uninspected,
+        sum(good) filter (where is_inspected) as good,
+        sum(blemished) filter (where is_inspected) as blemished,
+        sum(damaged) filter (where is_inspected) as damaged
+      from {access.lots()} join {access.shipments()} on shipment.id = shipment_id
+      group by part_id
+    ), given as materialized (
+      select part_id, sum(good) as good, sum(blemished) as blemished,
+        sum(good + blemished) as on_the_way
+      from {access.every_parcel_line()}
+      group by part_id
+    ), wanted as materialized (
+      select part_id, sum(quantity) as quantity, count(distinct order_id) as orders,
+        sum(quantity) filter (where not accepts_blemishes) as good
+      from {needs()} need
+      group by part_id
+    )
+    select part.id as part_id, part.ordered,
+      coalesce(received.uninspected, 0)::bigint as uninspected,
+      coalesce(received.good, 0)::bigint as graded_good,
+      coalesce(received.blemished, 0)::bigint as graded_blemished,
+      coalesce(received.damaged, 0)::bigint as graded_damaged,
+      (coalesce(received.good, 0) - coalesce(given.good, 0))::bigint as good,
+      (coalesce(received.blemished, 0) - coalesce(given.blemished, 0))::bigint as blemished,
+      coalesce(wanted.quantity, 0)::bigint as waiting,
+      coalesce(wanted.good, 0)::bigint as waiting_for_good,
+      coalesce(wanted.orders, 0) as waiting_orders,
+      coalesce(given.on_the_way, 0)::bigint as on_the_way,
+      0::bigint as reports_open,
+      0::bigint as reports_approved
+    from {access.parts()}
+    left join received on received.part_id = part.id
+    left join given on given.part_id = part.id
+    left join wanted on wanted.part_id = part.id
+    order by part.id
+    """)
+}
+
+fn allocate(edit tx: Tx, turn: Turn) {
+  parts = supplies(edit tx)
+  if not parts.any(part => part.waiting > 0 and part.good + part.blemished > 0) { return }
+
+  waiting = tx.all<Need>("select * from {needs()} need order by paid_position")
+  (order_ids, queue) = queue_of(waiting, parts)
+  for at, share in allocation.allocate(parts.map(part => part.pile()), queue) {
+    add_parcel(edit tx, turn, order_ids[at], parts, share)
+  }
+}
+
+// Returns a request for each order, and beside those the orders' ids.
+fn queue_of(waiting: [Need], parts: [Supply]) -> (List<Int>, List<Request>) {
+  var positions = Map<Int, Size>()
+  for at, part in parts { positions[part.part_id] = at }
+
+  var order_ids = List<Int>(), queue = List<Request>()
+  for lines in waiting.chunks_by(need => need.order_id) {
+    var wants = List<Size>.filled(parts.size, 0)
+    for need in lines { wants[positions[need.part_id]] = need.quantity }
+
+    first = lines[0]
+    order_ids.push(first.order_id)
+    queue.push(Request {
+      wants,
+      accepts_blemishes: first.accepts_blemishes,
+      accepts_splits: first.accepts_splits,
+    })
+  }
+
+  (order_ids, queue)
+}
+
+data ParcelLine is Row { parcel_id: Int, order_id: Int, part_id: Int, good: Int, blemished: Int }
+
+fn add_parcel(edit tx: Tx, turn: Turn, order_id: Int, parts: [Supply], share: Share) {
+  if share.all(units => units.total() == 0) { return }
+
+  parcel_id = row.required(
+    tx.execute_one<Int>("insert into {turn.parcels()} (order_id) values ({order_id}) returning id")
+  )
+  var lines = List<ParcelLine>()
+  for at, units in share {
+    if units.total() == 0 { continue }
+    lines.push(ParcelLine {
+      parcel_id,
+      order_id,
+      part_id: parts[at].part_id,
+      good: units.good,
+      blemished: units.blemished,
+    })
+  }
+
+  _ = tx.insert_all(turn.parcel_lines(), lines)
 }

@@ -1,0 +1,91 @@
+import keys
+import tasks
+import server/scenarios
+import ./harness {
+  add_member, buy, case, deliver, given, grade, organizer, pay, place, plate, receive, with_server,
+}
+
+with scenarios
+with Keys, keys.KeyChecks = harness.fake_keys()
+
+test "installments fill paid orders in the sequence of their payments" {
+  with_server(() => {
+    ann = add_member("ann")
+    (unpaid, late) = (place(ann, [(case, 1)]), place(ann, [(case, 1)]))
+    early = buy(ann, [(case, 1)])
+    pay(late)
+
+    _ = deliver(case, 1)
+    expect [unpaid, early, late].map(id => given(id)) == ["", "case 1+0", ""]
+    expect ann.get("/orders/{early}").text_at("status") == "allocated"
+    expect ann.get("/orders/{late}").text_at("status") == "waiting"
+
+    _ = deliver(case, 2)
+    expect [unpaid, late].map(id => given(id)) == ["", "case 1+0"]
+    pay(unpaid)
+    expect given(unpaid) == "case 1+0"
+  })
+}
+
+test "an order that can't be completed is passed, unless it accepts a split" {
+  with_server(() => {
+    ann = add_member("ann")
+    kit = [(case, 1), (plate, 1)]
+    orders = [buy(ann, kit), buy(ann, kit, splits: true), buy(ann, [(case, 1)])]
+    _ = deliver(case, 3)
+    expect orders.map(id => given(id)) == ["", "case 1+0", "case 1+0"]
+    expect ann.get("/orders/{orders[1]}").int_at("lines.1.waiting") == 1
+
+    _ = deliver(plate, 2)
+    expect orders.map(id => given(id))
+      == ["case 1+0, plate 1+0", "case 1+0 | plate 1+0", "case 1+0"]
+  })
+}
+
+test "blemished parts go only to those who accept them" {
+  with_server(() => {
+    ann = add_member("ann")
+    orders = [true, false, false, true].map(blemishes => buy(ann, [(case, 1)], blemishes))
+    _ = deliver(case, 1, blemished: 3)
+    expect orders.map(id => given(id)) == ["case 0+1", "case 1+0", "", "case 0+1"]
+  })
+}
+
+test "the lot that's graded first doesn't let a later order jump the queue" {
+  with_server(() => {
+    ann = add_member("ann")
+    orders = [buy(ann, [(case, 1), (plate, 1)]), buy(ann, [(case, 1)])]
+    id = receive(organizer(), "both", [(case, 1), (plate, 1)]).int_at("id")
+    _ = grade(organizer(), id, case, 1)
+    expect orders.map(order => given(order)) == ["", ""]
+    _ = grade(organizer(), id, plate, 1)
+    expect orders.map(order => given(order)) == ["case 1+0, plate 1+0", ""]
+  })
+}
+
+test "damage holds parts back" {
+  with_server(() => {
+    ann = add_member("ann")
+    orders = List.filled_by(8, _ => buy(ann, [(case, 1)]))
+    _ = deliver(case, 8, damaged: 2)
+    expect orders.map(id => given(id) != "") == [true, true, true, true, true, true, false, false]
+  })
+}
+
+test "payments and grades at the same moment give each part once, in sequence" {
+  with_server(() => {
+    ann = add_member("ann")
+    orders = List.filled_by(3, _ => place(ann, [(case, 1), (plate, 1)]))
+    id = receive(organizer(), "both", [(case, 2), (plate, 2)]).int_at("id")
+    simulate(only: [], () => {
+      _ = tasks.map_index(5, i => {
+        if i < 3 { pay(orders[i]) } else { expect grade(organizer(), id, i - 2, 2).status() == 204 }
+      })
+    })
+
+    for order in orders {
+      is_early = ann.get("/orders/{order}").int_at("paid_position") <= 2
+      expect given(order) == if is_early { "case 1+0, plate 1+0" } else { "" }
+    }
+  })
+}
