@@ -1,6 +1,7 @@
 // Who is calling, and which rows they may reach. A statement takes each table from one of these
 // functions, so a handler can't forget the rule.
 
+import error
 import json { Json }
 import keys
 import sql { Row }
@@ -116,6 +117,12 @@ fn orders_handled_by(user: User) -> sql.Rows<Orders> {
   }
 }
 
+pub fn check_handles(edit tx: Tx, user: User, order_id: Int) {
+  if tx.one<Int>("select id from {orders_handled_by(user)} where id = {order_id}") is none {
+    fail error.forbidden()
+  }
+}
+
 pub fn orders_seen_by(user: User) -> sql.Rows<Orders> {
   Orders.rows()
     .read_only()
@@ -174,4 +181,5 @@ pub fn Turn.parcel_lines(self) -> sql.Writable<ParcelLines, sql.Everyone> { Parc
 
 pub fn every_order() -> sql.Rows<Orders> { Orders.rows().read_only() }
 pub fn every_order_line() -> sql.Rows<OrderLines> { OrderLines.rows().read_only() }
+pub fn every_parcel() -> sql.Rows<Parcels> { Parcels.rows().read_only() }
 pub fn every_parcel_line() -> sql.Rows<ParcelLines> { ParcelLines.rows().read_only() }

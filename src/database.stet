@@ -114,5 +114,19 @@ pub Migrations is db.Schema {
         create index on parcel_line (part_id)
         """,
     ),
+    db.step(
+      "add_forwarding",
+      """
+        alter table parcel
+          add status text not null default 'allocated'
+            check (status in ('allocated', 'forwarded', 'arrived')),
+          add forwarded_at timestamptz,
+          add forwarded_by bigint references account,
+          add tracking text,
+          add constraint forwarding_is_recorded check (
+            num_nonnulls(forwarded_at, forwarded_by, tracking)
+              = case when status = 'allocated' then 0 else 3 end)
+        """,
+    ),
   ]
 }

@@ -151,3 +151,17 @@ pub fn given(order: Int) -> Text {
 
   parcels.join(" | ")
 }
+
+// The id of an order's latest parcel.
+pub fn parcel_of(order: Int) -> Int {
+  listed = organizer().get("/parcels?order_id={order}")
+  listed.int_at("items.{listed.int_at("items.size") - 1}.id")
+}
+
+pub fn forward(volunteer: TestClient, parcel: Int) -> Reply {
+  volunteer.post("/parcels/{parcel}/forwarding", `{"tracking":"RR123"}`)
+}
+
+pub fn confirm(member: TestClient, parcel: Int) -> Reply {
+  member.post("/parcels/{parcel}/arrival", "")
+}

@@ -1,4 +1,5 @@
-// A parcel is the parts that one allocation gave to one order.
+// A parcel is the parts that one allocation gave to one order. A volunteer of the order's region
+// forwards it.
 import error
 import format
 import json { Json }
@@ -7,14 +8,29 @@ import server/db { Page, Tx }
 import server/http
 import server/verbs { Verbs }
 import ./access { User }
-import ./api { Paging }
+import ./api { Name, Paging }
+import ./stock
 
 pub fn add_routes(edit router: http.Router<Text>) {
   router.query("GET /parcels", list_parcels)
   router.query("GET /parcels/:id", show_parcel)
+  router.change("POST /parcels/:id/forwarding", record_forwarding)
+  router.change("POST /parcels/:id/arrival", record_arrival)
 }
 
-data Parcel is Json, Row { id: Int, order_id: Int, allocated_at: Moment }
+type Status = allocated | forwarded | arrived
+Status is Row
+
+data Parcel is Json, Row {
+  id: Int,
+  order_id: Int,
+  status: Status,
+  allocated_at: Moment,
+  forwarded_at: Moment?,
+  forwarded_by: Int?,
+  tracking: Text?,
+}
+
 data Line is Row { parcel_id: Int, part_id: Int, good: Int, blemished: Int }
 data LineView is Json { part_id: Int, good: Int, blemished: Int }
 data ParcelView is Json { parcel: format.Flat<Parcel>, lines: List<LineView> }
@@ -33,16 +49,57 @@ fn views_of(edit tx: Tx, user: User, parcels: [Parcel]) -> List<ParcelView> {
   })
 }
 
-data Filter is http.Query { order_id: Int? = none }
+data Filter is http.Query { order_id: Int? = none, status: Status? = none }
 
 fn list_parcels(user: User, edit tx: Tx, filter: Filter, paging: Paging) -> Page<ParcelView> {
   var rows = access.parcels_seen_by(user)
   if filter.order_id is some(order_id) { rows = rows.where("order_id = {order_id}") }
+  if filter.status is some(status) { rows = rows.where("status = {status}") }
 
   page = tx.page<Parcel>(rows, "id", paging.page())
   Page { items: views_of(edit tx, user, page.items), next: page.next }
 }
 
+// Fails with 404 unless the user may see it.
+fn find(edit tx: Tx, user: User, id: Int) -> Parcel {
+  error.found(tx.find<Parcel>(access.parcels_seen_by(user), id))
+}
+
 fn show_parcel(user: User, edit tx: Tx, id: Int) -> ParcelView {
-  views_of(edit tx, user, [error.found(tx.find<Parcel>(access.parcels_seen_by(user), id))])[0]
+  views_of(edit tx, user, [find(edit tx, user, id)])[0]
+}
+
+data Forwarding is Json { tracking: Name }
+
+fn record_forwarding(user: User, edit outer: Tx, id: Int, forwarding: Forwarding) {
+  stock.change(edit outer, (tx, turn) => {
+    parcel = find(edit tx, user, id)
+    access.check_handles(edit tx, user, parcel.order_id)
+    if parcel.status != :allocated {
+      fail error.conflict("That parcel has gone.", code: "already_forwarded")
+    }
+
+    tx.must_change("""
+      update {turn.parcels()}
+      set status = 'forwarded', forwarded_at = now(), forwarded_by = {access.id_of(user)},
+        tracking = {forwarding.tracking}
+      where id = {id}
+      """)
+  })
+}
+
+// Its parts then need no reserve. Anyone who sees the parcel may say so, since some members never
+// will.
+fn record_arrival(user: User, edit outer: Tx, id: Int) {
+  stock.change(edit outer, (tx, turn) => {
+    match find(edit tx, user, id).status {
+      :allocated => fail not_forwarded()
+      :forwarded => tx.must_change("update {turn.parcels()} set status = 'arrived' where id = {id}")
+      :arrived => fail error.conflict("That parcel has arrived.", code: "already_arrived")
+    }
+  })
+}
+
+fn not_forwarded() -> error.Error {
+  error.conflict("That parcel hasn't been forwarded.", code: "not_forwarded")
 }

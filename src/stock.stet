@@ -58,8 +58,8 @@ pub fn supplies(edit tx: Tx) -> List<Supply> {
       group by part_id
     ), given as materialized (
       select part_id, sum(good) as good, sum(blemished) as blemished,
-        sum(good + blemished) as on_the_way
-      from {access.every_parcel_line()}
+        sum(good + blemished) filter (where status <> 'arrived') as on_the_way
+      from {access.every_parcel_line()} join {access.every_parcel()} on parcel.id = parcel_id
       group by part_id
     ), wanted as materialized (
       select part_id, sum(quantity) as quantity, count(distinct order_id) as orders,
