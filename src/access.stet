@@ -123,6 +123,13 @@ pub fn check_handles(edit tx: Tx, user: User, order_id: Int) {
   }
 }
 
+// Canceling a paid order means a refund, which is for the organizer.
+pub fn check_may_cancel(user: User, member_id: Int, is_paid: Bool) {
+  if role_of(user) != :organizer and (is_paid or member_id != id_of(user)) {
+    fail error.forbidden()
+  }
+}
+
 pub fn orders_seen_by(user: User) -> sql.Rows<Orders> {
   Orders.rows()
     .read_only()

@@ -128,5 +128,6 @@ pub Migrations is db.Schema {
               = case when status = 'allocated' then 0 else 3 end)
         """,
     ),
+    db.step("add_cancellation", "alter table orders add canceled_at timestamptz"),
   ]
 }

@@ -12,6 +12,7 @@ import ./access { Role }
 import ./accounts
 import ./catalog
 import ./database
+import ./order_changes
 import ./parcels
 import ./shipments
 import ./orders
@@ -22,6 +23,7 @@ fn add_routes(edit router: http.Router<Text>) {
   orders.add_routes(edit router)
   shipments.add_routes(edit router)
   parcels.add_routes(edit router)
+  order_changes.add_routes(edit router)
   router.health("/healthz", () => true)
 }
 

@@ -21,10 +21,10 @@ pub fn add_routes(edit router: http.Router<Text>) {
 
 const max_orders_each = 20
 
-type Address = Text where 1 <= it.char_count() <= 500
+pub type Address = Text where 1 <= it.char_count() <= 500
 
 // `paid_position` is the order's place in the payment sequence, from 1.
-data Order is Json, Row {
+pub data Order is Json, Row {
   id: Int,
   member_id: Int,
   region_id: Int,
@@ -32,6 +32,18 @@ data Order is Json, Row {
   accepts_blemishes: Bool,
   accepts_splits: Bool,
   paid_position: Int?,
+  canceled_at: Moment?,
+}
+
+// Fails with 404 unless the user may see it.
+pub fn find(edit tx: Tx, user: User, id: Int) -> Order {
+  error.found(tx.find<Order>(access.orders_seen_by(user), id))
+}
+
+pub fn Order.check_not_canceled(self) {
+  if @canceled_at is not none {
+    fail error.conflict("That order is canceled.", code: "canceled")
+  }
 }
 
 data OrderLine is Row { order_id: Int, part_id: Int, quantity: Int }
@@ -39,21 +51,19 @@ data OrderLine is Row { order_id: Int, part_id: Int, quantity: Int }
 // `waiting` is how many are paid for and not yet allocated.
 data LineView is Json { part_id: Int, quantity: Int, waiting: Int }
 
-type Status = unpaid | waiting | allocated
+type Status = unpaid | waiting | allocated | canceled
 data OrderView is Json { order: format.Flat<Order>, status: Status, lines: List<LineView> }
 
-fn Order.view(self, lines: [OrderLine], needs: [Need]) -> OrderView {
-  status: Status = if @paid_position is none {
-    :unpaid
-  } else if needs.is_empty() {
-    :allocated
-  } else {
-    :waiting
-  }
+fn Order.status(self, is_waiting: Bool) -> Status {
+  if @canceled_at is not none { return :canceled }
+  if @paid_position is none { return :unpaid }
+  if is_waiting { :waiting } else { :allocated }
+}
 
+fn Order.view(self, lines: [OrderLine], needs: [Need]) -> OrderView {
   OrderView {
     order: format.Flat(self),
-    status,
+    status: @status(is_waiting: not needs.is_empty()),
     lines: lines.map(line => LineView {
       part_id: line.part_id,
       quantity: line.quantity,
@@ -83,8 +93,7 @@ fn list_orders(user: User, edit tx: Tx, paging: Paging) -> Page<OrderView> {
 }
 
 fn show_order(user: User, edit tx: Tx, id: Int) -> OrderView {
-  order = error.found(tx.find<Order>(access.orders_seen_by(user), id))
-  views_of(edit tx, user, [order])[0]
+  views_of(edit tx, user, [find(edit tx, user, id)])[0]
 }
 
 data NewOrder is Json {
@@ -126,6 +135,7 @@ fn place_order(user: User, edit outer: Tx, new: NewOrder) -> Created<Added> {
 fn record_payment(_: Organizer, edit outer: Tx, id: Int) {
   stock.change(edit outer, (tx, turn) => {
     order = error.found(tx.find<Order>(turn.orders(), id))
+    order.check_not_canceled()
     if order.paid_position is not none {
       fail error.conflict("That order is paid.", code: "already_paid")
     }

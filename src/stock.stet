@@ -41,7 +41,7 @@ pub fn needs() -> sql.Rows<Need> {
       group by order_id, part_id
     ) balance
     join {access.every_order()} on orders.id = order_id
-    where quantity > 0 and paid_position is not null
+    where quantity > 0 and paid_position is not null and canceled_at is null
     """
 }
 
@@ -95,7 +95,8 @@ fn allocate(edit tx: Tx, turn: Turn) {
   waiting = tx.all<Need>("select * from {needs()} need order by paid_position")
   (order_ids, queue) = queue_of(waiting, parts)
   for at, share in allocation.allocate(parts.map(part => part.pile()), queue) {
-    add_parcel(edit tx, turn, order_ids[at], parts, share)
+    contents = contents_of(share, parts)
+    if not contents.is_empty() { add_parcel(edit tx, turn, order_ids[at], contents) }
   }
 }
 
@@ -121,25 +122,67 @@ fn queue_of(waiting: [Need], parts: [Supply]) -> (List<Int>, List<Request>) {
   (order_ids, queue)
 }
 
-data ParcelLine is Row { parcel_id: Int, order_id: Int, part_id: Int, good: Int, blemished: Int }
+data Content is Row { part_id: Int, good: Int, blemished: Int }
+data ParcelLine is Row { parcel_id: Int, order_id: Int, content: Content }
 
-fn add_parcel(edit tx: Tx, turn: Turn, order_id: Int, parts: [Supply], share: Share) {
-  if share.all(units => units.total() == 0) { return }
+fn contents_of(share: Share, parts: [Supply]) -> List<Content> {
+  var contents = List<Content>()
+  for at, units in share {
+    if units.total() > 0 {
+      contents.push(Content {
+        part_id: parts[at].part_id,
+        good: units.good,
+        blemished: units.blemished,
+      })
+    }
+  }
 
+  contents
+}
+
+fn add_parcel(edit tx: Tx, turn: Turn, order_id: Int, contents: [Content]) {
   parcel_id = row.required(
     tx.execute_one<Int>("insert into {turn.parcels()} (order_id) values ({order_id}) returning id")
   )
-  var lines = List<ParcelLine>()
-  for at, units in share {
-    if units.total() == 0 { continue }
-    lines.push(ParcelLine {
-      parcel_id,
-      order_id,
-      part_id: parts[at].part_id,
-      good: units.good,
-      blemished: units.blemished,
-    })
-  }
+  _ = tx.insert_all(
+    turn.parcel_lines(),
+    contents.map(content => ParcelLine { parcel_id, order_id, content }),
+  )
+}
 
-  _ = tx.insert_all(turn.parcel_lines(), lines)
+// ## Taking parcels back
+// A parcel's contents never change. It's deleted instead, so that a volunteer who packed it from an
+// old list can't record it as forwarded.
+
+fn unsent(turn: Turn, order_id: Int) -> sql.Writable<access.Parcels, sql.Everyone> {
+  turn.parcels().where("order_id = {order_id} and status = 'allocated'")
+}
+
+pub fn take_back(edit tx: Tx, turn: Turn, order_id: Int) {
+  tx.execute("delete from {unsent(turn, order_id)}")
+}
+
+pub fn take_back_blemished(edit tx: Tx, turn: Turn, order_id: Int) {
+  tx.execute("""
+    delete from {unsent(turn, order_id)} where exists (
+      select 1 from {access.every_parcel_line()}
+      where parcel_line.parcel_id = parcel.id and parcel_line.blemished > 0)
+    """)
+}
+
+// Leaves the order with one unsent parcel that completes it, or else with none.
+pub fn keep_together(edit tx: Tx, turn: Turn, order_id: Int) {
+  missing = tx.one<Int>("select part_id from {needs()} need where order_id = {order_id} limit 1")
+  if missing is not none { return take_back(edit tx, turn, order_id) }
+
+  ids = tx.all<Int>("select id from {unsent(turn, order_id)}")
+  if ids.size <= 1 { return }
+
+  contents = tx.all<Content>("""
+    select part_id, sum(good)::bigint as good, sum(blemished)::bigint as blemished
+    from {access.every_parcel_line()} where parcel_id = any({ids}) group by part_id
+    """)
+
+  take_back(edit tx, turn, order_id)
+  add_parcel(edit tx, turn, order_id, contents)
 }

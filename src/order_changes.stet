@@ -1,0 +1,48 @@
+// Members change their minds, and orders are canceled. Either may put parcels back in stock.
+import error
+import json { Json }
+import server/db { Tx }
+import server/http
+import server/verbs { Verbs }
+import ./access { User }
+import ./orders { Address }
+import ./stock
+
+pub fn add_routes(edit router: http.Router<Text>) {
+  router.change("PATCH /orders/:id", change_order)
+  router.change("POST /orders/:id/cancellation", cancel_order)
+}
+
+data Changes { address: Address?, accepts_blemishes: Bool?, accepts_splits: Bool? }
+Changes is Json { null_is_none = false }
+
+// Nobody can agree on a member's behalf, not even the organizer. The order keeps its place.
+fn change_order(user: User, edit outer: Tx, id: Int, changes: Changes) {
+  stock.change(edit outer, (tx, turn) => {
+    order = orders.find(edit tx, user, id)
+    if order.member_id != access.id_of(user) { fail error.forbidden() }
+
+    accepts_blemishes = changes.accepts_blemishes else order.accepts_blemishes
+    accepts_splits = changes.accepts_splits else order.accepts_splits
+    tx.must_change("""
+      update {turn.own_orders(user)}
+      set address = {changes.address else order.address}, accepts_blemishes = {accepts_blemishes},
+        accepts_splits = {accepts_splits}
+      where id = {id}
+      """)
+
+    if not accepts_blemishes { stock.take_back_blemished(edit tx, turn, id) }
+    if not accepts_splits { stock.keep_together(edit tx, turn, id) }
+  })
+}
+
+// What has been forwarded stays with the member, and the rest is no longer owed.
+fn cancel_order(user: User, edit outer: Tx, id: Int) {
+  stock.change(edit outer, (tx, turn) => {
+    order = orders.find(edit tx, user, id)
+    access.check_may_cancel(user, order.member_id, is_paid: order.paid_position is not none)
+    order.check_not_canceled()
+    tx.must_change("update {turn.orders()} set canceled_at = now() where id = {id}")
+    stock.take_back(edit tx, turn, id)
+  })
+}

@@ -1,0 +1,111 @@
+import keys
+import tasks
+import server/scenarios { Reply, TestClient }
+import ./harness {
+  add_member, add_volunteer, buy, case, conflict, deliver, forward, given, organizer, parcel_of,
+  place, plate, with_server,
+}
+
+with scenarios
+with Keys, keys.KeyChecks = harness.fake_keys()
+
+fn set(member: TestClient, order: Int, field: Str, value: Bool) -> Reply {
+  member.patch("/orders/{order}", "\{\"accepts_{field}\":{value}}")
+}
+
+fn cancel(client: TestClient, order: Int) -> Reply {
+  client.post("/orders/{order}/cancellation", "")
+}
+
+test "only the member can agree to blemishes, and is served as soon as they do" {
+  with_server(() => {
+    ann = add_member("ann")
+    id = buy(ann, [(case, 1)])
+    _ = deliver(case, 0, blemished: 1)
+    for other in [organizer(), add_volunteer("vi")] {
+      expect set(other, id, "blemishes", true).status() == 403
+    }
+
+    expect set(add_member("bo"), id, "blemishes", true).status() == 404
+    expect ann.patch("/orders/{id}", `{"address":"2 Cap Road"}`).status() == 204
+    expect given(id) == "" and ann.get("/orders/{id}").text_at("address") == "2 Cap Road"
+
+    expect set(ann, id, "blemishes", true).status() == 204
+    expect given(id) == "case 0+1"
+  })
+}
+
+test "a member who stops accepting blemishes gives them back, and keeps their place" {
+  with_server(() => {
+    ann = add_member("ann")
+    orders = [true, false, true].map(blemishes => buy(ann, [(case, 1)], blemishes))
+    _ = deliver(case, 0, blemished: 1)
+    stale = parcel_of(orders[0])
+
+    expect set(ann, orders[0], "blemishes", false).status() == 204
+    expect forward(organizer(), stale).status() == 404
+    _ = deliver(case, 1)
+    expect orders.map(id => given(id)) == ["case 1+0", "", "case 0+1"]
+  })
+}
+
+test "a blemished parcel is forwarded before its member refuses it, or not at all" {
+  with_server(() => {
+    ann = add_member("ann")
+    _ = deliver(case, 0, blemished: 1)
+    id = buy(ann, [(case, 1)], blemishes: true)
+    parcel = parcel_of(id)
+    statuses = simulate(only: [], () => tasks.map_index(2, i => {
+      if i == 0 {
+        forward(organizer(), parcel).status()
+      } else {
+        set(ann, id, "blemishes", false).status()
+      }
+    }))
+
+    expect (statuses, given(id)) == ([204, 204], "case 0+1")
+      or (statuses, given(id)) == ([404, 204], "")
+  })
+}
+
+test "a member who stops accepting splits waits for the whole order, or gets it in one parcel" {
+  with_server(() => {
+    ann = add_member("ann")
+    orders = List.filled_by(2, _ => buy(ann, [(case, 1), (plate, 1)], splits: true))
+    _ = deliver(case, 2)
+    _ = deliver(plate, 1)
+    expect orders.map(id => given(id)) == ["case 1+0 | plate 1+0", "case 1+0"]
+
+    for id in orders { expect set(ann, id, "splits", false).status() == 204 }
+    expect orders.map(id => given(id)) == ["case 1+0, plate 1+0", ""]
+
+    whole = parcel_of(orders[0])
+    expect set(ann, orders[0], "splits", false).status() == 204 and parcel_of(orders[0]) == whole
+  })
+}
+
+test "a canceled order's parts go to the next in line, apart from those that have gone" {
+  with_server(() => {
+    ann = add_member("ann")
+    (first, second) = (buy(ann, [(case, 3)], splits: true), buy(ann, [(case, 1)]))
+    _ = deliver(case, 1)
+    _ = forward(organizer(), parcel_of(first))
+    _ = deliver(case, 1)
+
+    expect cancel(ann, first).status() == 403
+    expect cancel(organizer(), first).status() == 204
+    expect [first, second].map(id => given(id)) == ["case 1+0", "case 1+0"]
+    expect ann.get("/orders/{first}").text_at("status") == "canceled"
+  })
+}
+
+test "a member may cancel until they've paid" {
+  with_server(() => {
+    ann = add_member("ann")
+    id = place(ann, [(case, 1)])
+    expect cancel(add_volunteer("vi"), id).status() == 403
+    expect cancel(ann, id).status() == 204
+    expect conflict(cancel(ann, id)) == "canceled"
+    expect conflict(organizer().post("/orders/{id}/payment", "")) == "canceled"
+  })
+}
