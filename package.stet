@@ -9,5 +9,5 @@ limits src/main.stet
   only src/access may use server/tables
   only src/stock may use src/access.take_turn
   only src/stock may use src/access.every_order, src/access.every_order_line
-  only src/stock may use src/access.every_parcel, src/access.every_parcel_line
+  only src/stock may use src/access.every_parcel, src/access.every_parcel_line, src/access.every_report
   nobody may use db.unchecked

@@ -123,6 +123,11 @@ pub fn check_handles(edit tx: Tx, user: User, order_id: Int) {
   }
 }
 
+// For what only an order's own member may do.
+pub fn check_is_member(user: User, member_id: Int) {
+  if member_id != id_of(user) { fail error.forbidden() }
+}
+
 // Canceling a paid order means a refund, which is for the organizer.
 pub fn check_may_cancel(user: User, member_id: Int, is_paid: Bool) {
   if role_of(user) != :organizer and (is_paid or member_id != id_of(user)) {
@@ -183,6 +188,18 @@ pub fn parcel_lines_seen_by(user: User) -> sql.Rows<ParcelLines> {
 pub fn Turn.parcels(self) -> sql.Writable<Parcels, sql.Everyone> { Parcels.rows() }
 pub fn Turn.parcel_lines(self) -> sql.Writable<ParcelLines, sql.Everyone> { ParcelLines.rows() }
 
+// ## Damage reports
+
+pub type Reports {}
+Reports is tables.Shared { name = "damage_report" }
+
+pub fn reports_seen_by(user: User) -> sql.Rows<Reports> {
+  if role_of(user) == :inspector { return every_report() }
+  every_report().where("order_id in (select orders.id from {orders_seen_by(user)})")
+}
+
+pub fn Turn.reports(self) -> sql.Writable<Reports, sql.Everyone> { Reports.rows() }
+
 // ## Counting
 // Everyone's rows, with no caller. package.stet lets only stock.stet call these.
 
@@ -190,3 +207,4 @@ pub fn every_order() -> sql.Rows<Orders> { Orders.rows().read_only() }
 pub fn every_order_line() -> sql.Rows<OrderLines> { OrderLines.rows().read_only() }
 pub fn every_parcel() -> sql.Rows<Parcels> { Parcels.rows().read_only() }
 pub fn every_parcel_line() -> sql.Rows<ParcelLines> { ParcelLines.rows().read_only() }
+pub fn every_report() -> sql.Rows<Reports> { Reports.rows().read_only() }

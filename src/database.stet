@@ -129,5 +129,24 @@ pub Migrations is db.Schema {
         """,
     ),
     db.step("add_cancellation", "alter table orders add canceled_at timestamptz"),
+    db.step(
+      "create_damage_report",
+      """
+        alter table parcel add is_replacement boolean not null default false;
+        create table damage_report (
+          id bigserial primary key,
+          order_id bigint not null,
+          parcel_id bigint not null,
+          part_id bigint not null,
+          quantity bigint not null check (quantity > 0),
+          description text not null,
+          status text not null default 'open' check (status in ('open', 'approved', 'rejected')),
+          decided_by bigint references account,
+          foreign key (order_id, parcel_id) references parcel (order_id, id),
+          foreign key (parcel_id, part_id) references parcel_line);
+        create index on damage_report (order_id, part_id);
+        create index on damage_report (parcel_id, part_id)
+        """,
+    ),
   ]
 }

@@ -165,3 +165,16 @@ pub fn forward(volunteer: TestClient, parcel: Int) -> Reply {
 pub fn confirm(member: TestClient, parcel: Int) -> Reply {
   member.post("/parcels/{parcel}/arrival", "")
 }
+
+pub fn report(member: TestClient, parcel: Int, part_id: Int, quantity: Int) -> Reply {
+  body =
+    json.object().put("part_id", part_id).put("quantity", quantity).put("description", "cracked")
+  member.post("/parcels/{parcel}/damage-reports", body.finish())
+}
+
+pub fn rule_on(inspector: TestClient, report_id: Int, is_approved: Bool) -> Reply {
+  inspector.post(
+    "/damage-reports/{report_id}/decision",
+    json.object().put("is_approved", is_approved).finish(),
+  )
+}

@@ -12,6 +12,7 @@ import ./access { Role }
 import ./accounts
 import ./catalog
 import ./database
+import ./damage
 import ./order_changes
 import ./parcels
 import ./shipments
@@ -24,6 +25,7 @@ fn add_routes(edit router: http.Router<Text>) {
   shipments.add_routes(edit router)
   parcels.add_routes(edit router)
   order_changes.add_routes(edit router)
+  damage.add_routes(edit router)
   router.health("/healthz", () => true)
 }
 

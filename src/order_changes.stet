@@ -1,5 +1,4 @@
 // Members change their minds, and orders are canceled. Either may put parcels back in stock.
-import error
 import json { Json }
 import server/db { Tx }
 import server/http
@@ -20,7 +19,7 @@ Changes is Json { null_is_none = false }
 fn change_order(user: User, edit outer: Tx, id: Int, changes: Changes) {
   stock.change(edit outer, (tx, turn) => {
     order = orders.find(edit tx, user, id)
-    if order.member_id != access.id_of(user) { fail error.forbidden() }
+    access.check_is_member(user, order.member_id)
 
     accepts_blemishes = changes.accepts_blemishes else order.accepts_blemishes
     accepts_splits = changes.accepts_splits else order.accepts_splits

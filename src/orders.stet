@@ -49,7 +49,7 @@ pub fn Order.check_not_canceled(self) {
 data OrderLine is Row { order_id: Int, part_id: Int, quantity: Int }
 
 // `waiting` is how many are paid for and not yet allocated.
-data LineView is Json { part_id: Int, quantity: Int, waiting: Int }
+data LineView is Json { part_id: Int, quantity: Int, waiting: Int, replacements_waiting: Int }
 
 type Status = unpaid | waiting | allocated | canceled
 data OrderView is Json { order: format.Flat<Order>, status: Status, lines: List<LineView> }
@@ -60,6 +60,12 @@ fn Order.status(self, is_waiting: Bool) -> Status {
   if is_waiting { :waiting } else { :allocated }
 }
 
+fn total(needs: [Need], part_id: Int, is_replacement: Bool) -> Int {
+  needs
+    .filter(need => need.part_id == part_id and need.is_replacement == is_replacement)
+    .sum(need => need.quantity)
+}
+
 fn Order.view(self, lines: [OrderLine], needs: [Need]) -> OrderView {
   OrderView {
     order: format.Flat(self),
@@ -67,7 +73,8 @@ fn Order.view(self, lines: [OrderLine], needs: [Need]) -> OrderView {
     lines: lines.map(line => LineView {
       part_id: line.part_id,
       quantity: line.quantity,
-      waiting: needs.sum(need => if need.part_id == line.part_id { need.quantity } else { 0 }),
+      waiting: total(needs, line.part_id, is_replacement: false),
+      replacements_waiting: total(needs, line.part_id, is_replacement: true),
     }),
   }
 }

@@ -18,12 +18,13 @@ pub fn add_routes(edit router: http.Router<Text>) {
   router.change("POST /parcels/:id/arrival", record_arrival)
 }
 
-type Status = allocated | forwarded | arrived
-Status is Row
+pub type Status = allocated | forwarded | arrived
+pub Status is Row
 
-data Parcel is Json, Row {
+pub data Parcel is Json, Row {
   id: Int,
   order_id: Int,
+  is_replacement: Bool,
   status: Status,
   allocated_at: Moment,
   forwarded_at: Moment?,
@@ -61,7 +62,7 @@ fn list_parcels(user: User, edit tx: Tx, filter: Filter, paging: Paging) -> Page
 }
 
 // Fails with 404 unless the user may see it.
-fn find(edit tx: Tx, user: User, id: Int) -> Parcel {
+pub fn find(edit tx: Tx, user: User, id: Int) -> Parcel {
   error.found(tx.find<Parcel>(access.parcels_seen_by(user), id))
 }
 
@@ -100,6 +101,6 @@ fn record_arrival(user: User, edit outer: Tx, id: Int) {
   })
 }
 
-fn not_forwarded() -> error.Error {
+pub fn not_forwarded() -> error.Error {
   error.conflict("That parcel hasn't been forwarded.", code: "not_forwarded")
 }

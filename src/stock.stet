@@ -18,10 +18,11 @@ pub fn change<T: Owned>(edit tx: Tx, make: fn(edit Tx, Turn) -> T fails error.Er
   outcome
 }
 
-// How many of one part a paid order is still waiting for.
+// How many of one part a paid order is still waiting for, or is owed as replacements.
 pub data Need is Row {
   order_id: Int,
   part_id: Int,
+  is_replacement: Bool,
   quantity: Size,
   paid_position: Int,
   accepts_blemishes: Bool,
@@ -30,18 +31,23 @@ pub data Need is Row {
 
 pub fn needs() -> sql.Rows<Need> {
   """
-    select order_id, part_id, quantity, paid_position, accepts_blemishes, accepts_splits
+    select order_id, part_id, is_replacement, quantity, paid_position, accepts_blemishes,
+      accepts_splits
     from (
-      select order_id, part_id, sum(quantity)::bigint as quantity
+      select order_id, part_id, is_replacement, sum(quantity)::bigint as quantity
       from (
-        select order_id, part_id, quantity from {access.every_order_line()}
+        select order_id, part_id, false as is_replacement, quantity from {access.every_order_line()}
         union all
-        select order_id, part_id, -(good + blemished) from {access.every_parcel_line()}
+        select order_id, part_id, true, quantity from {access.every_report()}
+        where status = 'approved'
+        union all
+        select parcel_line.order_id, part_id, is_replacement, -(good + blemished)
+        from {access.every_parcel_line()} join {access.every_parcel()} on parcel.id = parcel_id
       ) entry
-      group by order_id, part_id
+      group by order_id, part_id, is_replacement
     ) balance
     join {access.every_order()} on orders.id = order_id
-    where quantity > 0 and paid_position is not null and canceled_at is null
+    where quantity > 0 and paid_position is not null and (canceled_at is null or is_replacement)
     """
 }
 
@@ -66,6 +72,12 @@ pub fn supplies(edit tx: Tx) -> List<Supply> {
         sum(quantity) filter (where not accepts_blemishes) as good
       from {needs()} need
       group by part_id
+    ), reported as materialized (
+      select part_id,
+        sum(quantity) filter (where status = 'open') as open,
+        sum(quantity) filter (where status = 'approved') as approved
+      from {access.every_report()}
+      group by part_id
     )
     select part.id as part_id, part.ordered,
       coalesce(received.uninspected, 0)::bigint as uninspected,
@@ -78,12 +90,13 @@ pub fn supplies(edit tx: Tx) -> List<Supply> {
       coalesce(wanted.good, 0)::bigint as waiting_for_good,
       coalesce(wanted.orders, 0) as waiting_orders,
       coalesce(given.on_the_way, 0)::bigint as on_the_way,
-      0::bigint as reports_open,
-      0::bigint as reports_approved
+      coalesce(reported.open, 0)::bigint as reports_open,
+      coalesce(reported.approved, 0)::bigint as reports_approved
     from {access.parts()}
     left join received on received.part_id = part.id
     left join given on given.part_id = part.id
     left join wanted on wanted.part_id = part.id
+    left join reported on reported.part_id = part.id
     order by part.id
     """)
 }
@@ -92,30 +105,34 @@ fn allocate(edit tx: Tx, turn: Turn) {
   parts = supplies(edit tx)
   if not parts.any(part => part.waiting > 0 and part.good + part.blemished > 0) { return }
 
-  waiting = tx.all<Need>("select * from {needs()} need order by paid_position")
+  waiting = tx.all<Need>("select * from {needs()} need order by is_replacement desc, paid_position")
   (order_ids, queue) = queue_of(waiting, parts)
   for at, share in allocation.allocate(parts.map(part => part.pile()), queue) {
     contents = contents_of(share, parts)
-    if not contents.is_empty() { add_parcel(edit tx, turn, order_ids[at], contents) }
+    if not contents.is_empty() {
+      add_parcel(edit tx, turn, order_ids[at], queue[at].is_replacement, contents)
+    }
   }
 }
 
-// Returns a request for each order, and beside those the orders' ids.
+// Returns a request for each order, or each order's replacements, and beside those the orders' ids.
 fn queue_of(waiting: [Need], parts: [Supply]) -> (List<Int>, List<Request>) {
   var positions = Map<Int, Size>()
   for at, part in parts { positions[part.part_id] = at }
 
   var order_ids = List<Int>(), queue = List<Request>()
-  for lines in waiting.chunks_by(need => need.order_id) {
+  for lines in waiting.chunks_by(need => (need.order_id, need.is_replacement)) {
     var wants = List<Size>.filled(parts.size, 0)
     for need in lines { wants[positions[need.part_id]] = need.quantity }
 
-    first = lines[0]
-    order_ids.push(first.order_id)
+    // Replacements don't wait for each other, or later orders could take the parts meanwhile.
+    Need { order_id, is_replacement, accepts_blemishes, accepts_splits, .. } = lines[0]
+    order_ids.push(order_id)
     queue.push(Request {
       wants,
-      accepts_blemishes: first.accepts_blemishes,
-      accepts_splits: first.accepts_splits,
+      is_replacement,
+      accepts_blemishes,
+      accepts_splits: accepts_splits or is_replacement,
     })
   }
 
@@ -140,9 +157,11 @@ fn contents_of(share: Share, parts: [Supply]) -> List<Content> {
   contents
 }
 
-fn add_parcel(edit tx: Tx, turn: Turn, order_id: Int, contents: [Content]) {
+fn add_parcel(edit tx: Tx, turn: Turn, order_id: Int, is_replacement: Bool, contents: [Content]) {
   parcel_id = row.required(
-    tx.execute_one<Int>("insert into {turn.parcels()} (order_id) values ({order_id}) returning id")
+    tx.execute_one<Int>(
+      "insert into {turn.parcels()} (order_id, is_replacement) values ({order_id}, {is_replacement}) returning id"
+    )
   )
   _ = tx.insert_all(
     turn.parcel_lines(),
@@ -158,8 +177,9 @@ fn unsent(turn: Turn, order_id: Int) -> sql.Writable<access.Parcels, sql.Everyon
   turn.parcels().where("order_id = {order_id} and status = 'allocated'")
 }
 
+// Replacements stay, since they're owed for parts that have already gone.
 pub fn take_back(edit tx: Tx, turn: Turn, order_id: Int) {
-  tx.execute("delete from {unsent(turn, order_id)}")
+  tx.execute("delete from {unsent(turn, order_id)} where not is_replacement")
 }
 
 pub fn take_back_blemished(edit tx: Tx, turn: Turn, order_id: Int) {
@@ -172,10 +192,12 @@ pub fn take_back_blemished(edit tx: Tx, turn: Turn, order_id: Int) {
 
 // Leaves the order with one unsent parcel that completes it, or else with none.
 pub fn keep_together(edit tx: Tx, turn: Turn, order_id: Int) {
-  missing = tx.one<Int>("select part_id from {needs()} need where order_id = {order_id} limit 1")
+  missing = tx.one<Int>(
+    "select part_id from {needs()} need where order_id = {order_id} and not is_replacement limit 1"
+  )
   if missing is not none { return take_back(edit tx, turn, order_id) }
 
-  ids = tx.all<Int>("select id from {unsent(turn, order_id)}")
+  ids = tx.all<Int>("select id from {unsent(turn, order_id)} where not is_replacement")
   if ids.size <= 1 { return }
 
   contents = tx.all<Content>("""
@@ -184,5 +206,5 @@ pub fn keep_together(edit tx: Tx, turn: Turn, order_id: Int) {
     """)
 
   take_back(edit tx, turn, order_id)
-  add_parcel(edit tx, turn, order_id, contents)
+  add_parcel(edit tx, turn, order_id, is_replacement: false, contents: contents)
 }

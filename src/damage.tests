@@ -1,0 +1,70 @@
+import keys
+import server/scenarios
+import ./harness {
+  add_member, add_volunteer, buy, case, conflict, rule_on, deliver, forward, given, organizer,
+  parcel_of, plate, report, with_server,
+}
+
+with scenarios
+with Keys, keys.KeyChecks = harness.fake_keys()
+
+test "a replacement comes from the reserve, which waiting orders can't touch" {
+  with_server(() => {
+    (ann, ivy) = (add_member("ann"), add_member("ivy", "inspector"))
+    orders = List.filled_by(4, _ => buy(ann, [(case, 1)]))
+    _ = deliver(case, 4, damaged: 1)
+    parcel = parcel_of(orders[2])
+    _ = forward(organizer(), parcel)
+
+    id = report(ann, parcel, case, 1).int_at("id")
+    expect ivy.get("/damage-reports?status=open").int_at("items.0.id") == id
+    expect given(orders[2]) == "case 1+0"
+
+    expect rule_on(ivy, id, true).status() == 204
+    expect given(orders[2]) == "case 1+0 | case 1+0" and given(orders[3]) == ""
+    expect ann.get("/parcels/{parcel_of(orders[2])}").json_at("is_replacement") == "true"
+    expect conflict(rule_on(ivy, id, false)) == "already_decided"
+  })
+}
+
+test "a replacement that has to wait goes first, and isn't blemished unless that was agreed" {
+  with_server(() => {
+    ann = add_member("ann")
+    (early, late) = (buy(ann, [(case, 1), (plate, 1)]), buy(ann, [(case, 1)]))
+    _ = deliver(case, 1)
+    _ = forward(organizer(), parcel_of(late))
+    _ = rule_on(organizer(), report(ann, parcel_of(late), case, 1).int_at("id"), true)
+
+    _ = deliver(plate, 1)
+    _ = deliver(case, 0, blemished: 1)
+    expect ann.get("/orders/{late}").int_at("lines.0.replacements_waiting") == 1
+    _ = deliver(case, 1)
+    expect given(late) == "case 1+0 | case 1+0" and given(early) == ""
+
+    // It's still owed for a part that was sent, whatever becomes of the order.
+    expect ann.patch("/orders/{late}", `{"accepts_splits":false}`).status() == 204
+    expect organizer().post("/orders/{late}/cancellation", "").status() == 204
+    expect given(late) == "case 1+0 | case 1+0"
+  })
+}
+
+test "a member reports only what they were sent, and each part once" {
+  with_server(() => {
+    ann = add_member("ann")
+    _ = deliver(case, 9)
+    order = buy(ann, [(case, 2)])
+    parcel = parcel_of(order)
+    expect conflict(report(ann, parcel, case, 1)) == "not_forwarded"
+
+    _ = forward(organizer(), parcel)
+    expect report(add_volunteer("vi"), parcel, case, 1).status() == 403
+    expect report(ann, parcel, plate, 1).status() == 400
+    id = report(ann, parcel, case, 2).int_at("id")
+    expect conflict(report(ann, parcel, case, 1)) == "more_than_sent"
+    expect add_member("bo").get("/damage-reports").int_at("items.size") == 0
+
+    expect rule_on(ann, id, true).status() == 403
+    expect rule_on(organizer(), id, false).status() == 204
+    expect given(order) == "case 2+0" and report(ann, parcel, case, 1).status() == 201
+  })
+}
