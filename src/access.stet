@@ -200,6 +200,14 @@ pub fn reports_seen_by(user: User) -> sql.Rows<Reports> {
 
 pub fn Turn.reports(self) -> sql.Writable<Reports, sql.Everyone> { Reports.rows() }
 
+// ## Extras
+
+pub type Releases {}
+Releases is tables.Shared { name = "extras_release" }
+
+pub fn releases() -> sql.Rows<Releases> { Releases.rows().read_only() }
+pub fn Turn.releases(self) -> sql.Writable<Releases, sql.Everyone> { Releases.rows() }
+
 // ## Counting
 // Everyone's rows, with no caller. package.stet lets only stock.stet call these.
 

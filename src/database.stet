@@ -148,5 +148,17 @@ pub Migrations is db.Schema {
         create index on damage_report (parcel_id, part_id)
         """,
     ),
+    db.step(
+      "create_extras_release",
+      """
+        create table extras_release (
+          id bigserial primary key,
+          part_id bigint not null references part,
+          good bigint not null check (good >= 0),
+          blemished bigint not null check (blemished >= 0),
+          released_at timestamptz not null default now());
+        create index on extras_release (part_id)
+        """,
+    ),
   ]
 }

@@ -178,3 +178,10 @@ pub fn rule_on(inspector: TestClient, report_id: Int, is_approved: Bool) -> Repl
     json.object().put("is_approved", is_approved).finish(),
   )
 }
+
+pub fn release(client: TestClient, part_id: Int, good: Int, blemished: Int = 0) -> Reply {
+  client.post(
+    "/extras",
+    json.object().put("part_id", part_id).put("good", good).put("blemished", blemished).finish(),
+  )
+}

@@ -12,6 +12,7 @@ import ./access { Role }
 import ./accounts
 import ./catalog
 import ./database
+import ./overview
 import ./damage
 import ./order_changes
 import ./parcels
@@ -26,6 +27,7 @@ fn add_routes(edit router: http.Router<Text>) {
   parcels.add_routes(edit router)
   order_changes.add_routes(edit router)
   damage.add_routes(edit router)
+  overview.add_routes(edit router)
   router.health("/healthz", () => true)
 }
 

@@ -72,6 +72,10 @@ pub fn supplies(edit tx: Tx) -> List<Supply> {
         sum(quantity) filter (where not accepts_blemishes) as good
       from {needs()} need
       group by part_id
+    ), released as materialized (
+      select part_id, sum(good) as good, sum(blemished) as blemished
+      from {access.releases()}
+      group by part_id
     ), reported as materialized (
       select part_id,
         sum(quantity) filter (where status = 'open') as open,
@@ -79,13 +83,15 @@ pub fn supplies(edit tx: Tx) -> List<Supply> {
       from {access.every_report()}
       group by part_id
     )
-    select part.id as part_id, part.ordered,
+    select part.id as part_id, part.name, part.ordered,
       coalesce(received.uninspected, 0)::bigint as uninspected,
       coalesce(received.good, 0)::bigint as graded_good,
       coalesce(received.blemished, 0)::bigint as graded_blemished,
       coalesce(received.damaged, 0)::bigint as graded_damaged,
-      (coalesce(received.good, 0) - coalesce(given.good, 0))::bigint as good,
-      (coalesce(received.blemished, 0) - coalesce(given.blemished, 0))::bigint as blemished,
+      (coalesce(received.good, 0) - coalesce(given.good, 0)
+        - coalesce(released.good, 0))::bigint as good,
+      (coalesce(received.blemished, 0) - coalesce(given.blemished, 0)
+        - coalesce(released.blemished, 0))::bigint as blemished,
       coalesce(wanted.quantity, 0)::bigint as waiting,
       coalesce(wanted.good, 0)::bigint as waiting_for_good,
       coalesce(wanted.orders, 0) as waiting_orders,
@@ -96,6 +102,7 @@ pub fn supplies(edit tx: Tx) -> List<Supply> {
     left join received on received.part_id = part.id
     left join given on given.part_id = part.id
     left join wanted on wanted.part_id = part.id
+    left join released on released.part_id = part.id
     left join reported on reported.part_id = part.id
     order by part.id
     """)

@@ -5,6 +5,7 @@ import ./allocation { Pile, Units }
 // All that's known of one part.
 pub data Supply is Row {
   part_id: Int,
+  name: Text,
   ordered: Size,
 
   // From the factory. A shipment is `uninspected` until all of it is graded.

@@ -1,5 +1,6 @@
 const nothing_yet = Supply {
   part_id: 1,
+  name: "case",
   ordered: 100,
   uninspected: 0,
   graded_good: 0,

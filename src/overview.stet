@@ -1,0 +1,105 @@
+// The organizer sees what the factory owes, and releases extras for sale once that's safe.
+import error
+import json { Json }
+import sql { Row }
+import server/db { Page, Tx }
+import server/http { Created }
+import server/row
+import server/verbs { Verbs }
+import ./access { Organizer }
+import ./allocation { Units }
+import ./api { Added, Count, Paging }
+import ./stock
+import ./supply { ExtrasBlock }
+
+pub fn add_routes(edit router: http.Router<Text>) {
+  router.query("GET /overview", show_overview)
+  router.read("GET /extras", list_releases)
+  router.change("POST /extras", release_extras)
+}
+
+data Graded is Json { good: Int, blemished: Int, damaged: Int }
+
+data PartView is Json {
+  part_id: Int,
+  name: Text,
+  ordered: Int,
+  uninspected: Int,
+  graded: Graded,
+  factory_owes: Int,
+  in_stock: Units,
+  on_the_way: Int,
+  waiting: Int,
+  reserve: Int,
+  shortfall: Int,
+  extras: Units,
+}
+
+data Overview { extras_blocked_by: ExtrasBlock?, parts: List<PartView> }
+Overview is Json { writes_null = true }
+
+fn show_overview(_: Organizer, edit tx: Tx) -> Overview {
+  supplies = stock.supplies(edit tx)
+  parts = List.filled_by(supplies.size, at => {
+    part = supplies[at]
+    PartView {
+      part_id: part.part_id,
+      name: part.name,
+      ordered: part.ordered,
+      uninspected: part.uninspected,
+      graded: Graded {
+        good: part.graded_good,
+        blemished: part.graded_blemished,
+        damaged: part.graded_damaged,
+      },
+      factory_owes: part.factory_owes(),
+      in_stock: Units { good: part.good, blemished: part.blemished },
+      on_the_way: part.on_the_way,
+      waiting: part.waiting,
+      reserve: part.reserve(),
+      shortfall: part.shortfall(),
+      extras: supply.extras(supplies, at),
+    }
+  })
+
+  Overview { extras_blocked_by: supply.extras_block(supplies), parts }
+}
+
+data Release is Json, Row { id: Int, part_id: Int, good: Int, blemished: Int, released_at: Moment }
+
+fn list_releases(_: Organizer, paging: Paging) -> Page<Release> {
+  db.page<Release>(access.releases(), "id", paging.page())
+}
+
+data NewRelease is Json { part_id: Int, good: Count = 0, blemished: Count = 0 }
+
+// The parts leave the stock for good.
+fn release_extras(_: Organizer, edit outer: Tx, new: NewRelease) -> Created<Added> {
+  error.check(new.good + new.blemished > 0, "Release at least one part.")
+  stock.change(edit outer, (tx, turn) => {
+    supplies = stock.supplies(edit tx)
+    at = error.check_field(
+      "part_id",
+      supplies.find_where(part => part.part_id == new.part_id),
+      "isn't a part",
+    )
+    if supply.extras_block(supplies) is some(block) { fail refusal_for(block) }
+
+    extras = supply.extras(supplies, at)
+    if new.good > extras.good or new.blemished > extras.blemished {
+      fail error.conflict("There aren't that many extras.", code: "not_enough_extras")
+    }
+
+    Created(row.required(tx.execute_one<Added>("""
+      insert into {turn.releases()} (part_id, good, blemished)
+      values ({new.part_id}, {new.good}, {new.blemished}) returning id
+      """)))
+  })
+}
+
+fn refusal_for(block: ExtrasBlock) -> error.Error {
+  match block {
+    :orders_waiting => error.conflict("Paid orders are still waiting.", code: "orders_waiting")
+    :reserve_short => error.conflict("The reserve isn't covered.", code: "reserve_short")
+  }
+}
