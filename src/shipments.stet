@@ -111,6 +111,17 @@ fn grade_lot(inspector: Inspector, edit outer: Tx, id: Int, part_id: Int, grades
       )
     }
 
+    // A correction may remove parts that have been allocated.
+    if error.found(tx.find<Shipment>(access.shipments(), id)).is_inspected {
+      stock.free_up(
+        edit tx,
+        turn,
+        part_id,
+        good: lot.good - grades.good,
+        blemished: lot.blemished - grades.blemished,
+      )
+    }
+
     tx.must_change("""
       update {turn.lots()}
       set inspector_id = {access.id_of(inspector.caller)}, good = {grades.good}, blemished = {grades.blemished},

@@ -1,7 +1,8 @@
 import keys
 import server/scenarios
 import ./harness {
-  add_member, add_volunteer, case, conflict, grade, organizer, plate, receive, with_server,
+  add_member, add_volunteer, buy, deliver, forward, given, parcel_of, case, conflict, grade,
+  organizer, plate, receive, with_server,
 }
 
 with scenarios
@@ -45,5 +46,32 @@ test "a shipment is recorded once, and a mistaken one can be removed" {
     expect conflict(receive(organizer(), "one", [(case, 1)])) == "already_recorded"
     expect organizer().delete("/shipments/{id}").status() == 204
     expect receive(organizer(), "one", [(case, 1)]).status() == 201
+  })
+}
+
+test "a corrected grade takes parts back from the latest payers" {
+  with_server(() => {
+    ann = add_member("ann")
+    orders = [false, false, false, true].map(blemishes => buy(ann, [(case, 1)], blemishes))
+    id = deliver(case, 3)
+    first = parcel_of(orders[0])
+
+    expect grade(organizer(), id, case, 1, 2).status() == 204
+    expect orders.map(order => given(order)) == ["case 1+0", "", "", "case 0+1"]
+    expect parcel_of(orders[0]) == first
+
+    expect grade(organizer(), id, case, 3).status() == 204
+    expect orders.map(order => given(order)) == ["case 1+0", "case 1+0", "case 1+0", ""]
+  })
+}
+
+test "a correction can't take back what has gone" {
+  with_server(() => {
+    ann = add_member("ann")
+    orders = List.filled_by(2, _ => buy(ann, [(case, 1)]))
+    id = deliver(case, 2)
+    _ = forward(organizer(), parcel_of(orders[1]))
+    expect conflict(grade(organizer(), id, case, 0, 2)) == "parts_gone"
+    expect orders.map(order => given(order)) == ["case 1+0", "case 1+0"]
   })
 }

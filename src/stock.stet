@@ -215,3 +215,36 @@ pub fn keep_together(edit tx: Tx, turn: Turn, order_id: Int) {
   take_back(edit tx, turn, order_id)
   add_parcel(edit tx, turn, order_id, is_replacement: false, contents: contents)
 }
+
+data Holding is Row { parcel_id: Int, good: Int, blemished: Int }
+
+// Takes parcels back, from the end of the queue, until the stock has at least this many of a part.
+// Fails with 409 if too many have gone.
+pub fn free_up(edit tx: Tx, turn: Turn, part_id: Int, good: Int, blemished: Int) {
+  parts = supplies(edit tx)
+  part = parts.first_where(each => each.part_id == part_id) else panic("a lot refers to a part")
+  holdings = tx.all<Holding>("""
+    select parcel_id, good, blemished
+    from {access.every_parcel_line()}
+    join {access.every_parcel()} on parcel.id = parcel_id
+    join {access.every_order()} on orders.id = parcel.order_id
+    where part_id = {part_id} and status = 'allocated'
+    order by is_replacement, paid_position desc, parcel_id desc
+    """)
+
+  var good_short = good - part.good, blemished_short = blemished - part.blemished
+  var taken = List<Int>()
+  for held in holdings {
+    if (good_short > 0 and held.good > 0) or (blemished_short > 0 and held.blemished > 0) {
+      taken.push(held.parcel_id)
+      good_short -= held.good
+      blemished_short -= held.blemished
+    }
+  }
+
+  if good_short > 0 or blemished_short > 0 {
+    fail error.conflict("Those parts have been forwarded or released.", code: "parts_gone")
+  }
+
+  tx.execute("delete from {turn.parcels()} where id = any({taken})")
+}
