@@ -1,5 +1,6 @@
 // The tables.
 import server/db
+import server/db_rules
 import server/idempotency_sql
 
 pub type Migrations {}
@@ -160,5 +161,42 @@ pub Migrations is db.Schema {
         create index on extras_release (part_id)
         """,
     ),
+    // No route should be able to break these. They're a second guard, for a slip in the statements
+    // that feed allocation.stet or save its answer.
+    db_rules.always(
+      "blemishes_are_agreed",
+      "orders",
+      """
+        accepts_blemishes or not exists (
+          select 1 from parcel_line line join parcel on parcel.id = line.parcel_id
+          where line.order_id = orders.id and line.blemished > 0 and parcel.status = 'allocated')
+        """,
+    ),
+    db_rules.always(
+      "parts_are_given_once",
+      "part",
+      """
+        (select coalesce(sum(good), 0) from parcel_line where part_id = part.id)
+          + (select coalesce(sum(good), 0) from extras_release where part_id = part.id)
+          <= (select coalesce(sum(good), 0) from lot where part_id = part.id)
+        and (select coalesce(sum(blemished), 0) from parcel_line where part_id = part.id)
+          + (select coalesce(sum(blemished), 0) from extras_release where part_id = part.id)
+          <= (select coalesce(sum(blemished), 0) from lot where part_id = part.id)
+        """,
+    ),
+    db_rules.always(
+      "no_more_than_paid_for",
+      "order_line",
+      """
+        (select coalesce(sum(line.good + line.blemished), 0) from parcel_line line
+          where line.order_id = order_line.order_id and line.part_id = order_line.part_id)
+        <= (select count(*) from orders
+            where orders.id = order_line.order_id and paid_position is not null) * quantity
+          + (select coalesce(sum(report.quantity), 0) from damage_report report
+            where report.order_id = order_line.order_id and report.part_id = order_line.part_id
+              and report.status = 'approved')
+        """,
+    ),
+    db_rules.on_delete("forwarded_parcels_stay", "parcel", "old.status = 'allocated'"),
   ]
 }
