@@ -1,0 +1,56 @@
+import keys
+import server/access_test { Customer }
+import server/request_search
+import server/scenarios
+import ./harness { add_member, add_volunteer, case, organizer, with_server }
+
+with scenarios
+with Keys, keys.KeyChecks = harness.fake_keys()
+
+// The member has an unpaid order, a parcel that's waiting, and a forwarded one with a report.
+fn set_up_member(name: Str) -> Customer {
+  member = add_member(name)
+  body = harness.order_body([(case, 20)], blemishes: true).replace("Key Street", name)
+  orders = List.filled_by(3, _ => member.post("/orders", body).int_at("id"))
+  _ = harness.deliver(case, 80)
+  for order in orders[..2] { harness.pay(order) }
+
+  parcel = harness.parcel_of(orders[0])
+  _ = harness.forward(organizer(), parcel)
+  _ = member.post(
+    "/parcels/{parcel}/damage-reports",
+    `{"part_id":1,"quantity":1,"description":"NAME"}`.replace("NAME", name),
+  )
+  _ = harness.release(organizer(), case, 1)
+  _ = add_volunteer("a volunteer", harness.asia)
+  _ = member.get("/orders?after={member.get("/orders?limit=1").text_at("next")}")
+  _ = member.get("/parcels?after={member.get("/parcels?limit=1").text_at("next")}")
+  Customer {
+    people: [member],
+    staff: [organizer()],
+    staff_only: [
+      "/accounts/*", "/shipments/*", "/overview", "/extras", "POST PUT /parts/*", "POST /regions",
+      "/orders/:id/payment", "/parcels/:id/forwarding", "/damage-reports/:id/decision",
+    ],
+  }
+}
+
+// This finds each route by itself, including any that's added later.
+test "each route keeps members apart" {
+  set_time_limit(5m)
+  access_test.run(with_server, set_up_member, [:shared("GET /parts"), :shared("GET /regions")])
+}
+
+fn set_up_everyone(name: Str) -> Customer {
+  Customer {
+    people: [organizer(), set_up_member(name).people[0], add_volunteer("{name}'s volunteer")],
+  }
+}
+
+// A search takes many seconds, so the full range of seeds would take most of an hour.
+type FewSeeds = u8 where it < 4
+
+test "no request gets a 500" (seed: FewSeeds) {
+  set_time_limit(5m)
+  request_search.run(with_server, seed, set_up_everyone, requests: 250)
+}
