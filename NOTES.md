@@ -27,3 +27,28 @@ SPEC.md is a brief, so each of these was decided without it.
 5. My order comes in one parcel, unless I agreed to a split.
 6. Parts held back as replacements don't go to ordinary orders, except as question 2 says.
 7. Only I, my region's volunteers and the organizer see my order and my address.
+
+## Other rules
+- A shipment's parts join the stock together, when its last lot is graded.
+- Parts are allocated as soon as any change allows it. An allocated parcel isn't taken back for an
+  earlier order, or because the reserve has grown.
+- Approved replacements go ahead of all waiting orders, in payment sequence among themselves. They
+  follow the member's choice about blemishes, and go as parts turn up, whatever was said about splits.
+- An open damage report adds its whole quantity to the reserve until it's decided.
+- A member may report damage at any time after a parcel is forwarded, even once it has arrived, for no
+  more parts than it held.
+- A parcel counts as on the way until someone records its arrival.
+- A member who stops accepting blemishes loses each unsent parcel that has one, and keeps their place.
+- A member who stops accepting splits has their unsent parcels made into one if those complete the
+  order, and otherwise loses them and keeps their place.
+- Canceling an order puts its unsent parcels back in stock. Its replacements are still owed.
+- Grading a lot again corrects it. If the stock can't cover the correction, unsent parcels are taken
+  back from the latest payers first, and replacements last. If that isn't enough, it's refused.
+- A parcel that's taken back or repacked is deleted, so its id gets 404.
+- A shortage of any one part holds back the extras of all parts. Unpaid orders hold back nothing.
+- Released extras never return to stock, even if someone pays afterward.
+- The overview's `shortfall` is how many more good parts would cover all paid orders and their reserve.
+  If it's more than the factory owes and has waiting for inspection, the organizer has to order more.
+- An order's parts and region can't be changed, and nor can an account's role.
+- The limits are 200 parts, 20 orders for each account (counting canceled ones), and 1,000,000 for a
+  quantity.
