@@ -198,5 +198,31 @@ pub Migrations is db.Schema {
         """,
     ),
     db_rules.on_delete("forwarded_parcels_stay", "parcel", "old.status = 'allocated'"),
+    // This replaces parts_are_given_once, which also counted lots that weren't in stock yet.
+    db_rules.always(
+      "only_stock_is_given",
+      "part",
+      """
+        (select coalesce(sum(good), 0) from parcel_line where part_id = part.id)
+          + (select coalesce(sum(good), 0) from extras_release where part_id = part.id)
+          <= (select coalesce(sum(lot.good), 0)
+              from lot join shipment on shipment.id = lot.shipment_id
+              where lot.part_id = part.id and shipment.is_inspected)
+        and (select coalesce(sum(blemished), 0) from parcel_line where part_id = part.id)
+          + (select coalesce(sum(blemished), 0) from extras_release where part_id = part.id)
+          <= (select coalesce(sum(lot.blemished), 0)
+              from lot join shipment on shipment.id = lot.shipment_id
+              where lot.part_id = part.id and shipment.is_inspected)
+        """,
+    ),
+    db_rules.drop("parts_are_given_once"),
+    db_rules.always(
+      "inspected_when_graded",
+      "shipment",
+      """
+        is_inspected = not exists (
+          select 1 from lot where lot.shipment_id = shipment.id and lot.inspector_id is null)
+        """,
+    ),
   ]
 }

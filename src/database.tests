@@ -3,7 +3,9 @@ import sql
 import server/db { Db }
 import server/scenarios
 import server/test_db
-import ./harness { add_member, buy, case, deliver, forward, organizer, parcel_of, with_server }
+import ./harness {
+  add_member, buy, case, deliver, forward, grade, organizer, parcel_of, plate, receive, with_server,
+}
 
 with scenarios
 with Keys, keys.KeyChecks = harness.fake_keys()
@@ -26,14 +28,33 @@ test "the database itself refuses a write that breaks a rule" {
     expect refusal_of("update parcel_line set good = 0, blemished = 1 where parcel_id = 1")
       .contains("blemishes_are_agreed")
     expect refusal_of("insert into extras_release (part_id, good, blemished) values (1, 2, 0)")
-      .contains("parts_are_given_once")
+      .contains("only_stock_is_given")
     expect refusal_of("insert into extras_release (part_id, good, blemished) values (1, 0, 2)")
-      .contains("parts_are_given_once")
+      .contains("only_stock_is_given")
     expect refusal_of("update parcel_line set good = 2 where parcel_id = 1")
       .contains("no_more_than_paid_for")
     expect refusal_of("update orders set paid_position = null where id = 1")
       .contains("no_more_than_paid_for")
     expect refusal_of("delete from parcel where id = 2").contains("forwarded_parcels_stay")
     expect refusal_of("delete from parcel where id = 1") == "none"
+  })
+}
+
+test "the database gives out nothing from a shipment that's partly graded" {
+  with_server(() => {
+    order = buy(add_member("ann"), [(case, 1)])
+    shipment = receive(organizer(), "both", [(case, 1), (plate, 1)]).int_at("id")
+    good = each(0, 1)
+    expect grade(organizer(), shipment, case, good, blemished: 1 - good).status() == 204
+    expect refusal_of("update orders set accepts_blemishes = true") == "none"
+
+    expect refusal_of("""
+      with added as (insert into parcel (order_id) values ({order}) returning id)
+      insert into parcel_line select id, {order}, {case}, {good}, {1 - good} from added
+      """)
+      .contains("only_stock_is_given")
+    expect refusal_of("update shipment set is_inspected = true").contains("inspected_when_graded")
+    expect refusal_of("update lot set inspector_id = 1, good = 1 where part_id = {plate}")
+      .contains("inspected_when_graded")
   })
 }
