@@ -224,5 +224,19 @@ pub Migrations is db.Schema {
           select 1 from lot where lot.shipment_id = shipment.id and lot.inspector_id is null)
         """,
     ),
+    // This is blemishes_are_agreed without its join. A rule's plan may be made while the parcel
+    // tables are empty, and then the join read every parcel for each order. So look a parcel up.
+    db_rules.always(
+      "no_unagreed_blemishes",
+      "orders",
+      """
+        accepts_blemishes or not exists (
+          select 1 from parcel_line line
+          where line.order_id = orders.id and line.blemished > 0 and (
+            select status = 'allocated' from parcel
+            where parcel.order_id = orders.id and parcel.id = line.parcel_id))
+        """,
+    ),
+    db_rules.drop("blemishes_are_agreed"),
   ]
 }

@@ -26,7 +26,7 @@ test "the database itself refuses a write that breaks a rule" {
     _ = forward(organizer(), parcel_of(buy(ann, [(case, 1)])))
 
     expect refusal_of("update parcel_line set good = 0, blemished = 1 where parcel_id = 1")
-      .contains("blemishes_are_agreed")
+      .contains("no_unagreed_blemishes")
     expect refusal_of("insert into extras_release (part_id, good, blemished) values (1, 2, 0)")
       .contains("only_stock_is_given")
     expect refusal_of("insert into extras_release (part_id, good, blemished) values (1, 0, 2)")

@@ -1,0 +1,39 @@
+#!/usr/bin/env python3
+"""Has one grade give every part to every member, which has to fit in a request's time limit.
+
+The parcel tables are empty until then, which is when Postgres plans the rules' queries worst.
+"""
+import os
+import subprocess
+
+from servers import call, every, serve
+
+MEMBERS = 200
+PARTS = 200  # The most that the catalog holds.
+
+
+def psql(statements):
+    """Adds rows directly, where calling the routes would take minutes."""
+    subprocess.run(["psql", "-q", os.environ["DATABASE_URL"], "-c", statements], check=True)
+
+
+def run():
+    call("POST", "/regions", {"name": "Europe"})
+    psql(f"""
+        insert into part (name, ordered) select 'part ' || n, 1000 from generate_series(1, {PARTS}) n;
+        insert into orders
+          (member_id, region_id, address, accepts_blemishes, accepts_splits, paid_position)
+        select 1, 1, '1 Key Street', false, false, n from generate_series(1, {MEMBERS}) n;
+        insert into order_line select orders.id, part.id, 2 from orders, part
+        """)
+    lines = [{"part_id": part, "quantity": 1000} for part in range(1, PARTS + 1)]
+    shipment = call("POST", "/shipments", {"reference": "all", "lines": lines})["id"]
+    psql("update lot set inspector_id = 1, good = 900, damaged = 100 where part_id > 1; analyze")
+
+    call("PUT", f"/shipments/{shipment}/grades/1", {"good": 900, "damaged": 100})
+    assert [len(parcel["lines"]) for parcel in every("/parcels")] == [PARTS] * MEMBERS
+    assert call("GET", "/overview")["extras_blocked_by"] is None
+    call("POST", "/extras", {"part_id": 1, "good": 1})
+
+
+serve(run)
