@@ -238,5 +238,37 @@ pub Migrations is db.Schema {
         """,
     ),
     db_rules.drop("blemishes_are_agreed"),
+    // Unless splits are accepted, an unsent parcel is the order's only one, and completes it. Some
+    // may have gone while the member did accept them.
+    db_rules.always(
+      "splits_are_agreed",
+      "orders",
+      """
+        accepts_splits or case (
+          select count(*) from parcel
+          where parcel.order_id = orders.id and status = 'allocated' and not is_replacement)
+        when 0 then true
+        when 1 then (select sum(quantity) from order_line where order_line.order_id = orders.id) = (
+          select sum(line.good + line.blemished) from parcel_line line
+          where line.order_id = orders.id and not (
+            select is_replacement from parcel
+            where parcel.order_id = orders.id and parcel.id = line.parcel_id))
+        else false end
+        """,
+    ),
+    // The rules about consent only look at unsent parcels, so no part may go straight into another.
+    db_rules.on_insert(
+      "sent_parcels_get_no_lines",
+      "parcel_line",
+      "not exists (select 1 from parcel where id = new.parcel_id and status <> 'allocated')",
+    ),
+    db_rules.on_update(
+      "sent_lines_are_final",
+      "parcel_line",
+      """
+        not exists (
+          select 1 from parcel where id in (old.parcel_id, new.parcel_id) and status <> 'allocated')
+        """,
+    ),
   ]
 }

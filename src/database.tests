@@ -18,6 +18,14 @@ fn refusal_of(statement: sql.Statement) -> Text {
   "none"
 }
 
+// A statement that gives an order one more parcel, with one line.
+fn new_parcel(order: Int, part: Int, good: Int, blemished: Int = 0) -> sql.Statement {
+  """
+    with added as (insert into parcel (order_id) values ({order}) returning id)
+    insert into parcel_line select id, {order}, {part}, {good}, {blemished} from added
+    """
+}
+
 test "the database itself refuses a write that breaks a rule" {
   with_server(() => {
     ann = add_member("ann")
@@ -48,13 +56,43 @@ test "the database gives out nothing from a shipment that's partly graded" {
     expect grade(organizer(), shipment, case, good, blemished: 1 - good).status() == 204
     expect refusal_of("update orders set accepts_blemishes = true") == "none"
 
-    expect refusal_of("""
-      with added as (insert into parcel (order_id) values ({order}) returning id)
-      insert into parcel_line select id, {order}, {case}, {good}, {1 - good} from added
-      """)
-      .contains("only_stock_is_given")
+    expect refusal_of(new_parcel(order, case, good, 1 - good)).contains("only_stock_is_given")
     expect refusal_of("update shipment set is_inspected = true").contains("inspected_when_graded")
     expect refusal_of("update lot set inspector_id = 1, good = 1 where part_id = {plate}")
       .contains("inspected_when_graded")
+  })
+}
+
+test "the database refuses a split that wasn't agreed" {
+  with_server(() => {
+    ann = add_member("ann")
+    _ = deliver(case, 2)
+    whole = buy(ann, [(case, 1), (plate, 1)])
+    expect refusal_of(new_parcel(whole, case, 1)).contains("splits_are_agreed")
+    _ = organizer().post("/orders/{whole}/cancellation", "")
+
+    // The member agreed, and takes that back with part of the order packed, or with all of it.
+    split = buy(ann, [(case, 1), (plate, 1)], splits: true)
+    first = parcel_of(split)
+    expect refusal_of("update orders set accepts_splits = false").contains("splits_are_agreed")
+    _ = deliver(plate, 1)
+    expect refusal_of("update orders set accepts_splits = false").contains("splits_are_agreed")
+
+    _ = forward(organizer(), first)
+    expect refusal_of("update orders set accepts_splits = false") == "none"
+  })
+}
+
+test "the database lets no part slip into a parcel that has gone" {
+  with_server(() => {
+    _ = deliver(case, 1, blemished: 1)
+    _ = deliver(plate, 0, blemished: 1)
+    order = buy(add_member("ann"), [(case, 1), (plate, 1)], splits: true)
+    _ = forward(organizer(), parcel_of(order))
+
+    expect refusal_of("insert into parcel_line values ({parcel_of(order)}, {order}, {plate}, 0, 1)")
+      .contains("sent_parcels_get_no_lines")
+    expect refusal_of("update parcel_line set good = 0, blemished = 1")
+      .contains("sent_lines_are_final")
   })
 }
