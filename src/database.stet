@@ -270,5 +270,54 @@ pub Migrations is db.Schema {
           select 1 from parcel where id in (old.parcel_id, new.parcel_id) and status <> 'allocated')
         """,
     ),
+    // These two are about the moment of a release, since someone may pay afterward.
+    db_rules.on_insert(
+      "extras_wait_for_orders",
+      "extras_release",
+      """
+        not exists (
+          select 1 from (
+            select order_id, part_id, false as is_replacement, quantity from order_line
+            where (
+              select paid_position is not null and canceled_at is null from orders
+              where orders.id = order_line.order_id)
+            union all
+            select order_id, part_id, true, quantity from damage_report where status = 'approved'
+            union all
+            select order_id, part_id,
+              (select is_replacement from parcel where parcel.id = parcel_line.parcel_id),
+              -(good + blemished)
+            from parcel_line
+          ) owed
+          group by owed.order_id, owed.part_id, owed.is_replacement having sum(owed.quantity) > 0)
+        """,
+    ),
+    db_rules.on_insert(
+      "extras_leave_the_reserve",
+      "extras_release",
+      """
+        not exists (
+          select 1 from (
+            select part_id, good as spare, good + blemished + damaged as graded, damaged,
+              0 as at_risk
+            from lot where (select is_inspected from shipment where shipment.id = lot.shipment_id)
+            union all
+            select part_id, -good, 0, 0, (good + blemished) * (
+              select count(*) from parcel
+              where parcel.id = parcel_line.parcel_id and status <> 'arrived')
+            from parcel_line
+            union all
+            select part_id, -good, 0, 0, 0 from extras_release
+            union all
+            select part_id, -quantity, 0, 0, 0 from damage_report where status = 'open'
+            union all
+            select part_id, 0, 0, quantity, 0 from damage_report where status = 'approved'
+          ) entry
+          group by entry.part_id
+          having sum(entry.spare) * sum(entry.graded) < sum(entry.damaged) * sum(entry.at_risk))
+        """,
+    ),
+    db_rules.on_update("releases_are_final", "extras_release", "false"),
+    db_rules.on_delete("releases_stay", "extras_release", "false"),
   ]
 }

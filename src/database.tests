@@ -4,7 +4,8 @@ import server/db { Db }
 import server/scenarios
 import server/test_db
 import ./harness {
-  add_member, buy, case, deliver, forward, grade, organizer, parcel_of, plate, receive, with_server,
+  add_member, buy, case, confirm, deliver, forward, grade, organizer, parcel_of, place, plate,
+  receive, report, rule_on, with_server,
 }
 
 with scenarios
@@ -24,6 +25,10 @@ fn new_parcel(order: Int, part: Int, good: Int, blemished: Int = 0) -> sql.State
     with added as (insert into parcel (order_id) values ({order}) returning id)
     insert into parcel_line select id, {order}, {part}, {good}, {blemished} from added
     """
+}
+
+fn new_release(part: Int, good: Int, blemished: Int = 0) -> sql.Statement {
+  "insert into extras_release (part_id, good, blemished) values ({part}, {good}, {blemished})"
 }
 
 test "the database itself refuses a write that breaks a rule" {
@@ -94,5 +99,61 @@ test "the database lets no part slip into a parcel that has gone" {
       .contains("sent_parcels_get_no_lines")
     expect refusal_of("update parcel_line set good = 0, blemished = 1")
       .contains("sent_lines_are_final")
+  })
+}
+
+test "the database refuses extras while any paid order or replacement is waiting" {
+  with_server(() => {
+    ann = add_member("ann")
+    _ = deliver(case, 9)
+    _ = place(ann, [(plate, 1)])
+    _ = organizer().post("/orders/{buy(ann, [(plate, 1)])}/cancellation", "")
+    expect refusal_of(new_release(case, 1)) == "none"
+
+    order = buy(ann, [(plate, 2)], splits: true)
+    _ = deliver(plate, 1)
+    expect refusal_of(new_release(case, 1)).contains("extras_wait_for_orders")
+    _ = deliver(plate, 1)
+    expect refusal_of(new_release(case, 1)) == "none"
+
+    _ = forward(organizer(), parcel_of(order))
+    _ = rule_on(organizer(), report(ann, parcel_of(order), plate, 1).int_at("id"), true)
+    expect refusal_of(new_release(case, 1)).contains("extras_wait_for_orders")
+
+    expect refusal_of("update extras_release set good = 0").contains("releases_are_final")
+    expect refusal_of("delete from extras_release").contains("releases_stay")
+  })
+}
+
+test "the database refuses extras that would leave any part's reserve short" {
+  with_server(() => {
+    ann = add_member("ann")
+    _ = deliver(plate, 1)
+    _ = deliver(case, 8, blemished: 1, damaged: 1)
+    _ = grade(
+      organizer(),
+      receive(organizer(), "bench", [(case, 5), (plate, 1)]).int_at("id"),
+      case,
+      5,
+    )
+
+    // Three cases are on the way, and a tenth of that rounds up to one.
+    parcel = parcel_of(buy(ann, [(case, 3)]))
+    _ = forward(organizer(), parcel)
+    expect refusal_of(new_release(case, 5)).contains("extras_leave_the_reserve")
+    expect refusal_of(new_release(case, 1, blemished: 1)) == "none"
+
+    // An open report holds back all three, which leaves exactly enough.
+    id = report(ann, parcel, case, 3).int_at("id")
+    expect refusal_of(new_release(case, 1)).contains("extras_leave_the_reserve")
+
+    // Once they're replaced, one case is left, and six on the way at four in ten need three.
+    _ = rule_on(organizer(), id, true)
+    expect refusal_of(new_release(plate, 1)).contains("extras_leave_the_reserve")
+    _ = confirm(ann, parcel)
+    expect refusal_of(new_release(plate, 1)).contains("extras_leave_the_reserve")
+    _ = forward(organizer(), parcel + 1)
+    _ = confirm(ann, parcel + 1)
+    expect refusal_of(new_release(case, 1)) == "none"
   })
 }
