@@ -18,6 +18,19 @@ import ./order_changes
 import ./parcels
 import ./shipments
 import ./orders
+import ./stock
+import ./supply
+
+// Whichever route releases extras, it has counted the stock in the same turn, and by that count the
+// release leaves every paid order and every reserve covered. One turn makes only one release.
+claim before overview.save_release(_, _, part_id, units) inside stock.change {
+  not overview.save_release called
+    and last stock.supplies(_) returned supplies
+    and supplies.find_where(each => each.part_id == part_id) is some(at)
+    and supply.is_safe_release(supplies, at, units)
+}
+
+claim never uses access.Turn.releases except [overview.save_release]
 
 fn add_routes(edit router: http.Router<Text>) {
   accounts.add_routes(edit router)

@@ -6,11 +6,11 @@ import server/db { Page, Tx }
 import server/http { Created }
 import server/row
 import server/verbs { Verbs }
-import ./access { Organizer }
+import ./access { Organizer, Turn }
 import ./allocation { Units }
 import ./api { Added, Count, Paging }
 import ./stock
-import ./supply { ExtrasBlock }
+import ./supply { ExtrasBlock, ReleaseRefusal }
 
 pub fn add_routes(edit router: http.Router<Text>) {
   router.query("GET /overview", show_overview)
@@ -83,23 +83,26 @@ fn release_extras(_: Organizer, edit outer: Tx, new: NewRelease) -> Created<Adde
       supplies.find_where(part => part.part_id == new.part_id),
       "isn't a part",
     )
-    if supply.extras_block(supplies) is some(block) { fail refusal_for(block) }
-
-    extras = supply.extras(supplies, at)
-    if new.good > extras.good or new.blemished > extras.blemished {
-      fail error.conflict("There aren't that many extras.", code: "not_enough_extras")
-    }
-
-    Created(row.required(tx.execute_one<Added>("""
-      insert into {turn.releases()} (part_id, good, blemished)
-      values ({new.part_id}, {new.good}, {new.blemished}) returning id
-      """)))
+    units = Units { good: new.good, blemished: new.blemished }
+    if supply.release_refusal(supplies, at, units) is some(refusal) { fail conflict_for(refusal) }
+    Created(save_release(edit tx, turn, new.part_id, units))
   })
 }
 
-fn refusal_for(block: ExtrasBlock) -> error.Error {
-  match block {
-    :orders_waiting => error.conflict("Paid orders are still waiting.", code: "orders_waiting")
-    :reserve_short => error.conflict("The reserve isn't covered.", code: "reserve_short")
+// main.stet has the claims about when this is called.
+fn save_release(edit tx: Tx, turn: Turn, part_id: Int, units: Units) -> Added {
+  row.required(tx.execute_one<Added>("""
+    insert into {turn.releases()} (part_id, good, blemished)
+    values ({part_id}, {units.good}, {units.blemished}) returning id
+    """))
+}
+
+fn conflict_for(refusal: ReleaseRefusal) -> error.Error {
+  match refusal {
+    :blocked(:orders_waiting) =>
+      error.conflict("Paid orders are still waiting.", code: "orders_waiting")
+    :blocked(:reserve_short) => error.conflict("The reserve isn't covered.", code: "reserve_short")
+    :not_enough_extras =>
+      error.conflict("There aren't that many extras.", code: "not_enough_extras")
   }
 }

@@ -130,3 +130,29 @@ pub fn extras(supplies: [Supply], part: Size) -> Units {
     blemished: supplies[part].blemished,
   }
 }
+
+// Whether every paid order has its parts, and every reserve is still covered once `units` of the
+// part at this position have gone.
+pub spec fn is_safe_release(supplies: [Supply], part: Int, units: Units) -> Bool {
+  every at, each in supplies {
+    each.waiting == 0
+      and is_cover(each.good - if at == part { units.good } else { 0 }, each.on_the_way, each)
+      and (at != part or units.blemished <= each.blemished)
+  }
+}
+
+pub type ReleaseRefusal = blocked(ExtrasBlock) | not_enough_extras
+
+// Why `units` of the part at this position can't be released.
+pub fn release_refusal(supplies: [Supply], part: Size, units: Units) -> ReleaseRefusal? {
+  require part < supplies.size
+  claim (result is none) == is_safe_release(supplies, part, units)
+
+  if extras_block(supplies) is some(block) { return :blocked(block) }
+  on_offer = extras(supplies, part)
+  if units.good > on_offer.good or units.blemished > on_offer.blemished {
+    return :not_enough_extras
+  }
+
+  none
+}
