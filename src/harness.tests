@@ -38,6 +38,15 @@ pub fn part(name: Str, ordered: Int) -> Text {
   json.object().put("name", name).put("ordered", ordered).finish()
 }
 
+pub fn name_of(part_id: Int) -> Text {
+  if part_id == case { "case" } else { "plate" }
+}
+
+// Changes how many of a part the factory agreed to make.
+pub fn set_ordered(part_id: Int, ordered: Int) {
+  expect organizer().put("/parts/{part_id}", part(name_of(part_id), ordered)).status() == 204
+}
+
 fn with_token(name: Str, token: Str) -> TestClient {
   as_user(name).with_header("authorization", "Bearer {token}")
 }
@@ -142,7 +151,7 @@ pub fn given(order: Int) -> Text {
   for parcel in listed.at("items").items() {
     var lines = List<Text>()
     for line in parcel.at("lines").items() {
-      name = if line.at("part_id").int() == case { "case" } else { "plate" }
+      name = name_of(line.at("part_id").int())
       lines.push("{name} {line.at("good").int()}+{line.at("blemished").int()}")
     }
 

@@ -2,7 +2,8 @@ import keys
 import tasks
 import server/scenarios
 import ./harness {
-  add_member, buy, case, deliver, given, grade, organizer, pay, place, plate, receive, with_server,
+  add_member, buy, case, confirm, deliver, forward, given, grade, organizer, parcel_of, pay, place,
+  plate, receive, report, rule_on, with_server,
 }
 
 with scenarios
@@ -69,6 +70,45 @@ test "damage holds parts back" {
     orders = List.filled_by(8, _ => buy(ann, [(case, 1)]))
     _ = deliver(case, 8, damaged: 2)
     expect orders.map(id => given(id) != "") == [true, true, true, true, true, true, false, false]
+  })
+}
+
+type Obstacle = factory_owes | uninspected | on_the_way | open_report | another_order
+
+test "the last order takes the reserve, but only once nobody else could need it" {
+  obstacle = each(Obstacle.all)
+  with_server(() => {
+    ann = add_member("ann")
+    first = buy(ann, [(case, 1)])
+    _ = deliver(case, 2, damaged: 1)
+    parcel = parcel_of(first)
+    _ = forward(organizer(), parcel)
+    last = buy(ann, [(case, 1)])
+
+    // These two don't count as orders that are left.
+    _ = (place(ann, [(case, 1)]), buy(ann, [(plate, 1)]))
+
+    var id = 0
+    match obstacle {
+      :uninspected => id = receive(organizer(), "late", [(case, 1)]).int_at("id")
+      :open_report => id = report(ann, parcel, case, 1).int_at("id")
+      :another_order => id = buy(ann, [(case, 1)])
+      :factory_owes | :on_the_way => {}
+    }
+
+    if obstacle != :on_the_way { _ = confirm(ann, parcel) }
+    harness.set_ordered(case, if obstacle == :factory_owes { 3 } else { 2 })
+    expect given(last) == ""
+
+    match obstacle {
+      :factory_owes => harness.set_ordered(case, 2)
+      :uninspected => _ = organizer().delete("/shipments/{id}")
+      :on_the_way => _ = confirm(ann, parcel)
+      :open_report => _ = rule_on(organizer(), id, false)
+      :another_order => _ = organizer().post("/orders/{id}/cancellation", "")
+    }
+
+    expect given(last) == "case 1+0"
   })
 }
 

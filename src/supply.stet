@@ -66,6 +66,15 @@ pub fn Supply.reserve(self) -> Size {
   @spares_for(@on_the_way + min(@waiting, @good + @blemished))
 }
 
+// One order is left, all others have arrived with no report open, and the factory has sent it all.
+spec fn is_last_order(supply: Supply) -> Bool {
+  supply.waiting_orders == 1
+    and supply.on_the_way == 0
+    and supply.reports_open == 0
+    and supply.uninspected == 0
+    and supply.graded_good >= supply.ordered
+}
+
 // If nobody else can need the reserve and no more parts are coming, holding it back would keep the
 // last order waiting forever, for the sake of that order's own replacements.
 fn Supply.is_down_to_last_order(self) -> Bool {
@@ -78,12 +87,7 @@ fn Supply.is_down_to_last_order(self) -> Bool {
 
 pub fn Supply.pile(self) -> Pile {
   claim result.good == @good and result.blemished == @blemished
-  claim result.reserve == @reserve()
-    or (@waiting_orders == 1
-      and @on_the_way == 0
-      and @reports_open == 0
-      and @uninspected == 0
-      and @graded_good >= @ordered)
+  claim result.reserve == if is_last_order(self) { 0 } else { @reserve() }
 
   Pile {
     good: @good,
