@@ -8,7 +8,9 @@ SPEC.md is a brief, so each of these was decided without it.
    approved reports, over all the parts graded. A blemish isn't damage. At risk are the parts that
    are allocated and haven't arrived safely, and those in stock that paid orders wait for.
 2. **Should the reserve keep the very last order waiting?** Here it doesn't. Once the factory owes
-   none of a part, all others have arrived and one order is left, that order may take the reserve.
+   none of a part, none awaits inspection, all others have arrived, no report is open and one order is
+   left, that order may take as much of the reserve as it needs. If it accepts blemishes, it uses
+   those first.
 3. **What's a fair division of grades?** A member who accepts blemishes gets a blemished part only
    when the good ones are gone, or are needed by the reserve and by paid members who refuse
    blemishes. Spare good parts go to the earliest payers.

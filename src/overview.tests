@@ -25,6 +25,20 @@ test "the organizer sees what the factory owes, and how short the orders are" {
   })
 }
 
+test "the shortfall covers the last order and its reserve, even if it accepts blemishes" {
+  with_server(() => {
+    harness.set_ordered(case, 2)
+    order = buy(add_member("ann"), [(case, 2)], blemishes: true)
+    _ = deliver(case, 0, blemished: 1, damaged: 1)
+    expect of_cases("shortfall") == 2
+
+    _ = deliver(case, 2)
+    expect of_cases("waiting") == 0 and of_cases("shortfall") == 0
+    expect organizer().get("/overview").json_at("extras_blocked_by") == "null"
+    expect given(order) == "case 1+1"
+  })
+}
+
 test "extras wait for every paid order and for the reserve, rounded up" {
   with_server(() => {
     ann = add_member("ann")

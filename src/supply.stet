@@ -85,21 +85,34 @@ fn Supply.is_down_to_last_order(self) -> Bool {
     and @uninspected == 0
 }
 
+// How many good parts those who are waiting need, once the blemished ones have gone to those who
+// accept them.
+fn Supply.good_needed(self) -> Size { max(@waiting_for_good, @waiting - @blemished) }
+
+// Whether `good` parts and the blemished ones in stock would be enough for all who are waiting.
+spec fn fills_orders(good: Int, supply: Supply) -> Bool {
+  good >= supply.waiting_for_good and good + supply.blemished >= supply.waiting
+}
+
 pub fn Supply.pile(self) -> Pile {
   claim result.good == @good and result.blemished == @blemished
-  claim result.reserve == if is_last_order(self) { 0 } else { @reserve() }
+  claim is_last_order(self) or result.reserve == @reserve()
 
-  Pile {
-    good: @good,
-    blemished: @blemished,
-    reserve: if @is_down_to_last_order() { 0 } else { @reserve() },
+  // The last order is never kept waiting by the reserve, and takes no more of it than it needs.
+  claim if is_last_order(self) {
+    result.reserve <= @reserve()
+      and (result.reserve == 0 or fills_orders(@good - result.reserve, self))
+      and (result.reserve == @reserve() or not fills_orders(@good - result.reserve - 1, self))
   }
+
+  var reserve = @reserve()
+  if @is_down_to_last_order() { reserve = min(reserve, max(@good - @good_needed(), 0)) }
+  Pile { good: @good, blemished: @blemished, reserve }
 }
 
 // How many more good parts it would take to cover every paid order, and their reserve.
 pub fn Supply.shortfall(self) -> Size {
-  for_orders = max(@waiting_for_good, @waiting - @blemished)
-  max(for_orders + @spares_for(@on_the_way + @waiting) - @good, 0)
+  max(@good_needed() + @spares_for(@on_the_way + @waiting) - @good, 0)
 }
 
 pub type ExtrasBlock = orders_waiting | reserve_short

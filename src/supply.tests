@@ -45,6 +45,14 @@ test "only the last order may take the reserve" {
   expect Supply { ..last, waiting: 2, waiting_orders: 2 }.pile().reserve == 1
 }
 
+test "the last order takes no more of the reserve than it needs" {
+  last = Supply { ..graded, ordered: 80, good: 31, waiting: 30, waiting_orders: 1 }
+  expect last.reserve() == 3 and last.pile().reserve == 1
+  expect Supply { ..last, blemished: 1 }.pile().reserve == 2
+  expect Supply { ..last, blemished: 9 }.pile().reserve == 3
+  expect Supply { ..last, blemished: 9, waiting_for_good: 30 }.pile().reserve == 1
+}
+
 test "the shortfall counts blemished parts only for those who accept them" {
   short = Supply { ..graded, good: 5, blemished: 10, waiting: 20, waiting_for_good: 18 }
   expect short.shortfall() == 15
