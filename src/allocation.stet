@@ -26,7 +26,7 @@ spec fn on_offer(request: Request, pile: Pile) -> Int {
   good + if request.accepts_blemishes { pile.blemished } else { 0 }
 }
 
-spec fn completes(share: [Units], request: Request) -> Bool {
+pub spec fn completes(share: [Units], request: Request) -> Bool {
   share.size == request.wants.size
     and every part, units in share { units.good + units.blemished == request.wants[part] }
 }
@@ -35,7 +35,7 @@ spec fn is_nothing(share: [Units]) -> Bool {
   every units in share { units.good == 0 and units.blemished == 0 }
 }
 
-spec fn good_given(shares: [Share], part: Int) -> Int {
+pub spec fn good_given(shares: [Share], part: Int) -> Int {
   shares.sum(share => if share.get(part) is some(units) { units.good } else { 0 })
 }
 
@@ -53,6 +53,15 @@ spec fn left_for(request: Request, part: Int, pile: Pile, earlier: [Share]) -> I
   }
 
   blemished + max(good - if request.is_replacement { 0 } else { pile.reserve }, 0)
+}
+
+// How many of a part the members in this queue who refuse blemishes are waiting for.
+pub spec fn good_wanted(queue: [Request], part: Int) -> Int {
+  queue.sum(request => if request.accepts_blemishes { 0 } else { request.wants.get(part) else 0 })
+}
+
+pub spec fn all_wanted(queue: [Request], part: Int) -> Int {
+  queue.sum(request => request.wants.get(part) else 0)
 }
 
 // Serves the queue from the front, and returns a share for each request, which may be nothing.
@@ -101,6 +110,17 @@ pub fn allocate(stock: [Pile], queue: [Request]) -> List<Share> {
     }
   }
 
+  // A member who could have had a blemished part leaves the good ones that the reserve needs, and
+  // those that later members who refuse blemishes need.
+  claim every at, request in queue {
+    not request.accepts_blemishes or every part, pile in stock {
+      result[at][part].good == 0
+        or blemished_given(result[..at], part) + result[at][part].blemished == pile.blemished
+        or pile.good - good_given(result[..at], part) - result[at][part].good
+          >= pile.reserve + good_wanted(queue[at..], part)
+    }
+  }
+
   var left = copy stock, shares = List<Share>()
   var good_needed: List<Size> = List.filled_by(stock.size, part => {
     queue.sum(request => if request.accepts_blemishes { 0 } else { request.wants[part] })
@@ -113,6 +133,8 @@ pub fn allocate(stock: [Pile], queue: [Request]) -> List<Share> {
         and left[part].good == pile.good - good_given(shares, part)
         and left[part].blemished == pile.blemished - blemished_given(shares, part)
     }
+
+    invariant every part, needed in good_needed { needed >= good_wanted(queue[at..], part) }
 
     share = share_for(request, left, good_needed)
     for part, units in share {
@@ -156,4 +178,52 @@ fn pick(request: Request, wanted: Size, pile: Pile, good_needed: Size) -> Units 
   spare = max(pile.good - pile.reserve - good_needed, 0)
   blemished = min(max(wanted - spare, 0), pile.blemished)
   Units { good: min(wanted - blemished, free), blemished }
+}
+
+// ## When there's enough for everyone
+
+// Whether, once the `earlier` shares have been taken out, the pile has its reserve and all that the
+// `rest` of the queue wants of this part.
+pub spec fn is_enough(part: Int, pile: Pile, earlier: [Share], rest: [Request]) -> Bool {
+  good = pile.good - good_given(earlier, part) - pile.reserve
+  good >= good_wanted(rest, part)
+    and good + pile.blemished - blemished_given(earlier, part) >= all_wanted(rest, part)
+}
+
+// If there's enough to begin with, no early choice of grade leaves a later request short, or dips
+// into the reserve. This is for the first `done` requests.
+pub proof fn enough_stays_enough(stock: [Pile], queue: [Request], shares: [Share], done: Int) {
+  require every request in queue { request.wants.size == stock.size }
+  require shares == allocate(stock, queue), 0 <= done <= queue.size
+  require every part, pile in stock { is_enough(part, pile, [], queue) }
+  claim every at in 0..done { completes(shares[at], queue[at]) }
+  claim every part, pile in stock { is_enough(part, pile, shares[..done], queue[done..]) }
+
+  if done > 0 {
+    at = done - 1
+    enough_stays_enough(stock, queue, shares, at)
+    prove every part in 0..stock.size {
+      0 <= good_wanted(queue[done..], part) <= all_wanted(queue[done..], part)
+    }
+
+    prove every part in 0..stock.size {
+      all_wanted(queue[at..], part) == queue[at].wants[part] + all_wanted(queue[done..], part)
+        and good_wanted(queue[at..], part)
+          == good_wanted(queue[done..], part)
+            + if queue[at].accepts_blemishes { 0 } else { queue[at].wants[part] }
+    }
+
+    prove every part in 0..stock.size {
+      good_given(shares[..done], part) == good_given(shares[..at], part) + shares[at][part].good
+        and blemished_given(shares[..done], part)
+          == blemished_given(shares[..at], part) + shares[at][part].blemished
+    }
+
+    prove every part, pile in stock { blemished_given(shares[..at], part) <= pile.blemished }
+    prove every part, pile in stock {
+      queue[at].wants[part] <= left_for(queue[at], part, pile, shares[..at])
+    }
+
+    prove completes(shares[at], queue[at])
+  }
 }

@@ -1,6 +1,8 @@
 // What follows from the counts of each part: the reserve, the factory's debt and the extras.
+part shortfall_proof
+
 import sql { Row }
-import ./allocation { Pile, Units }
+import ./allocation { Pile, Request, Share, Units }
 
 // All that's known of one part.
 pub data Supply is Row {
@@ -94,24 +96,44 @@ spec fn fills_orders(good: Int, supply: Supply) -> Bool {
   good >= supply.waiting_for_good and good + supply.blemished >= supply.waiting
 }
 
-pub fn Supply.pile(self) -> Pile {
-  claim result.good == @good and result.blemished == @blemished
-  claim is_last_order(self) or result.reserve == @reserve()
+// The pile holds back the reserve and no more. But the last order is never kept waiting by that,
+// and takes no more of it than it needs.
+spec fn is_pile_of(pile: Pile, supply: Supply) -> Bool {
+  at_risk = supply.on_the_way + min(supply.waiting, supply.good + supply.blemished)
+  free = supply.good - pile.reserve
+  pile.good == supply.good
+    and pile.blemished == supply.blemished
+    and not is_cover(pile.reserve - 1, at_risk, supply)
+    and if is_last_order(supply) {
+      (pile.reserve == 0 or fills_orders(free, supply))
+        and (is_cover(pile.reserve, at_risk, supply) or not fills_orders(free - 1, supply))
+    } else {
+      is_cover(pile.reserve, at_risk, supply)
+    }
+}
 
-  // The last order is never kept waiting by the reserve, and takes no more of it than it needs.
-  claim if is_last_order(self) {
-    result.reserve <= @reserve()
-      and (result.reserve == 0 or fills_orders(@good - result.reserve, self))
-      and (result.reserve == @reserve() or not fills_orders(@good - result.reserve - 1, self))
-  }
+pub fn Supply.pile(self) -> Pile {
+  claim is_pile_of(result, self)
 
   var reserve = @reserve()
   if @is_down_to_last_order() { reserve = min(reserve, max(@good - @good_needed(), 0)) }
   Pile { good: @good, blemished: @blemished, reserve }
 }
 
+// Whether `good` parts would fill the orders, and leave spares for all that would then be on the
+// way.
+spec fn covers_everything(good: Int, supply: Supply) -> Bool {
+  at_risk = supply.on_the_way + supply.waiting
+  is_cover(good - supply.waiting_for_good, at_risk, supply)
+    and is_cover(good - (supply.waiting - supply.blemished), at_risk, supply)
+}
+
 // How many more good parts it would take to cover every paid order, and their reserve.
+// It goes by today's damage rate, which more good parts can only lower.
 pub fn Supply.shortfall(self) -> Size {
+  claim covers_everything(@good + result, self)
+  claim result == 0 or not covers_everything(@good + result - 1, self)
+
   max(@good_needed() + @spares_for(@on_the_way + @waiting) - @good, 0)
 }
 
