@@ -1,270 +1,278 @@
-// Generated histories of a whole group order. After each step, the rules in NOTES.md are checked
-// against books that the test keeps itself, with none of the server's code.
-import json { Json }
+// Generated histories of a whole group order. After each write, the rules in NOTES.md are checked
+// against the books in books.tests.
+import json
 import keys
 import server/scenarios { TestClient }
-import ./harness { add_member, case, organizer, plate, with_server }
+import ./books { Books, Few, Line, Lot, Member, Order, Parcel, Report, Wish, parts }
+import ./harness { add_member, case, conflict, organizer, plate, with_server }
 
 with scenarios
 with Keys, keys.KeyChecks = harness.fake_keys()
 
-type Few = Int where 0 <= it <= 3
-type Pick = u8  // It chooses among the orders or parcels that there are.
+type Pick = u8  // It chooses among the orders, lots, parcels or reports that there are.
 
-data Wish { cases: Few, plates: Few, blemishes: Bool, splits: Bool }
 data Grades { good: Few, blemished: Few, damaged: Few }
 
 type Step =
+  | place(Wish)
+  | pay(Pick)
   | buy(Wish)
-  | deliver(Bool, Grades)
-  | regrade(Pick, Grades)
-  | prefer(Pick, Bool, Bool)
+  | prefer(Pick, blemishes: Bool?, splits: Bool?)
   | cancel(Pick)
+  | receive(cases: Few, plates: Few)
+  | remove(Pick)
+  | grade(Pick, Grades, is_rest_missing: Bool)
+  | deliver(cases: Grades?, plates: Grades?)
   | forward(Pick)
   | confirm(Pick)
-  | damage(Pick, Bool?)
-  | release(Bool, Few, Few)
+  | report(Pick, line: Pick, quantity: Few, is_approved: Bool?)
+  | decide(Pick, is_approved: Bool)
+  | release(is_case: Bool, good: Few, blemished: Few)
 
-data Order { id: Int, wish: Wish, is_canceled: Bool = false }
-data Lot { shipment: Int, part: Int, good: Int, blemished: Int, damaged: Int }
-data Report { order: Int, part: Int, is_approved: Bool }  // Each is for one part, and not rejected.
+// `members` has a client for each Member.
+data History { members: List<TestClient>, books: Books = Books {} }
 
-data Line is Json { part_id: Int, good: Int, blemished: Int }
-
-data Parcel is Json {
-  id: Int,
-  order_id: Int,
-  is_replacement: Bool,
-  status: Text,
-  lines: List<Line>,
-}
-
-data Listed is Json { items: List<Parcel> }
-
-// `orders` is in the sequence of their payments, and `parcels` is what the server last listed.
-data Books {
-  orders: List<Order> = [],
-  lots: List<Lot> = [],
-  reports: List<Report> = [],
-  sold: List<Line> = [],
-  parcels: List<Parcel> = [],
-}
-
-fn count(lines: [Line], part: Int, blemished_too: Bool = true) -> Int {
-  lines
-    .filter(line => line.part_id == part)
-    .sum(line => line.good + if blemished_too { line.blemished } else { 0 })
-}
-
-fn Books.lines(self, is_wanted: fn(Parcel) -> Bool) -> List<Line> {
-  @parcels.filter(is_wanted).flat_map(parcel => parcel.lines)
-}
-
-fn Books.in_stock(self, part: Int, blemished_too: Bool) -> Int {
-  graded = @lots.map(lot => Line { part_id: lot.part, good: lot.good, blemished: lot.blemished })
-  count(graded, part, blemished_too) - count(@lines(_ => true) + @sold, part, blemished_too)
-}
-
-fn Books.missing(self, order: Order, part: Int) -> Int {
-  if order.is_canceled { return 0 }
-  wanted = if part == case { order.wish.cases } else { order.wish.plates }
-  wanted - count(@lines(parcel => parcel.order_id == order.id and not parcel.is_replacement), part)
-}
-
-fn Books.waiting(self, part: Int) -> Int {
-  approved = @reports.count(report => report.part == part and report.is_approved)
-  @orders.sum(order => @missing(order, part))
-    + approved
-    - count(@lines(parcel => parcel.is_replacement), part)
-}
-
-fn Books.reserve(self, part: Int) -> Int {
-  lots = @lots.filter(lot => lot.part == part)
-  reports = @reports.filter(report => report.part == part)
-  graded = lots.sum(lot => lot.good + lot.blemished + lot.damaged)
-  damaged = lots.sum(lot => lot.damaged) + reports.count(report => report.is_approved)
-  at_risk = count(@lines(parcel => parcel.status != "arrived"), part)
-    + min(@waiting(part), @in_stock(part, true))
-
-  var spares = 0
-  while spares * graded < damaged * at_risk { spares += 1 }
-  spares + reports.count(report => not report.is_approved)
-}
-
-// Whether the order could be completed from the stock and the `also` lines, leaving the reserve.
-fn Books.could_complete(self, order: Order, also: [Line]) -> Bool {
-  [case, plate].all(part => {
-    good = @in_stock(part, false) + count(also, part, false)
-    blemished = @in_stock(part, true) + count(also, part) - good
-    @missing(order, part)
-      <= max(good - @reserve(part), 0) + if order.wish.blemishes { blemished } else { 0 }
-  })
-}
-
-// `fresh` are the parcels that the last step allocated.
-fn Books.check_rules(self, fresh: [Parcel]) {
-  overview = organizer().get("/overview")
-  for at, part in [case, plate] {
-    expect overview.int_at("parts.{at}.in_stock.good") == @in_stock(part, false)
-    expect overview.int_at("parts.{at}.in_stock.blemished")
-      == @in_stock(part, true) - @in_stock(part, false)
-    expect overview.int_at("parts.{at}.waiting") == @waiting(part)
-    expect overview.int_at("parts.{at}.reserve") == @reserve(part)
-    expect @orders.all(order => @missing(order, part) >= 0)
-
-    // The factory never delivers all 100 here, so the last order's exception doesn't apply.
-    if fresh.any(parcel => not parcel.is_replacement and count(parcel.lines, part, false) > 0) {
-      expect @in_stock(part, false) >= @reserve(part)
-    }
-  }
-
-  for at, order in @orders {
-    unsent = @parcels.filter(parcel => parcel.order_id == order.id and parcel.status == "allocated")
-    is_waiting = @missing(order, case) + @missing(order, plate) > 0
-    if not order.wish.blemishes {
-      expect unsent.all(parcel => parcel.lines.all(line => line.blemished == 0))
-    }
-
-    if not order.wish.splits {
-      expect unsent.count(parcel => not parcel.is_replacement) <= if is_waiting { 0 } else { 1 }
-    }
-
-    passing = fresh.filter(
-      parcel => not parcel.is_replacement
-        and @orders[at + 1..].any(later => later.id == parcel.order_id)
-    )
-    if is_waiting {
-      expect not @could_complete(order, passing.flat_map(parcel => parcel.lines))
-    }
-  }
+fn pick_from<T: Copy>(items: [T], pick: Pick) -> T? {
+  if items.is_empty() { none } else { items[Int(pick) % items.size] }
 }
 
 fn part_for(is_case: Bool) -> Int {
   if is_case { case } else { plate }
 }
 
-fn Books.perform(edit self, ann: TestClient, step: Step) {
+fn History.perform(edit self, step: Step) {
   match step {
-    :buy(wish) => {
-      lines = [(case, Int(wish.cases)), (plate, Int(wish.plates))].filter(line => line.1 > 0)
-      if not lines.is_empty() {
-        @orders.push(Order { id: harness.buy(ann, lines, wish.blemishes, wish.splits), wish })
-      }
+    :place(wish) => _ = @place(wish)
+    :pay(pick) => {
+      unpaid = @books.orders.filter(order => order.paid_position is none and not order.is_canceled)
+      @pay((pick_from(unpaid, pick) else return).id)
     }
-    :deliver(is_case, grades) => {
-      (part, good) = (part_for(is_case), grades.good + 1)
-      shipment = harness.deliver(part, good, grades.blemished, grades.damaged)
-      @lots.push(Lot { shipment, part, good, blemished: grades.blemished, damaged: grades.damaged })
+    :buy(wish) => @pay(@place(wish) else return)
+    :prefer(pick, blemishes, splits) => {
+      @prefer(pick_from(@books.orders, pick) else return, blemishes, splits)
     }
-    :regrade(pick, grades) => if not @lots.is_empty() {
-      edit lot = @lots[Int(pick) % @lots.size]
-      total = lot.good + lot.blemished + lot.damaged
-      good = min(grades.good, total)
-      blemished = min(grades.blemished, total - good)
-      reply = harness.grade(
-        organizer(),
-        lot.shipment,
-        lot.part,
-        good,
-        blemished,
-        total - good - blemished,
+    :cancel(pick) => @cancel(pick_from(@books.orders, pick) else return)
+    :receive(cases, plates) => _ = @receive(cases * 2, plates * 2)
+    :remove(pick) => @remove((pick_from(@books.lots, pick) else return).shipment)
+    :grade(pick, grades, is_rest_missing) => {
+      lot = pick_from(@books.lots, pick) else return
+      good = min(grades.good, lot.quantity)
+      blemished = min(grades.blemished, lot.quantity - good)
+      rest = lot.quantity - good - blemished
+      damaged = if is_rest_missing { min(grades.damaged, rest) } else { rest }
+      @grade(Lot { ..lot, is_graded: true, good, blemished, damaged })
+    }
+    :deliver(cases, plates) => {
+      @deliver(
+        [cases, plates].map(
+          lot => lot.map(it => (it.good + 1, Int(it.blemished), Int(it.damaged))) else (0, 0, 0)
+        )
       )
-      if reply.status() != 204 {
-        expect harness.conflict(reply) == "parts_gone"
-        return
+    }
+    :forward(pick) => @forward(pick_from(@books.parcels, pick) else return)
+    :confirm(pick) => @confirm(pick_from(@books.parcels, pick) else return)
+    :report(pick, line, quantity, decision) => {
+      parcel = pick_from(@books.parcels, pick) else return
+      part = (pick_from(parcel.lines, line) else return).part_id
+      report = @report(parcel, part, max(quantity, 1)) else return
+      @decide(report, decision else return)
+    }
+    :decide(pick, is_approved) => {
+      @decide(pick_from(@books.reports, pick) else return, is_approved)
+    }
+    :release(is_case, good, blemished) => {
+      if good + blemished > 0 {
+        @release(Line { part_id: part_for(is_case), good, blemished })
       }
-
-      lot = Lot { ..lot, good, blemished, damaged: total - good - blemished }
-    }
-    :prefer(pick, blemishes, splits) => if not @orders.is_empty() {
-      edit order = @orders[Int(pick) % @orders.size]
-      body = json.object().put("accepts_blemishes", blemishes).put("accepts_splits", splits)
-      expect ann.patch("/orders/{order.id}", body.finish()).status() == 204
-      order.wish = Wish { ..order.wish, blemishes, splits }
-    }
-    :cancel(pick) => if not @orders.is_empty() {
-      edit order = @orders[Int(pick) % @orders.size]
-      expect organizer().post("/orders/{order.id}/cancellation", "").status()
-        == if order.is_canceled { 409 } else { 204 }
-      order.is_canceled = true
-    }
-    :forward(pick) => _ = @send(pick)
-    :confirm(pick) => if @send(pick) is some(parcel) {
-      expect harness.confirm(ann, parcel.id).status()
-        == if parcel.status == "arrived" { 409 } else { 204 }
-    }
-    :damage(pick, decision) => if @send(pick) is some(parcel) {
-      part = parcel.lines[0].part_id
-      reply = harness.report(ann, parcel.id, part, 1)
-      if reply.status() != 201 {
-        expect harness.conflict(reply) == "more_than_sent"
-        return
-      }
-
-      if decision is some(is_approved) {
-        expect harness.rule_on(organizer(), reply.int_at("id"), is_approved).status() == 204
-      }
-
-      if decision != some(false) {
-        @reports.push(Report { order: parcel.order_id, part, is_approved: decision is not none })
-      }
-    }
-    :release(is_case, good, blemished) => if good + blemished > 0 {
-      var after = copy self
-      after.sold.push(Line { part_id: part_for(is_case), good, blemished })
-      is_safe = [case, plate].all(part => {
-        after.waiting(part) == 0
-          and after.in_stock(part, true) >= after.in_stock(part, false) >= after.reserve(part)
-      })
-
-      expect harness.release(organizer(), part_for(is_case), good, blemished).status()
-        == if is_safe { 201 } else { 409 }
-      if is_safe { self = after }
     }
   }
 }
 
-// Picks a parcel, and forwards it if it hasn't gone.
-fn Books.send(self, pick: Pick) -> Parcel? {
-  if @parcels.is_empty() { return none }
-  parcel = @parcels[Int(pick) % @parcels.size]
+// ## Orders
+
+fn History.order(self, id: Int) -> edit Order {
+  @books.orders.first_where(order => order.id == id) else panic("the books have every order")
+}
+
+fn History.member_of(self, order_id: Int) -> TestClient {
+  @members[Int(@order(order_id).wish.member)]
+}
+
+fn History.place(edit self, wish: Wish) -> Int? {
+  lines = [(case, Int(wish.cases)), (plate, Int(wish.plates))].filter(line => line.1 > 0)
+  if lines.is_empty() { return none }
+  id = harness.place(@members[Int(wish.member)], lines, wish.blemishes, wish.splits)
+  @books.orders.push(Order { id, wish })
+  @books.settle()
+  id
+}
+
+fn History.pay(edit self, id: Int) {
+  harness.pay(id)
+  position = @books.queue().size + 1
+  @order(id).paid_position = position
+  @books.settle()
+}
+
+fn History.prefer(edit self, order: Order, blemishes: Bool?, splits: Bool?) {
+  var body = json.object()
+  if blemishes is some(value) { body = body.put("accepts_blemishes", value) }
+  if splits is some(value) { body = body.put("accepts_splits", value) }
+  expect @member_of(order.id).patch("/orders/{order.id}", body.finish()).status() == 204
+
+  wish = Wish {
+    ..order.wish,
+    blemishes: blemishes else order.wish.blemishes,
+    splits: splits else order.wish.splits,
+  }
+
+  @order(order.id).wish = wish
+  @books.settle(repacked: if wish.splits { 0 } else { order.id })
+}
+
+fn History.cancel(edit self, order: Order) {
+  client = if order.paid_position is none { @member_of(order.id) } else { organizer() }
+  expect client.post("/orders/{order.id}/cancellation", "").status()
+    == if order.is_canceled { 409 } else { 204 }
+  @order(order.id).is_canceled = true
+  @books.settle()
+}
+
+// ## Shipments
+
+// Returns the new shipment's lots.
+fn History.receive(edit self, cases: Int, plates: Int) -> List<Lot> {
+  lines = [(case, cases), (plate, plates)].filter(line => line.1 > 0)
+  if lines.is_empty() { return [] }
+  reference = "after {@books.lots.last()?.shipment else 0}"
+  shipment = harness.receive(organizer(), reference, lines).int_at("id")
+  lots = lines.map(((part, quantity)) => Lot { shipment, part, quantity })
+  @books.lots.append(lots)
+  @books.settle()
+  lots
+}
+
+fn History.remove(edit self, shipment: Int) {
+  is_refused = @books.is_inspected(shipment)
+  expect organizer().delete("/shipments/{shipment}").status() == if is_refused { 409 } else { 204 }
+  if not is_refused { @books.lots.retain(lot => lot.shipment != shipment) }
+  @books.settle()
+}
+
+// Gives a lot the grades that `graded` has, for the first time or as a correction.
+fn History.grade(edit self, graded: Lot) {
+  Lot { shipment, part, quantity, good, blemished, damaged, .. } = graded
+  body = json.object()
+    .put("good", good)
+    .put("blemished", blemished)
+    .put("damaged", damaged)
+    .put("missing", quantity - good - blemished - damaged)
+  reply = organizer().put("/shipments/{shipment}/grades/{part}", body.finish())
+  if reply.status() == 204 {
+    for edit lot in @books.lots {
+      if lot.shipment == shipment and lot.part == part { lot = graded }
+    }
+  } else {
+    expect conflict(reply) == "parts_gone"
+  }
+
+  @books.settle()
+}
+
+// Receives and grades one shipment, with this many good, blemished and damaged of each part.
+fn History.deliver(edit self, counts: [(Int, Int, Int)]) {
+  totals = counts.map(((good, blemished, damaged)) => good + blemished + damaged)
+  for lot in @receive(totals[0], totals[1]) {
+    (good, blemished, damaged) = counts[if lot.part == case { 0 } else { 1 }]
+    @grade(Lot { ..lot, is_graded: true, good, blemished, damaged })
+  }
+}
+
+// ## Parcels, reports and extras
+
+fn History.forward(edit self, parcel: Parcel) {
   expect harness.forward(organizer(), parcel.id).status()
     == if parcel.status == "allocated" { 204 } else { 409 }
-  parcel
+  @books.settle()
+}
+
+fn History.confirm(edit self, parcel: Parcel) {
+  if parcel.status == "allocated" { @forward(parcel) }
+  expect harness.confirm(@member_of(parcel.order_id), parcel.id).status()
+    == if parcel.status == "arrived" { 409 } else { 204 }
+  @books.settle()
+}
+
+fn History.report(edit self, parcel: Parcel, part: Int, quantity: Int) -> Report? {
+  if parcel.status == "allocated" { @forward(parcel) }
+  earlier = @books.reports
+    .filter(each => each.parcel == parcel.id and each.part == part and each.decision != :rejected)
+    .sum(each => each.quantity)
+
+  reply = harness.report(@member_of(parcel.order_id), parcel.id, part, quantity)
+  if earlier + quantity > books.all_in(parcel.lines, part) {
+    expect conflict(reply) == "more_than_sent"
+    return none
+  }
+
+  report = Report {
+    id: reply.int_at("id"),
+    order: parcel.order_id,
+    parcel: parcel.id,
+    part,
+    quantity,
+  }
+
+  @books.reports.push(report)
+  @books.settle()
+  report
+}
+
+fn History.decide(edit self, report: Report, is_approved: Bool) {
+  expect harness.rule_on(organizer(), report.id, is_approved).status()
+    == if report.decision == :open { 204 } else { 409 }
+  for edit each in @books.reports {
+    if each.id == report.id and each.decision == :open {
+      each.decision = if is_approved { :approved } else { :rejected }
+    }
+  }
+
+  @books.settle()
+}
+
+fn History.release(edit self, line: Line) {
+  var after = copy @books
+  after.sold.push(line)
+  is_safe = after.is_all_covered()
+  expect harness.release(organizer(), line.part_id, line.good, line.blemished).status()
+    == if is_safe { 201 } else { 409 }
+  if is_safe { @books = after }
+  @books.settle()
+}
+
+// ## The histories
+
+fn play(steps: [Step]) {
+  with_server(() => {
+    var history = History { members: Member.all.map(member => add_member(member.name)) }
+    for step in steps { history.perform(step) }
+    for at, member in Member.all { history.books.check_lists(member, history.members[at]) }
+  })
 }
 
 type Steps = List<Step> where it.size <= 16
 
+// It begins with four orders, of which three are paid in any sequence, and a shipment of both
+// parts.
 test "every rule holds after every step" (
-  wishes: [Wish; 3],
-  installments: [Grades; 2],
+  wishes: [Wish; 4],
+  payments: [Pick; 3],
+  installment: [Grades; 2],
   rest: Steps,
 ) {
   set_time_limit(5m)
-  var steps: List<Step> = wishes.map(wish => Step.buy(wish))
-  for at, grades in installments { steps.push(:deliver(at == 0, grades)) }
-
-  with_server(() => {
-    ann = add_member("ann")
-    var books = Books {}
-    for step in steps + rest {
-      before = copy books.parcels
-      books.perform(ann, step)
-      books.parcels = json.decode<Listed>(organizer().get("/parcels").body).items
-
-      // A change of mind may repack an order's own parts as a new parcel, and then nobody is
-      // passed.
-      repacked = if step is :prefer(pick, _, false) and not books.orders.is_empty() {
-        books.orders[Int(pick) % books.orders.size].id
-      } else {
-        0
-      }
-
-      books.check_rules(
-        books.parcels.filter(
-          parcel => parcel.order_id != repacked and before.all(known => known.id != parcel.id)
-        )
-      )
-    }
-  })
+  var steps: List<Step> = wishes.map(wish => Step.place(wish))
+  for pick in payments { steps.push(:pay(pick)) }
+  steps.push(:deliver(installment[0], installment[1]))
+  play(steps + rest)
 }

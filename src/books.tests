@@ -1,0 +1,255 @@
+// The books that the generated histories keep, and the rules in NOTES.md as checks on them. This
+// uses none of the server's code.
+import json { Json }
+import server/scenarios { TestClient }
+import ./harness { case, organizer, plate }
+
+pub const parts = [case, plate]
+
+pub type Few = Int where 0 <= it <= 3
+pub type Member = ann | bo | cy
+pub data Wish { member: Member, cases: Few, plates: Few, blemishes: Bool, splits: Bool }
+
+pub data Order { id: Int, wish: Wish, paid_position: Int? = none, is_canceled: Bool = false }
+
+pub data Lot {
+  shipment: Int,
+  part: Int,
+  quantity: Int,
+  is_graded: Bool = false,
+  good: Int = 0,
+  blemished: Int = 0,
+  damaged: Int = 0,
+}
+
+pub type Decision = open | approved | rejected
+
+pub data Report {
+  id: Int,
+  order: Int,
+  parcel: Int,
+  part: Int,
+  quantity: Int,
+  decision: Decision = :open,
+}
+
+pub data Line is Json { part_id: Int, good: Int, blemished: Int }
+
+pub data Parcel is Json {
+  id: Int,
+  order_id: Int,
+  is_replacement: Bool,
+  status: Text,
+  lines: List<Line>,
+}
+
+data Listed is Json { items: List<Parcel> }
+
+// `ordered` is from the factory, for each part. `parcels` is what the server last listed.
+pub data Books {
+  ordered: Map<Int, Int> = Map.of_pairs([(case, 100), (plate, 100)]),
+  orders: List<Order> = [],
+  lots: List<Lot> = [],
+  reports: List<Report> = [],
+  sold: List<Line> = [],
+  parcels: List<Parcel> = [],
+}
+
+// ## Counting
+
+pub fn good_in(lines: [Line], part: Int) -> Int {
+  lines.filter(line => line.part_id == part).sum(line => line.good)
+}
+
+pub fn blemished_in(lines: [Line], part: Int) -> Int {
+  lines.filter(line => line.part_id == part).sum(line => line.blemished)
+}
+
+pub fn all_in(lines: [Line], part: Int) -> Int { good_in(lines, part) + blemished_in(lines, part) }
+
+pub fn Books.lines(self, is_wanted: fn(Parcel) -> Bool) -> List<Line> {
+  @parcels.filter(is_wanted).flat_map(parcel => parcel.lines)
+}
+
+pub fn Books.is_inspected(self, shipment: Int) -> Bool {
+  @lots.all(lot => lot.shipment != shipment or lot.is_graded)
+}
+
+fn Books.stocked_lots(self, part: Int) -> List<Lot> {
+  @lots.filter(lot => lot.part == part and @is_inspected(lot.shipment))
+}
+
+pub fn Books.graded_good(self, part: Int) -> Int { @stocked_lots(part).sum(lot => lot.good) }
+
+fn Books.uninspected(self, part: Int) -> Int {
+  @lots.filter(lot => lot.part == part and not @is_inspected(lot.shipment)).sum(lot => lot.quantity)
+}
+
+fn Books.factory_owes(self, part: Int) -> Int {
+  max(@ordered[part] - @graded_good(part) - @uninspected(part), 0)
+}
+
+pub fn Books.good(self, part: Int) -> Int {
+  @graded_good(part) - good_in(@lines(_ => true) + @sold, part)
+}
+
+pub fn Books.blemished(self, part: Int) -> Int {
+  @stocked_lots(part).sum(lot => lot.blemished) - blemished_in(@lines(_ => true) + @sold, part)
+}
+
+// The paid orders, in the sequence of their payments.
+pub fn Books.queue(self) -> List<Order> {
+  @orders
+    .filter(order => order.paid_position is not none)
+    .sorted_by(order => order.paid_position else 0)
+}
+
+// How many of a part the order is waiting for, or with `is_replacement`, is owed as replacements.
+fn Books.missing(self, order: Order, part: Int, is_replacement: Bool = false) -> Int {
+  if order.is_canceled and not is_replacement { return 0 }
+  due = if is_replacement {
+    @reported(part, :approved, report => report.order == order.id)
+  } else if order.paid_position is none {
+    0
+  } else if part == case {
+    order.wish.cases
+  } else {
+    order.wish.plates
+  }
+
+  held = @lines(parcel => parcel.order_id == order.id and parcel.is_replacement == is_replacement)
+  due - all_in(held, part)
+}
+
+fn Books.reported(self, part: Int, decision: Decision, is_wanted: fn(Report) -> Bool) -> Int {
+  @reports
+    .filter(report => report.part == part and report.decision == decision and is_wanted(report))
+    .sum(report => report.quantity)
+}
+
+fn Books.owed(self, order: Order, part: Int) -> Int {
+  @missing(order, part) + @missing(order, part, is_replacement: true)
+}
+
+fn Books.waiting(self, part: Int) -> Int { @orders.sum(order => @owed(order, part)) }
+
+fn Books.on_the_way(self, part: Int) -> Int {
+  all_in(@lines(parcel => parcel.status != "arrived"), part)
+}
+
+fn Books.spares_for(self, part: Int, at_risk: Int) -> Int {
+  lots = @stocked_lots(part)
+  graded = lots.sum(lot => lot.good + lot.blemished + lot.damaged)
+  damaged = lots.sum(lot => lot.damaged) + @reported(part, :approved, _ => true)
+
+  var spares = 0
+  while spares * graded < damaged * at_risk { spares += 1 }
+  spares + @reported(part, :open, _ => true)
+}
+
+fn Books.reserve(self, part: Int) -> Int {
+  @spares_for(part, @on_the_way(part) + min(@waiting(part), @good(part) + @blemished(part)))
+}
+
+// Whether every paid order has its parts, and every reserve is in stock.
+pub fn Books.is_all_covered(self) -> Bool {
+  parts.all(part => {
+    @waiting(part) == 0 and @good(part) >= @reserve(part) and @blemished(part) >= 0
+  })
+}
+
+// ## Checking
+
+// Reads the parcels after a write, and checks the rules. A change of mind may have `repacked` an
+// order's own parts as a new parcel, and then nobody is passed.
+pub fn Books.settle(edit self, repacked: Int = 0) {
+  before = copy @parcels
+  @parcels = json.decode<Listed>(organizer().get("/parcels").body).items
+  @check_overview()
+  @check_rules(
+    @parcels.filter(
+      parcel => parcel.order_id != repacked and before.all(known => known.id != parcel.id)
+    )
+  )
+}
+
+fn Books.check_overview(self) {
+  overview = organizer().get("/overview")
+  for at, part in parts {
+    expect overview.int_at("parts.{at}.in_stock.good") == @good(part)
+    expect overview.int_at("parts.{at}.in_stock.blemished") == @blemished(part)
+    expect overview.int_at("parts.{at}.uninspected") == @uninspected(part)
+    expect overview.int_at("parts.{at}.factory_owes") == @factory_owes(part)
+    expect overview.int_at("parts.{at}.on_the_way") == @on_the_way(part)
+    expect overview.int_at("parts.{at}.waiting") == @waiting(part)
+    expect overview.int_at("parts.{at}.reserve") == @reserve(part)
+    expect (
+      overview.int_at("parts.{at}.extras.good"),
+      overview.int_at("parts.{at}.extras.blemished"),
+    ) == if @is_all_covered() { (@good(part) - @reserve(part), @blemished(part)) } else { (0, 0) }
+  }
+}
+
+// Whether the order could be completed from the stock and the `also` lines, leaving the reserve.
+fn Books.could_complete(self, order: Order, also: [Line]) -> Bool {
+  parts.all(part => {
+    good = @good(part) + good_in(also, part)
+    blemished = @blemished(part) + blemished_in(also, part)
+    @missing(order, part)
+      <= max(good - @reserve(part), 0) + if order.wish.blemishes { blemished } else { 0 }
+  })
+}
+
+// `fresh` are the parcels that the last write allocated.
+fn Books.check_rules(self, fresh: [Parcel]) {
+  for part in parts {
+    expect @orders.all(order => @missing(order, part) >= 0 and @missing(order, part, true) >= 0)
+
+    // The factory never delivers all 100 here, so the last order's exception doesn't apply.
+    if fresh.any(parcel => not parcel.is_replacement and good_in(parcel.lines, part) > 0) {
+      expect @good(part) >= @reserve(part)
+    }
+  }
+
+  queue = @queue()
+  for at, order in queue {
+    unsent = @parcels.filter(parcel => parcel.order_id == order.id and parcel.status == "allocated")
+    is_waiting = parts.any(part => @missing(order, part) > 0)
+    if not order.wish.blemishes {
+      expect unsent.all(parcel => parcel.lines.all(line => line.blemished == 0))
+    }
+
+    if not order.wish.splits {
+      expect unsent.count(parcel => not parcel.is_replacement) <= if is_waiting { 0 } else { 1 }
+    }
+
+    passing = fresh.filter(
+      parcel => not parcel.is_replacement
+        and queue[at + 1..].any(later => later.id == parcel.order_id)
+    )
+    if is_waiting {
+      expect not @could_complete(order, passing.flat_map(parcel => parcel.lines))
+    }
+  }
+}
+
+// Checks what `GET /orders` and `GET /parcels` show a member, which is all of theirs and no more.
+pub fn Books.check_lists(self, member: Member, client: TestClient) {
+  own = @orders.filter(order => order.wish.member == member)
+  expect json.decode<Listed>(client.get("/parcels").body).items
+    == @parcels.filter(parcel => own.any(order => order.id == parcel.order_id))
+
+  shown = json.decode<ShownOrders>(client.get("/orders").body).items
+  expect shown.map(order => (order.id, order.paid_position))
+    == own.map(order => (order.id, order.paid_position))
+  for at, order in own {
+    for line in shown[at].lines {
+      expect line.waiting == @missing(order, line.part_id)
+      expect line.replacements_waiting == @missing(order, line.part_id, is_replacement: true)
+    }
+  }
+}
+
+data ShownLine is Json { part_id: Int, waiting: Int, replacements_waiting: Int }
+data ShownOrder is Json { id: Int, paid_position: Int?, lines: List<ShownLine> }
+data ShownOrders is Json { items: List<ShownOrder> }
