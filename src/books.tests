@@ -45,7 +45,7 @@ pub data Parcel is Json {
 
 data Listed is Json { items: List<Parcel> }
 
-// `ordered` is from the factory, for each part. `parcels` is what the server last listed.
+// `ordered` is from the factory, for each part. A parcel's id is 0 until the server has listed it.
 pub data Books {
   ordered: Map<Int, Int> = Map.of_pairs([(case, 100), (plate, 100)]),
   orders: List<Order> = [],
@@ -53,6 +53,7 @@ pub data Books {
   reports: List<Report> = [],
   sold: List<Line> = [],
   parcels: List<Parcel> = [],
+  last_parcel: Int = 0,
 }
 
 // ## Counting
@@ -158,19 +159,142 @@ pub fn Books.is_all_covered(self) -> Bool {
   })
 }
 
+// ## Taking parcels back
+
+fn Parcel.is_unsent_for(self, order: Order) -> Bool {
+  @order_id == order.id and @status == "allocated"
+}
+
+pub fn Books.take_back(edit self, order: Order) {
+  @parcels.retain(parcel => not parcel.is_unsent_for(order) or parcel.is_replacement)
+}
+
+// Follows a member's choices, which may have just changed.
+pub fn Books.follow_choices(edit self, order: Order) {
+  if not order.wish.blemishes {
+    @parcels.retain(parcel => {
+      not parcel.is_unsent_for(order) or parcel.lines.all(line => line.blemished == 0)
+    })
+  }
+
+  if order.wish.splits { return }
+  unsent = @parcels.filter(parcel => parcel.is_unsent_for(order) and not parcel.is_replacement)
+  if parts.any(part => @missing(order, part) > 0) {
+    @take_back(order)
+  } else if unsent.size > 1 {
+    held = unsent.flat_map(parcel => parcel.lines)
+    @take_back(order)
+    @pack(order, false, parts.map(part => {
+      Line { part_id: part, good: good_in(held, part), blemished: blemished_in(held, part) }
+    }))
+  }
+}
+
+// Takes parcels back until the stock of a part isn't overdrawn, and returns whether that worked.
+pub fn Books.make_up(edit self, part: Int) -> Bool {
+  queue = @queue()
+  for is_replacement in [false, true] {
+    for order in queue.reversed() {
+      for parcel in @parcels.reversed() {
+        would_help = (@good(part) < 0 and good_in(parcel.lines, part) > 0)
+          or (@blemished(part) < 0 and blemished_in(parcel.lines, part) > 0)
+        if would_help and parcel.is_unsent_for(order) and parcel.is_replacement == is_replacement {
+          @parcels.retain(each => each.id != parcel.id)
+        }
+      }
+    }
+  }
+
+  @good(part) >= 0 and @blemished(part) >= 0
+}
+
+// ## Allocating
+
+fn Books.pack(edit self, order: Order, is_replacement: Bool, lines: [Line]) {
+  held = lines.filter(line => line.good + line.blemished > 0)
+  if held.is_empty() { return }
+  @parcels.push(Parcel {
+    id: 0,
+    order_id: order.id,
+    is_replacement,
+    status: "allocated",
+    lines: held,
+  })
+}
+
+fn Books.waiting_for_good(self, part: Int) -> Int {
+  @orders.sum(order => if order.wish.blemishes { 0 } else { @owed(order, part) })
+}
+
+// Question 2 in NOTES.md.
+fn Books.is_down_to_last_order(self, part: Int) -> Bool {
+  @graded_good(part) >= @ordered[part]
+    and @uninspected(part) == 0
+    and @on_the_way(part) == 0
+    and @reported(part, :open, _ => true) == 0
+    and @orders.count(order => @owed(order, part) > 0) == 1
+}
+
+fn Books.fills_orders(self, part: Int, good: Int) -> Bool {
+  good >= @waiting_for_good(part) and good + @blemished(part) >= @waiting(part)
+}
+
+// How many good parts the ordinary orders can't have.
+fn Books.held_back(self, part: Int) -> Int {
+  var held = @reserve(part)
+  if @is_down_to_last_order(part) {
+    while held > 0 and not @fills_orders(part, @good(part) - held) { held -= 1 }
+  }
+
+  held
+}
+
+// What an order could be given of a part, chosen one at a time.
+fn Books.offer(self, order: Order, is_replacement: Bool, part: Int, held_back: Int) -> Line {
+  var line = Line { part_id: part, good: 0, blemished: 0 }
+  for _ in 0..@missing(order, part, is_replacement) {
+    good_left = @good(part) - line.good
+    is_good_spare = good_left > held_back + @waiting_for_good(part)
+    if order.wish.blemishes and not is_good_spare and line.blemished < @blemished(part) {
+      line.blemished += 1
+    } else if good_left > if is_replacement { 0 } else { held_back } {
+      line.good += 1
+    }
+  }
+
+  line
+}
+
+// Serves the replacements and then the orders, each in the sequence of their payments.
+fn Books.allocate(edit self) {
+  held_back = Map.of(parts, part => (part, @held_back(part)))
+  for is_replacement in [true, false] {
+    for order in @queue() {
+      lines = parts.map(part => @offer(order, is_replacement, part, held_back[part]))
+      is_complete = parts.all(part => all_in(lines, part) == @missing(order, part, is_replacement))
+      if is_complete or order.wish.splits or is_replacement { @pack(order, is_replacement, lines) }
+    }
+  }
+}
+
 // ## Checking
 
-// Reads the parcels after a write, and checks the rules. A change of mind may have `repacked` an
-// order's own parts as a new parcel, and then nobody is passed.
-pub fn Books.settle(edit self, repacked: Int = 0) {
-  before = copy @parcels
-  @parcels = json.decode<Listed>(organizer().get("/parcels").body).items
+// Call this after each write, once it's in the books. The server has to have allocated exactly what
+// the books do, and to have left every other parcel alone.
+pub fn Books.settle(edit self) {
+  before = copy self
+  @allocate()
+
+  listed = json.decode<Listed>(organizer().get("/parcels").body).items
+  expect @parcels == listed.map(parcel => {
+    if parcel.id > @last_parcel { Parcel { ..parcel, id: 0 } } else { parcel }
+  })
+
+  @last_parcel = max(@last_parcel, listed.last()?.id else 0)
+  @parcels = listed
+
   @check_overview()
-  @check_rules(
-    @parcels.filter(
-      parcel => parcel.order_id != repacked and before.all(known => known.id != parcel.id)
-    )
-  )
+  @check_rules(before)
 }
 
 fn Books.check_overview(self) {
@@ -200,20 +324,41 @@ fn Books.could_complete(self, order: Order, also: [Line]) -> Bool {
   })
 }
 
-// `fresh` are the parcels that the last write allocated.
-fn Books.check_rules(self, fresh: [Parcel]) {
+// How many of a part in these parcels the order would accept.
+fn Order.usable(self, part: Int, parcels: [Parcel]) -> Int {
+  lines = parcels.flat_map(parcel => parcel.lines)
+  if @wish.blemishes { all_in(lines, part) } else { good_in(lines, part) }
+}
+
+// The harm that must never happen, whatever `allocate` says. `before` is the books just before
+// that.
+fn Books.check_rules(self, before: Books) {
+  fresh = @parcels[before.parcels.size..]
   for part in parts {
     expect @orders.all(order => @missing(order, part) >= 0 and @missing(order, part, true) >= 0)
-
-    // The factory never delivers all 100 here, so the last order's exception doesn't apply.
     if fresh.any(parcel => not parcel.is_replacement and good_in(parcel.lines, part) > 0) {
-      expect @good(part) >= @reserve(part)
+      expect @good(part) >= @reserve(part) or before.is_down_to_last_order(part)
+    }
+
+    for order in @orders {
+      // A replacement waits only if no usable part is in stock, and none has just gone to an order.
+      if @missing(order, part, is_replacement: true) > 0 {
+        usable = order.usable(part, fresh.filter(parcel => not parcel.is_replacement))
+        expect usable == 0 and @good(part) == 0
+        expect not order.wish.blemishes or @blemished(part) == 0
+      }
+
+      // An order that accepts splits has all that's left for it.
+      if order.wish.splits and @missing(order, part) > 0 {
+        expect @good(part) <= @reserve(part)
+        expect not order.wish.blemishes or @blemished(part) == 0
+      }
     }
   }
 
   queue = @queue()
   for at, order in queue {
-    unsent = @parcels.filter(parcel => parcel.order_id == order.id and parcel.status == "allocated")
+    unsent = @parcels.filter(parcel => parcel.is_unsent_for(order))
     is_waiting = parts.any(part => @missing(order, part) > 0)
     if not order.wish.blemishes {
       expect unsent.all(parcel => parcel.lines.all(line => line.blemished == 0))

@@ -127,7 +127,8 @@ fn History.prefer(edit self, order: Order, blemishes: Bool?, splits: Bool?) {
   }
 
   @order(order.id).wish = wish
-  @books.settle(repacked: if wish.splits { 0 } else { order.id })
+  @books.follow_choices(Order { ..order, wish })
+  @books.settle()
 }
 
 fn History.cancel(edit self, order: Order) {
@@ -135,6 +136,7 @@ fn History.cancel(edit self, order: Order) {
   expect client.post("/orders/{order.id}/cancellation", "").status()
     == if order.is_canceled { 409 } else { 204 }
   @order(order.id).is_canceled = true
+  @books.take_back(order)
   @books.settle()
 }
 
@@ -168,10 +170,15 @@ fn History.grade(edit self, graded: Lot) {
     .put("damaged", damaged)
     .put("missing", quantity - good - blemished - damaged)
   reply = organizer().put("/shipments/{shipment}/grades/{part}", body.finish())
-  if reply.status() == 204 {
-    for edit lot in @books.lots {
-      if lot.shipment == shipment and lot.part == part { lot = graded }
-    }
+
+  var after = copy @books
+  for edit lot in after.lots {
+    if lot.shipment == shipment and lot.part == part { lot = graded }
+  }
+
+  if after.make_up(part) {
+    expect reply.status() == 204
+    @books = after
   } else {
     expect conflict(reply) == "parts_gone"
   }
@@ -190,17 +197,25 @@ fn History.deliver(edit self, counts: [(Int, Int, Int)]) {
 
 // ## Parcels, reports and extras
 
+fn History.advance(edit self, id: Int, from: Str, to: Str) {
+  for edit parcel in @books.parcels {
+    if parcel.id == id and parcel.status == from { parcel.status = to }
+  }
+
+  @books.settle()
+}
+
 fn History.forward(edit self, parcel: Parcel) {
   expect harness.forward(organizer(), parcel.id).status()
     == if parcel.status == "allocated" { 204 } else { 409 }
-  @books.settle()
+  @advance(parcel.id, "allocated", "forwarded")
 }
 
 fn History.confirm(edit self, parcel: Parcel) {
   if parcel.status == "allocated" { @forward(parcel) }
   expect harness.confirm(@member_of(parcel.order_id), parcel.id).status()
     == if parcel.status == "arrived" { 409 } else { 204 }
-  @books.settle()
+  @advance(parcel.id, "forwarded", "arrived")
 }
 
 fn History.report(edit self, parcel: Parcel, part: Int, quantity: Int) -> Report? {
