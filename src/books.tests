@@ -45,6 +45,20 @@ pub data Parcel is Json {
 
 data Listed is Json { items: List<Parcel> }
 
+// What the histories have to reach, or their checks would pass without meaning much.
+pub type Situation =
+  | served_before_an_earlier_id
+  | order_passed
+  | part_of_a_split
+  | replacement_went_first
+  | last_order_took_reserve
+  | last_order_left_some_reserve
+  | repacked
+  | correction_took_back
+  | correction_took_replacement
+  | correction_refused
+  | released
+
 // `ordered` is from the factory, for each part. A parcel's id is 0 until the server has listed it.
 pub data Books {
   ordered: Map<Int, Int> = Map.of_pairs([(case, 100), (plate, 100)]),
@@ -54,6 +68,7 @@ pub data Books {
   sold: List<Line> = [],
   parcels: List<Parcel> = [],
   last_parcel: Int = 0,
+  seen: Set<Situation> = Set(),
 }
 
 // ## Counting
@@ -152,6 +167,14 @@ fn Books.reserve(self, part: Int) -> Int {
   @spares_for(part, @on_the_way(part) + min(@waiting(part), @good(part) + @blemished(part)))
 }
 
+// The fewest more good parts that would fill the orders, and leave spares for them all.
+pub fn Books.shortfall(self, part: Int) -> Int {
+  free = @good(part) - @spares_for(part, @on_the_way(part) + @waiting(part))
+  var more = 0
+  while not @fills_orders(part, free + more) { more += 1 }
+  more
+}
+
 // Whether every paid order has its parts, and every reserve is in stock.
 pub fn Books.is_all_covered(self) -> Bool {
   parts.all(part => {
@@ -182,6 +205,7 @@ pub fn Books.follow_choices(edit self, order: Order) {
   if parts.any(part => @missing(order, part) > 0) {
     @take_back(order)
   } else if unsent.size > 1 {
+    @seen.add(:repacked)
     held = unsent.flat_map(parcel => parcel.lines)
     @take_back(order)
     @pack(order, false, parts.map(part => {
@@ -200,6 +224,9 @@ pub fn Books.make_up(edit self, part: Int) -> Bool {
           or (@blemished(part) < 0 and blemished_in(parcel.lines, part) > 0)
         if would_help and parcel.is_unsent_for(order) and parcel.is_replacement == is_replacement {
           @parcels.retain(each => each.id != parcel.id)
+          @seen.add(
+            if is_replacement { :correction_took_replacement } else { :correction_took_back }
+          )
         }
       }
     }
@@ -295,6 +322,38 @@ pub fn Books.settle(edit self) {
 
   @check_overview()
   @check_rules(before)
+  @seen.extend(@situations(before))
+}
+
+fn Books.situations(self, before: Books) -> List<Situation> {
+  var found = List<Situation>()
+  queue = @queue()
+  for parcel in @parcels[before.parcels.size..] {
+    at = queue.find_where(order => order.id == parcel.order_id) else panic("it was paid for")
+    for line in parcel.lines {
+      part = line.part_id
+      is_passing = queue[..at].any(order => @missing(order, part) > 0)
+      if parcel.is_replacement {
+        if is_passing and @good(part) == 0 { found.push(:replacement_went_first) }
+        continue
+      }
+
+      if is_passing { found.push(:order_passed) }
+      if @missing(queue[at], part) > 0 { found.push(:part_of_a_split) }
+      if queue.any(order => order.id < parcel.order_id and @missing(order, part) > 0)
+          and not is_passing {
+        found.push(:served_before_an_earlier_id)
+      }
+
+      if line.good > 0 and @good(part) < @reserve(part) {
+        found.push(
+          if @good(part) == 0 { :last_order_took_reserve } else { :last_order_left_some_reserve }
+        )
+      }
+    }
+  }
+
+  found
 }
 
 fn Books.check_overview(self) {
@@ -307,6 +366,7 @@ fn Books.check_overview(self) {
     expect overview.int_at("parts.{at}.on_the_way") == @on_the_way(part)
     expect overview.int_at("parts.{at}.waiting") == @waiting(part)
     expect overview.int_at("parts.{at}.reserve") == @reserve(part)
+    expect overview.int_at("parts.{at}.shortfall") == @shortfall(part)
     expect (
       overview.int_at("parts.{at}.extras.good"),
       overview.int_at("parts.{at}.extras.blemished"),

@@ -3,7 +3,7 @@
 import json
 import keys
 import server/scenarios { TestClient }
-import ./books { Books, Few, Line, Lot, Member, Order, Parcel, Report, Wish, parts }
+import ./books { Books, Few, Line, Lot, Member, Order, Parcel, Report, Situation, Wish, parts }
 import ./harness { add_member, case, conflict, organizer, plate, with_server }
 
 with scenarios
@@ -28,6 +28,8 @@ type Step =
   | report(Pick, line: Pick, quantity: Few, is_approved: Bool?)
   | decide(Pick, is_approved: Bool)
   | release(is_case: Bool, good: Few, blemished: Few)
+  | set_debt(is_case: Bool, Few)  // The factory is to make just this many more.
+  | confirm_all
 
 // `members` has a client for each Member.
 data History { members: List<TestClient>, books: Books = Books {} }
@@ -85,6 +87,12 @@ fn History.perform(edit self, step: Step) {
         @release(Line { part_id: part_for(is_case), good, blemished })
       }
     }
+    :set_debt(is_case, debt) => {
+      @set_ordered(part_for(is_case), @books.graded_good(part_for(is_case)) + debt)
+    }
+    :confirm_all => for parcel in @books.parcels.filter(parcel => parcel.status != "arrived") {
+      @confirm(parcel)
+    }
   }
 }
 
@@ -101,7 +109,16 @@ fn History.member_of(self, order_id: Int) -> TestClient {
 fn History.place(edit self, wish: Wish) -> Int? {
   lines = [(case, Int(wish.cases)), (plate, Int(wish.plates))].filter(line => line.1 > 0)
   if lines.is_empty() { return none }
-  id = harness.place(@members[Int(wish.member)], lines, wish.blemishes, wish.splits)
+  reply = @members[Int(wish.member)].post(
+    "/orders",
+    harness.order_body(lines, wish.blemishes, wish.splits),
+  )
+  if @books.orders.count(order => order.wish.member == wish.member) == 20 {
+    expect conflict(reply) == "too_many_orders"
+    return none
+  }
+
+  id = reply.int_at("id")
   @books.orders.push(Order { id, wish })
   @books.settle()
   id
@@ -142,6 +159,12 @@ fn History.cancel(edit self, order: Order) {
 
 // ## Shipments
 
+fn History.set_ordered(edit self, part: Int, ordered: Int) {
+  harness.set_ordered(part, ordered)
+  @books.ordered[part] = ordered
+  @books.settle()
+}
+
 // Returns the new shipment's lots.
 fn History.receive(edit self, cases: Int, plates: Int) -> List<Lot> {
   lines = [(case, cases), (plate, plates)].filter(line => line.1 > 0)
@@ -181,6 +204,7 @@ fn History.grade(edit self, graded: Lot) {
     @books = after
   } else {
     expect conflict(reply) == "parts_gone"
+    @books.seen.add(:correction_refused)
   }
 
   @books.settle()
@@ -261,21 +285,36 @@ fn History.release(edit self, line: Line) {
   is_safe = after.is_all_covered()
   expect harness.release(organizer(), line.part_id, line.good, line.blemished).status()
     == if is_safe { 201 } else { 409 }
-  if is_safe { @books = after }
+  if is_safe {
+    @books = after
+    @books.seen.add(:released)
+  }
+
   @books.settle()
 }
 
 // ## The histories
 
-fn play(steps: [Step]) {
+// Takes the steps, and then has the factory send exactly the shortfall, which has to be enough.
+// Returns the situations that came up.
+fn play(steps: [Step]) -> Set<Situation> {
+  var seen = Set<Situation>()
   with_server(() => {
     var history = History { members: Member.all.map(member => add_member(member.name)) }
     for step in steps { history.perform(step) }
     for at, member in Member.all { history.books.check_lists(member, history.members[at]) }
+
+    overview = organizer().get("/overview")
+    history.deliver([0, 1].map(at => (overview.int_at("parts.{at}.shortfall"), 0, 0)))
+    expect history.books.is_all_covered()
+    seen = history.books.seen
   })
+
+  seen
 }
 
 type Steps = List<Step> where it.size <= 16
+type FewSteps = List<Step> where it.size <= 6
 
 // It begins with four orders, of which three are paid in any sequence, and a shipment of both
 // parts.
@@ -289,5 +328,87 @@ test "every rule holds after every step" (
   var steps: List<Step> = wishes.map(wish => Step.place(wish))
   for pick in payments { steps.push(:pay(pick)) }
   steps.push(:deliver(installment[0], installment[1]))
-  play(steps + rest)
+  _ = play(steps + rest)
+}
+
+// The factory has sent all that it owes, and all but one order have arrived.
+test "every rule holds at the end of a run" (
+  earlier: Wish,
+  installment: [Grades; 2],
+  last: Wish,
+  rest: FewSteps,
+) {
+  set_time_limit(5m)
+  steps: List<Step> = [
+    :buy(earlier),
+    :deliver(installment[0], installment[1]),
+    :set_debt(true, 0),
+    :set_debt(false, 0),
+    :confirm_all,
+    :buy(last),
+  ]
+  _ = play(steps + rest)
+}
+
+test "every rule holds through a long history" (steps: [Step; 30]) {
+  set_time_limit(5m)
+  _ = play(steps)
+}
+
+fn wish(cases: Few, plates: Few = 0, blemishes: Bool = false, splits: Bool = false) -> Wish {
+  Wish { member: :ann, cases, plates, blemishes, splits }
+}
+
+fn grades(good: Few, blemished: Few = 0, damaged: Few = 0) -> Grades {
+  Grades { good, blemished, damaged }
+}
+
+// A shipment of cases. A delivery has one more good part than its grades say.
+fn cases(good: Few, blemished: Few = 0, damaged: Few = 0) -> Step {
+  :deliver(grades(good - 1, blemished, damaged), none)
+}
+
+fn steps_to(situation: Situation) -> List<Step> {
+  (one, replace) = (Step.buy(wish(1)), Step.report(0, 0, 1, true))
+  match situation {
+    :served_before_an_earlier_id => [:place(wish(1)), one, :pay(0), cases(1)]
+    :order_passed => [:buy(wish(1, 1)), one, cases(1)]
+    :part_of_a_split => [:buy(wish(3, 1, splits: true)), one, cases(2)]
+    :replacement_went_first => [
+      :place(wish(1)),
+      :buy(wish(2, 1)),
+      :pay(0),
+      cases(1),
+      replace,
+      cases(1),
+    ]
+    :last_order_took_reserve => [cases(2, damaged: 1), :buy(wish(2)), :set_debt(true, 0)]
+    :last_order_left_some_reserve => [
+      cases(3, 1, 3),
+      :buy(wish(3, blemishes: true)),
+      :set_debt(true, 0),
+    ]
+    :repacked => [:buy(wish(2, splits: true)), cases(1), cases(1), :prefer(0, none, false)]
+    :correction_took_back => [
+      :place(wish(1)),
+      one,
+      :pay(0),
+      cases(2),
+      :grade(0, grades(1, 1), false),
+    ]
+    :correction_took_replacement => [one, cases(3), replace, one, :grade(0, grades(1, 2), false)]
+    :correction_refused => [one, cases(1), :forward(0), :grade(0, grades(0, 1), false)]
+    :released => [one, cases(3, 1, 1), :release(true, 1, 1)]
+  }
+}
+
+test "the histories reach each situation" {
+  situation = each(Situation.all)
+  expect play(steps_to(situation)).has(situation)
+}
+
+// Generated steps seldom reach some of these by themselves.
+test "every rule holds after each situation" (situation: Situation, rest: Steps) {
+  set_time_limit(5m)
+  _ = play(steps_to(situation) + rest)
 }
