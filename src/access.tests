@@ -1,8 +1,10 @@
+import json
 import keys
 import server/access_test { Customer }
 import server/request_search
-import server/scenarios
-import ./harness { add_member, add_volunteer, case, organizer, with_server }
+import server/scenarios { Reply, TestClient }
+import server/two_worlds
+import ./harness { add_member, add_volunteer, case, organizer, plate, with_server }
 
 with scenarios
 with Keys, keys.KeyChecks = harness.fake_keys()
@@ -39,6 +41,52 @@ fn set_up_member(name: Str) -> Customer {
 test "each route keeps members apart" {
   set_time_limit(5m)
   access_test.run(with_server, set_up_member, [:shared("GET /parts"), :shared("GET /regions")])
+}
+
+// One of each role that mustn't see a European order. The member has an order there too.
+fn strangers() -> List<TestClient> {
+  bo = add_member("bo")
+  _ = harness.place(bo, [(case, 1)])
+  [bo, add_volunteer("wu", harness.asia), add_member("ivy", "inspector")]
+}
+
+test "a stranger can't tell what was ordered, or where it's going" {
+  set_time_limit(5m)
+  two_worlds.run(with_server, worlds => {
+    ann = add_member("ann")
+    other =
+      harness.order_body([(case, 2), (plate, 3)], true, true).replace("Key Street", "Cap Road")
+    _ = worlds.secretly_either(
+      owner: ann,
+      outsiders: strangers(),
+      () => ann.post("/orders", harness.order_body([(case, 1)])),
+      () => ann.post("/orders", other),
+    )
+  })
+}
+
+// An inspector sees the report, and still mustn't learn more from it.
+test "nor the address or the tracking of a parcel that was reported damaged" {
+  set_time_limit(5m)
+  two_worlds.run(with_server, worlds => {
+    ann = add_member("ann")
+    _ = harness.deliver(case, 3)
+    order = harness.buy(ann, [(case, 1)])
+    parcel = harness.parcel_of(order)
+    _ = worlds.secretly_either(
+      owner: ann,
+      outsiders: strangers(),
+      () => send_to(ann, order, parcel, "Cap Road"),
+      () => send_to(ann, order, parcel, "Switch Lane"),
+    )
+    expect harness.report(ann, parcel, case, 1).status() == 201
+  })
+}
+
+fn send_to(member: TestClient, order: Int, parcel: Int, address: Str) -> Reply {
+  _ = member.patch("/orders/{order}", json.object().put("address", address).finish())
+  tracking = json.object().put("tracking", "to {address}").finish()
+  organizer().post("/parcels/{parcel}/forwarding", tracking)
 }
 
 fn set_up_everyone(name: Str) -> Customer {
