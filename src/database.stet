@@ -319,5 +319,15 @@ pub Migrations is db.Schema {
     ),
     db_rules.on_update("releases_are_final", "extras_release", "false"),
     db_rules.on_delete("releases_stay", "extras_release", "false"),
+    db_rules.on_update(
+      "paid_position_is_final",
+      "orders",
+      "old.paid_position is null or new.paid_position = old.paid_position",
+    ),
+    db_rules.on_update(
+      "sent_parcels_stay_sent",
+      "parcel",
+      "old.status = 'allocated' or new.status <> 'allocated'",
+    ),
   ]
 }

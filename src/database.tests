@@ -157,3 +157,22 @@ test "the database refuses extras that would leave any part's reserve short" {
     expect refusal_of(new_release(case, 1)) == "none"
   })
 }
+
+test "the database keeps each order's place in the queue, and a sent parcel out of the stock" {
+  with_server(() => {
+    ann = add_member("ann")
+    _ = deliver(case, 1)
+    _ = forward(organizer(), parcel_of(buy(ann, [(case, 1)])))
+    waiting = buy(ann, [(case, 1)])
+
+    for position in [some(0), some(9), none] {
+      expect refusal_of("update orders set paid_position = {position} where id = {waiting}")
+        .contains("paid_position_is_final")
+    }
+
+    expect refusal_of("""
+      update parcel set status = 'allocated', forwarded_at = null, forwarded_by = null, tracking = null
+      """)
+      .contains("sent_parcels_stay_sent")
+  })
+}
