@@ -50,12 +50,15 @@ pub type Situation =
   | served_before_an_earlier_id
   | order_passed
   | part_of_a_split
+  | part_of_a_replacement
   | replacement_went_first
   | last_order_took_reserve
   | last_order_left_some_reserve
+  | last_order_was_owed_a_replacement
   | repacked
   | correction_took_back
   | correction_took_replacement
+  | correction_left_replacement
   | correction_refused
   | released
 
@@ -216,7 +219,7 @@ pub fn Books.follow_choices(edit self, order: Order) {
 
 // Takes parcels back until the stock of a part isn't overdrawn, and returns whether that worked.
 pub fn Books.make_up(edit self, part: Int) -> Bool {
-  queue = @queue()
+  (queue, count) = (@queue(), @parcels.size)
   for is_replacement in [false, true] {
     for order in queue.reversed() {
       for parcel in @parcels.reversed() {
@@ -230,6 +233,11 @@ pub fn Books.make_up(edit self, part: Int) -> Bool {
         }
       }
     }
+  }
+
+  if @parcels.size < count
+      and @parcels.any(parcel => parcel.is_replacement and parcel.status == "allocated") {
+    @seen.add(:correction_left_replacement)
   }
 
   @good(part) >= 0 and @blemished(part) >= 0
@@ -334,7 +342,8 @@ fn Books.situations(self, before: Books) -> List<Situation> {
       part = line.part_id
       is_passing = queue[..at].any(order => @missing(order, part) > 0)
       if parcel.is_replacement {
-        if is_passing and @good(part) == 0 { found.push(:replacement_went_first) }
+        if is_passing { found.push(:replacement_went_first) }
+        if @missing(queue[at], part, true) > 0 { found.push(:part_of_a_replacement) }
         continue
       }
 
@@ -346,6 +355,10 @@ fn Books.situations(self, before: Books) -> List<Situation> {
       }
 
       if line.good > 0 and @good(part) < @reserve(part) {
+        if before.missing(queue[at], part, true) > 0 {
+          found.push(:last_order_was_owed_a_replacement)
+        }
+
         found.push(
           if @good(part) == 0 { :last_order_took_reserve } else { :last_order_left_some_reserve }
         )

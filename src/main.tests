@@ -374,19 +374,21 @@ fn steps_to(situation: Situation) -> List<Step> {
     :served_before_an_earlier_id => [:place(wish(1)), one, :pay(0), cases(1)]
     :order_passed => [:buy(wish(1, 1)), one, cases(1)]
     :part_of_a_split => [:buy(wish(3, 1, splits: true)), one, cases(2)]
-    :replacement_went_first => [
-      :place(wish(1)),
-      :buy(wish(2, 1)),
-      :pay(0),
-      cases(1),
-      replace,
-      cases(1),
-    ]
+    :part_of_a_replacement => [:buy(wish(2)), cases(2), :report(0, 0, 2, true), cases(1)]
+    :replacement_went_first => [:buy(wish(2)), one, cases(1), replace, cases(3)]
     :last_order_took_reserve => [cases(2, damaged: 1), :buy(wish(2)), :set_debt(true, 0)]
     :last_order_left_some_reserve => [
       cases(3, 1, 3),
       :buy(wish(3, blemishes: true)),
       :set_debt(true, 0),
+    ]
+    :last_order_was_owed_a_replacement => [
+      :buy(wish(3, splits: true)),
+      cases(1),
+      replace,
+      :confirm_all,
+      :set_debt(true, 3),
+      cases(3),
     ]
     :repacked => [:buy(wish(2, splits: true)), cases(1), cases(1), :prefer(0, none, false)]
     :correction_took_back => [
@@ -397,6 +399,13 @@ fn steps_to(situation: Situation) -> List<Step> {
       :grade(0, grades(1, 1), false),
     ]
     :correction_took_replacement => [one, cases(3), replace, one, :grade(0, grades(1, 2), false)]
+    :correction_left_replacement => [
+      one,
+      one,
+      cases(3),
+      :report(1, 0, 1, true),
+      :grade(0, grades(2, 1), false),
+    ]
     :correction_refused => [one, cases(1), :forward(0), :grade(0, grades(0, 1), false)]
     :released => [one, cases(3, 1, 1), :release(true, 1, 1)]
   }
