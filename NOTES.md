@@ -20,6 +20,11 @@ SPEC.md is a brief, so each of these was decided without it.
 6. **What's the payment sequence?** It's the sequence in which the organizer records the payments.
    The service handles no money, and a payment can't be backdated.
 7. **Is there one group order?** Here each database holds one, and the organizer makes the accounts.
+8. **How much may an inspector see and decide?** Here they see every damage report, with its order's
+   id, part, quantity and description, but not the order, its member or its address. They may decide a
+   report on an order of their own.
+9. **What if the reserve keeps the last few orders waiting?** Question 2 only frees it for one. With
+   heavy damage, two orders can both wait though the stock would fill them. The `shortfall` shows it.
 
 ## Rules that must always hold
 1. I never get a blemished part unless I agreed to it, and I can change my mind until it's posted.
@@ -49,8 +54,9 @@ SPEC.md is a brief, so each of these was decided without it.
 - A parcel that's taken back or repacked is deleted, so its id gets 404.
 - A shortage of any one part holds back the extras of all parts. Unpaid orders hold back nothing.
 - Released extras never return to stock, even if someone pays afterward.
-- The overview's `shortfall` is how many more good parts would cover all paid orders and their reserve.
-  If it's more than the factory owes and has waiting for inspection, the organizer has to order more.
+- The overview's `shortfall` is how many more good parts would cover all paid orders and their reserve,
+  at today's damage rate. Good parts lower that rate, so fewer may turn out to be enough. If it's more
+  than the factory owes and has waiting for inspection, the organizer has to order more.
 - An order's parts and region can't be changed, and nor can an account's role.
 - The limits are 200 parts, 20 orders for each account (counting canceled ones), and 1,000,000 for a
   quantity.

@@ -59,31 +59,60 @@ A list has up to 100 `items`, and a `next` to send as `?after=`. A refusal has a
 also has a `code`. To retry a write safely, send it with an `Idempotency-Key` header.
 
 ## What's proved, and what's tested
-**Proved,** for any stock and any queue that the allocation is given (src/allocation.stet):
+The proofs are about the counts and the queue that the code is given, and about calls that return,
+so not counts that overflow. **None of them sees what a SQL statement does.** Counting the parts,
+sorting the queue, turning it into requests and saving the answer are only tested, or checked by the
+database.
+
+**Proved,** for any stock and any queue (src/allocation.stet):
 - Nobody is given a blemished part without having agreed to it.
 - An order is completed exactly when those ahead of it left enough outside the reserve. So it's
   passed only if it can't be completed.
 - Nobody gets more than they're waiting for, or just some of it without having agreed to a split.
   Those who agreed get all that's left for them.
 - No part is given twice, and only a replacement takes from the reserve that the allocation is given.
+- While a blemished part is left, a member who accepts those takes no good one that's needed by the
+  reserve, or by a later member who refuses blemishes.
 
-**Proved,** for any counts that don't overflow (src/supply.stet):
-- The reserve is the least whole number that covers the open reports and the expected damage. It's
-  waived only for the last order, as NOTES.md describes.
+**Proved,** for any counts (src/supply.stet and src/shortfall_proof.stet):
+- The reserve is the least whole number that covers the open reports and the expected damage. The
+  allocation is given all of it, except for the last order, as NOTES.md describes. Then it's lowered
+  by just as much as that order needs.
 - No extras are offered unless no paid order is waiting and every part's reserve is covered. What's
   offered is then all that can go while leaving the reserve covered.
+- A release passes its check exactly if no paid order is waiting, the parts are in stock and every
+  reserve is still covered afterward.
+- The shortfall is the fewest good parts that cover every paid order and the reserve, at today's
+  damage rate. If that many of each part come, all good, and nothing else changes, the allocation
+  completes every order and replacement and leaves the reserve covered. That supposes that the counts
+  agree with the queue, and that no report was approved for a part that was never in stock.
 - The factory owes what was ordered, less what was graded good or is still to be inspected.
 
-**Checked by the database before each commit:** no unsent parcel has a blemish that its member
-refuses, no more parts are given out than were graded, nobody gets more than they paid for plus their
-approved replacements, and a forwarded parcel isn't deleted.
+**Proved,** for every route (src/main.stet): one function saves a release, at most once in a turn at
+the lock, and only for a release that's safe by that turn's latest count.
 
-**Only tested:** the SQL that counts the parts, sorts the queue and saves the parcels; that a release
-is held to the extras on offer; taking parcels back; the fair division of grades over a whole queue;
-the shortfall; who may see and do what; and callers who act at the same time. Generated histories are
-checked against the test's own books after every step. test/full_size.py takes 300 members through two
-copies of the built server.
+**Checked by the database before each commit,** whichever route made it (src/database.stet):
+- No unsent parcel has a blemish that its member refuses.
+- Unless its member accepts splits, an order has at most one unsent parcel besides replacements, and
+  that brings it up to as many parts as were ordered.
+- No more parts are given out or released than were graded in fully inspected shipments.
+- Nobody gets more than they paid for plus their approved replacements.
+- When extras are released, no paid order or replacement is waiting, and every reserve is covered.
+- A release and a payment's place in the sequence never change. A forwarded parcel isn't deleted or
+  marked unsent, and its lines aren't added to or changed.
+
+**Only tested:** that the queue is in payment sequence with replacements first; that the saved
+parcels keep to that sequence and to the reserve; taking parcels back; that spare good parts go to the
+earliest payers; who may see and do what; and callers who act at the same time.
+- Generated histories (src/main.tests) have three members and two parts. After each write, every
+  parcel and the overview's stock, reserve, shortfall and extras have to match books that the test
+  keeps itself (src/books.tests). Each history ends by delivering the shortfall.
+- Two scenes are played with different addresses, orders or tracking, and strangers have to get the
+  same replies. Strangers can still tell how many orders there are from the ids, and roughly how much
+  others have paid for from their own wait.
+- test/full_size.py takes 300 members through two copies of the built server, and
+  test/largest_allocation.py allocates all 200 parts to 200 members with one grade.
 
 Writes that bear on the stock take turns, and each recounts it. On four cores, a grade that allocates
-to all 300 members took 0.3 s. It took about 5 s for 2,000 members, or for 300 who each ordered all
-200 parts. Ten times that much in one allocation would probably exceed a request's limit of 30 s.
+to all 300 members took about 0.5 s. It took about 3 s for 2,000 members, and 6 to 9 s for 300 who each
+ordered all 200 parts. Three times that last one might exceed a request's limit of 30 s.
