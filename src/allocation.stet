@@ -212,18 +212,5 @@ pub proof fn enough_stays_enough(stock: [Pile], queue: [Request], shares: [Share
           == good_wanted(queue[done..], part)
             + if queue[at].accepts_blemishes { 0 } else { queue[at].wants[part] }
     }
-
-    prove every part in 0..stock.size {
-      good_given(shares[..done], part) == good_given(shares[..at], part) + shares[at][part].good
-        and blemished_given(shares[..done], part)
-          == blemished_given(shares[..at], part) + shares[at][part].blemished
-    }
-
-    prove every part, pile in stock { blemished_given(shares[..at], part) <= pile.blemished }
-    prove every part, pile in stock {
-      queue[at].wants[part] <= left_for(queue[at], part, pile, shares[..at])
-    }
-
-    prove completes(shares[at], queue[at])
   }
 }

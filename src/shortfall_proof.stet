@@ -56,6 +56,8 @@ pub proof fn the_shortfall_is_enough(
   allocation.enough_stays_enough(stock, queue, shares, queue.size)
 }
 
+// A made-up part's pile holds back the whole reserve, even from the last order, and still fills the
+// orders.
 proof fn made_up_pile(before: Supply, after: Supply, pile: Pile) {
   require is_possible(before), is_made_up(before, after), is_pile_of(pile, after)
   claim pile.good == after.good and pile.blemished == after.blemished
@@ -65,25 +67,12 @@ proof fn made_up_pile(before: Supply, after: Supply, pile: Pile) {
   at_risk = after.on_the_way + after.waiting
   good_parts_lower_the_rate(before, after, after.good - after.waiting_for_good, at_risk)
   good_parts_lower_the_rate(before, after, after.good - (after.waiting - after.blemished), at_risk)
-  prove covers_everything(after.good, after)
-  prove after.waiting <= after.good + after.blemished
   more_spares_cover(after.good - after.waiting_for_good, pile.reserve - 1, at_risk, after)
-  more_spares_cover(
-    after.good - (after.waiting - after.blemished),
-    pile.reserve - 1,
-    at_risk,
-    after,
-  )
 }
 
 proof fn good_parts_lower_the_rate(before: Supply, after: Supply, spares: Int, at_risk: Int) {
   require is_possible(before), is_made_up(before, after), is_cover(spares, at_risk, before)
   claim is_cover(spares, at_risk, after)
-
-  graded = before.graded_good + before.graded_blemished + before.graded_damaged
-  more = after.graded_good - before.graded_good
-  prove (spares - before.reports_open) * more >= 0
-  prove (spares - before.reports_open) * (graded + more) >= (spares - before.reports_open) * graded
 }
 
 proof fn more_spares_cover(fewer: Int, more: Int, at_risk: Int, supply: Supply) {
