@@ -114,5 +114,5 @@ earliest payers; who may see and do what; and callers who act at the same time.
   test/largest_allocation.py allocates all 200 parts to 200 members with one grade.
 
 Writes that bear on the stock take turns, and each recounts it. On four cores, a grade that allocates
-to all 300 members took about 0.5 s. It took about 3 s for 2,000 members, and 6 to 9 s for 300 who each
+to all 300 members took about 0.5 s. It took about 3 s for 2,000 members, and 6 to 10 s for 300 who each
 ordered all 200 parts. Three times that last one might exceed a request's limit of 30 s.
