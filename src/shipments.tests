@@ -65,6 +65,27 @@ test "a corrected grade takes parts back from the latest payers" {
   })
 }
 
+test "a correction costs the later payer their part, whichever grade each of them held" {
+  is_good_lost = each(true, false)
+  with_server(() => {
+    ann = add_member("ann")
+    orders = [true, is_good_lost].map(blemishes => buy(ann, [(case, 1), (plate, 1)], blemishes))
+    _ = deliver(plate, 2)
+    id = deliver(case, 1, blemished: 1)
+    (lost, left) = if is_good_lost { ("1+0", "0+1") } else { ("0+1", "1+0") }
+    expect orders.map(order => given(order)) == ["case {lost}, plate 1+0", "case {left}, plate 1+0"]
+
+    body = if is_good_lost {
+      `{"good":0,"blemished":1,"missing":1}`
+    } else {
+      `{"good":1,"missing":1}`
+    }
+
+    expect organizer().put("/shipments/{id}/grades/{case}", body).status() == 204
+    expect orders.map(order => given(order)) == ["case {left}, plate 1+0", ""]
+  })
+}
+
 test "a correction can't take back what has gone" {
   with_server(() => {
     ann = add_member("ann")
