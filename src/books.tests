@@ -403,6 +403,23 @@ fn Order.usable(self, part: Int, parcels: [Parcel]) -> Int {
   if @wish.blemishes { all_in(lines, part) } else { good_in(lines, part) }
 }
 
+// The harm that a correction must never do, whatever `make_up` says. Whoever has lost some of the
+// part since `before` has nobody behind them with an unsent one that they'd accept.
+pub fn Books.check_correction(self, before: Books, part: Int) {
+  queue = [true, false].flat_map(is_replacement => @queue().map(order => (order, is_replacement)))
+  for at, (order, is_replacement) in queue {
+    if @missing(order, part, is_replacement) == before.missing(order, part, is_replacement) {
+      continue
+    }
+
+    behind = @parcels.filter(parcel => queue[at + 1..].any(((later, as_replacement)) => {
+      parcel.is_unsent_for(later) and parcel.is_replacement == as_replacement
+    }))
+
+    expect order.usable(part, behind) == 0
+  }
+}
+
 // The harm that must never happen, whatever `allocate` says. `before` is the books just before
 // that.
 fn Books.check_rules(self, before: Books) {

@@ -201,6 +201,7 @@ fn History.grade(edit self, graded: Lot) {
 
   if after.make_up(part) {
     expect reply.status() == 204
+    after.check_correction(@books, part)
     @books = after
   } else {
     expect conflict(reply) == "parts_gone"
@@ -347,6 +348,20 @@ test "every rule holds at the end of a run" (
     :confirm_all,
     :buy(last),
   ]
+  _ = play(steps + rest)
+}
+
+// Every order wants a case, so that each correction has several parcels to choose from.
+test "every rule holds after a correction" (
+  wishes: [Wish; 4],
+  installment: [Grades; 2],
+  corrections: [Grades; 2],
+  rest: FewSteps,
+) {
+  set_time_limit(5m)
+  var steps: List<Step> = wishes.map(wish => Step.buy(Wish { ..wish, cases: wish.cases / 3 + 1 }))
+  steps.push(:deliver(Grades { ..installment[0], damaged: 0 }, installment[1]))
+  for corrected in corrections { steps.push(:grade(0, corrected, true)) }
   _ = play(steps + rest)
 }
 
