@@ -51,6 +51,8 @@ SPEC.md is a brief, so each of these was decided without it.
 - Canceling an order puts its unsent parcels back in stock. Its replacements are still owed.
 - Grading a lot again corrects it. If the stock can't cover the correction, unsent parcels are taken
   back from the latest payers first, and replacements last. If that isn't enough, it's refused.
+- If a correction costs a member who accepts blemishes a part, and a later unsent parcel has the other
+  grade, theirs is repacked with that, and the later one bears the loss.
 - A parcel that's taken back or repacked is deleted, so its id gets 404.
 - A shortage of any one part holds back the extras of all parts. Unpaid orders hold back nothing.
 - Released extras never return to stock, even if someone pays afterward.

@@ -74,6 +74,11 @@ database.
 - While a blemished part is left, a member who accepts those takes no good one that's needed by the
   reserve, or by a later member who refuses blemishes.
 
+**Proved,** for any unsent parcels that a corrected grade leaves short (src/correction.stet):
+- Nobody loses a parcel while one behind it keeps a part that they'd accept, and nobody is switched to
+  a blemish that they refuse.
+- The first parcel that's lost is one that those ahead of it left too few for.
+
 **Proved,** for any counts (src/supply.stet and src/shortfall_proof.stet):
 - The reserve is the least whole number that covers the open reports and the expected damage. The
   allocation is given all of it, except for the last order, as NOTES.md describes. Then it's lowered
@@ -102,7 +107,7 @@ the lock, and only for a release that's safe by that turn's latest count.
   marked unsent, and its lines aren't added to or changed.
 
 **Only tested:** that the queue is in payment sequence with replacements first; that the saved
-parcels keep to that sequence and to the reserve; taking parcels back; that spare good parts go to the
+parcels keep to that sequence and to the reserve; finding and deleting the parcels that are taken back; that spare good parts go to the
 earliest payers; who may see and do what; and callers who act at the same time.
 - Generated histories (src/main.tests) have three members and two parts. After each write, every
   parcel and the overview's stock, reserve, shortfall and extras have to match books that the test

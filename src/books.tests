@@ -59,6 +59,7 @@ pub type Situation =
   | correction_took_back
   | correction_took_replacement
   | correction_left_replacement
+  | correction_changed_grade
   | correction_refused
   | released
 
@@ -217,30 +218,65 @@ pub fn Books.follow_choices(edit self, order: Order) {
   }
 }
 
-// Takes parcels back until the stock of a part isn't overdrawn, and returns whether that worked.
+// Changes unsent parcels until the stock of a part isn't overdrawn, and returns whether that
+// worked. Their parts go in a heap, less those that are gone, and are handed back one at a time.
 pub fn Books.make_up(edit self, part: Int) -> Bool {
-  (queue, count) = (@queue(), @parcels.size)
-  for is_replacement in [false, true] {
-    for order in queue.reversed() {
-      for parcel in @parcels.reversed() {
-        would_help = (@good(part) < 0 and good_in(parcel.lines, part) > 0)
-          or (@blemished(part) < 0 and blemished_in(parcel.lines, part) > 0)
-        if would_help and parcel.is_unsent_for(order) and parcel.is_replacement == is_replacement {
-          @parcels.retain(each => each.id != parcel.id)
-          @seen.add(
-            if is_replacement { :correction_took_replacement } else { :correction_took_back }
-          )
+  packed = @lines(parcel => parcel.status == "allocated")
+  var heap = Line {
+    part_id: part,
+    good: good_in(packed, part) + min(@good(part), 0),
+    blemished: blemished_in(packed, part) + min(@blemished(part), 0),
+  }
+
+  if heap.good < 0 or heap.blemished < 0 { return false }
+
+  (queue, before) = (@queue(), copy @parcels)
+  for is_replacement in [true, false] {
+    for order in queue {
+      for parcel in before {
+        if parcel.is_unsent_for(order) and parcel.is_replacement == is_replacement {
+          @hand_back(edit heap, order, parcel)
         }
       }
     }
   }
 
-  if @parcels.size < count
+  if @parcels.size < before.size
       and @parcels.any(parcel => parcel.is_replacement and parcel.status == "allocated") {
     @seen.add(:correction_left_replacement)
   }
 
   @good(part) >= 0 and @blemished(part) >= 0
+}
+
+fn Books.hand_back(edit self, edit heap: Line, order: Order, parcel: Parcel) {
+  held = parcel.lines.first_where(line => line.part_id == heap.part_id) else return
+  var line = Line { ..held, good: 0, blemished: 0 }
+  for _ in 0..held.good + held.blemished {
+    has_blemished = order.wish.blemishes and heap.blemished > 0
+    if heap.good > 0 and (line.good < held.good or not has_blemished) {
+      line.good += 1
+      heap.good -= 1
+    } else if has_blemished {
+      line.blemished += 1
+      heap.blemished -= 1
+    }
+  }
+
+  if line == held { return }
+  @parcels.retain(each => each.id != parcel.id)
+  if line.good + line.blemished == held.good + held.blemished {
+    @seen.add(:correction_changed_grade)
+    @pack(order, parcel.is_replacement, parcel.lines.map(each => if each == held {
+      line
+    } else {
+      each
+    }))
+  } else {
+    @seen.add(
+      if parcel.is_replacement { :correction_took_replacement } else { :correction_took_back }
+    )
+  }
 }
 
 // ## Allocating

@@ -421,6 +421,12 @@ fn steps_to(situation: Situation) -> List<Step> {
       :report(1, 0, 1, true),
       :grade(0, grades(2, 1), false),
     ]
+    :correction_changed_grade => [
+      :buy(wish(1, blemishes: true)),
+      one,
+      cases(1, 1),
+      :grade(0, grades(1), true),
+    ]
     :correction_refused => [one, cases(1), :forward(0), :grade(0, grades(0, 1), false)]
     :released => [one, cases(3, 1, 1), :release(true, 1, 1)]
   }

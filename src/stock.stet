@@ -5,7 +5,8 @@ import sql { Row }
 import server/db { Tx }
 import server/row
 import ./access { Turn }
-import ./allocation { Request, Share }
+import ./allocation { Request, Share, Units }
+import ./correction { Holding }
 import ./supply { Supply }
 
 // The one way to change anything that bears on who gets which part. Such changes take turns, so
@@ -216,35 +217,61 @@ pub fn keep_together(edit tx: Tx, turn: Turn, order_id: Int) {
   add_parcel(edit tx, turn, order_id, is_replacement: false, contents: contents)
 }
 
-data Holding is Row { parcel_id: Int, good: Int, blemished: Int }
+data Packed is Row {
+  parcel_id: Int,
+  order_id: Int,
+  is_replacement: Bool,
+  accepts_blemishes: Bool,
+  good: Size,
+  blemished: Size,
+}
 
-// Takes parcels back, from the end of the queue, until the stock has at least this many of a part.
-// Fails with 409 if too many have gone.
+fn Packed.units(self) -> Units { Units { good: @good, blemished: @blemished } }
+
+// Takes parts back from unsent parcels, until the stock has at least this many. The loss falls on
+// the end of the queue. Fails with 409 if too many have gone.
 pub fn free_up(edit tx: Tx, turn: Turn, part_id: Int, good: Int, blemished: Int) {
   parts = supplies(edit tx)
   part = parts.first_where(each => each.part_id == part_id) else panic("a lot refers to a part")
-  holdings = tx.all<Holding>("""
-    select parcel_id, good, blemished
+  parcels = tx.all<Packed>("""
+    select parcel_id, parcel.order_id, is_replacement, accepts_blemishes, good, blemished
     from {access.every_parcel_line()}
     join {access.every_parcel()} on parcel.id = parcel_id
     join {access.every_order()} on orders.id = parcel.order_id
     where part_id = {part_id} and status = 'allocated'
-    order by is_replacement, paid_position desc, parcel_id desc
+    order by is_replacement desc, paid_position, parcel_id
     """)
 
-  var good_short = good - part.good, blemished_short = blemished - part.blemished
-  var taken = List<Int>()
-  for held in holdings {
-    if (good_short > 0 and held.good > 0) or (blemished_short > 0 and held.blemished > 0) {
-      taken.push(held.parcel_id)
-      good_short -= held.good
-      blemished_short -= held.blemished
-    }
-  }
-
-  if good_short > 0 or blemished_short > 0 {
+  good_left = parcels.sum(parcel => parcel.good) - max(good - part.good, 0)
+  blemished_left = parcels.sum(parcel => parcel.blemished) - max(blemished - part.blemished, 0)
+  if good_left < 0 or blemished_left < 0 {
     fail error.conflict("Those parts have been forwarded or released.", code: "parts_gone")
   }
 
+  queue = parcels.map(parcel => Holding {
+    units: parcel.units(),
+    accepts_blemishes: parcel.accepts_blemishes,
+  })
+
+  var taken = List<Int>()
+  for at, kept in correction.divide(Units { good: good_left, blemished: blemished_left }, queue) {
+    parcel = parcels[at]
+    if kept == parcel.units() { continue }
+    taken.push(parcel.parcel_id)
+    if kept.total() > 0 {
+      repack(edit tx, turn, parcel, Content { part_id, good: kept.good, blemished: kept.blemished })
+    }
+  }
+
   tx.execute("delete from {turn.parcels()} where id = any({taken})")
+}
+
+// Adds a copy of a parcel, with other grades of one part.
+fn repack(edit tx: Tx, turn: Turn, parcel: Packed, changed: Content) {
+  others = tx.all<Content>("""
+    select part_id, good, blemished from {access.every_parcel_line()}
+    where parcel_id = {parcel.parcel_id} and part_id <> {changed.part_id}
+    """)
+
+  add_parcel(edit tx, turn, parcel.order_id, parcel.is_replacement, others + [changed])
 }
