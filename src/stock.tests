@@ -73,6 +73,18 @@ test "damage holds parts back" {
   })
 }
 
+test "blemished parts that nobody will take hold no good ones back" {
+  with_server(() => {
+    ann = add_member("ann")
+    orders = List.filled_by(10, _ => buy(ann, [(case, 1)]))
+
+    // One in five is damaged, and only the good ones can be sent, so those need one spare.
+    _ = deliver(case, 3, blemished: 9, damaged: 3)
+    expect organizer().get("/overview").int_at("parts.0.reserve") == 1
+    expect orders[..3].map(id => given(id)) == ["case 1+0", "case 1+0", ""]
+  })
+}
+
 type Obstacle = factory_owes | uninspected | on_the_way | open_report | another_order
 
 test "the last order takes the reserve, but only once nobody else could need it" {
