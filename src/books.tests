@@ -167,9 +167,19 @@ fn Books.spares_for(self, part: Int, at_risk: Int) -> Int {
   spares + @reported(part, :open, _ => true)
 }
 
-fn Books.reserve(self, part: Int) -> Int {
-  @spares_for(part, @on_the_way(part) + min(@waiting(part), @good(part) + @blemished(part)))
+// The most parts in stock that could go to members who are waiting for them.
+fn Books.sendable(self, part: Int) -> Int {
+  var good = @good(part), blemished = @blemished(part)
+  for order in @orders {
+    for _ in 0..@owed(order, part) {
+      if order.wish.blemishes and blemished > 0 { blemished -= 1 } else if good > 0 { good -= 1 }
+    }
+  }
+
+  @good(part) - good + @blemished(part) - blemished
 }
+
+fn Books.reserve(self, part: Int) -> Int { @spares_for(part, @on_the_way(part) + @sendable(part)) }
 
 // The fewest more good parts that would fill the orders, and leave spares for them all.
 pub fn Books.shortfall(self, part: Int) -> Int {

@@ -31,7 +31,7 @@ pub data Supply is Row {
   // The parts in members' damage reports.
   reports_open: Size,
   reports_approved: Size,
-}
+} where waiting_for_good <= waiting
 
 // A flawed part doesn't count as delivered. One that isn't graded yet does, until it is.
 pub fn Supply.factory_owes(self) -> Size {
@@ -58,11 +58,19 @@ fn Supply.spares_for(self, at_risk: Size) -> Size {
   @reports_open + ((@graded_damaged + @reports_approved) * at_risk).ceil_div(graded)
 }
 
+// The parts that are on the way, and the most in stock that could be sent to those who are waiting.
+spec fn parts_at_risk(supply: Supply) -> Int {
+  to_refusers = min(supply.waiting_for_good, supply.good)
+  to_others =
+    min(supply.waiting - supply.waiting_for_good, supply.good - to_refusers + supply.blemished)
+  supply.on_the_way + to_refusers + to_others
+}
+
 // How many good parts to hold back. Parts that the factory has yet to send need no spares yet, or
 // the reserve for a whole run could swallow its first installment. Allocating a part moves it from
 // one term of the sum to the other, so that doesn't change the reserve.
 pub fn Supply.reserve(self) -> Size {
-  spec at_risk = @on_the_way + min(@waiting, @good + @blemished)
+  spec at_risk = parts_at_risk(self)
   claim is_cover(result, at_risk, self) and not is_cover(result - 1, at_risk, self)
 
   @spares_for(@on_the_way + min(@waiting, @good + @blemished))
@@ -99,7 +107,7 @@ spec fn fills_orders(good: Int, supply: Supply) -> Bool {
 // The pile holds back the reserve and no more. But the last order is never kept waiting by that,
 // and takes no more of it than it needs.
 spec fn is_pile_of(pile: Pile, supply: Supply) -> Bool {
-  at_risk = supply.on_the_way + min(supply.waiting, supply.good + supply.blemished)
+  at_risk = parts_at_risk(supply)
   free = supply.good - pile.reserve
   pile.good == supply.good
     and pile.blemished == supply.blemished
