@@ -6,7 +6,8 @@ SPEC.md is a brief, so each of these was decided without it.
 1. **How large is the reserve?** For each part, it's the damage rate times the parts at risk,
    rounded up, and it's kept in good parts. The rate is the parts graded damaged, plus the members'
    approved reports, over all the parts graded. A blemish isn't damage. At risk are the parts that
-   are allocated and haven't arrived safely, and those in stock that paid orders wait for.
+   are allocated and haven't arrived safely, and those in stock that paid orders wait for and
+   would accept.
 2. **Should the reserve keep the very last order waiting?** Here it doesn't. Once the factory owes
    none of a part, none awaits inspection, all others have arrived, no report is open and one order is
    left, that order may take as much of the reserve as it needs. If it accepts blemishes, it uses

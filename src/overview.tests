@@ -19,7 +19,7 @@ test "the organizer sees what the factory owes, and how short the orders are" {
     _ = receive(ivy, "on the bench", [(case, 5)])
 
     fields = ["factory_owes", "uninspected", "graded.damaged", "waiting", "reserve", "shortfall"]
-    expect fields.map(field => of_cases(field)) == [65, 5, 4, 50, 4, 25]
+    expect fields.map(field => of_cases(field)) == [65, 5, 4, 50, 3, 25]
     expect organizer().get("/overview").text_at("extras_blocked_by") == "orders_waiting"
     expect ivy.get("/overview").status() == 403 and release(ivy, case, 1).status() == 403
   })

@@ -73,7 +73,8 @@ pub fn Supply.reserve(self) -> Size {
   spec at_risk = parts_at_risk(self)
   claim is_cover(result, at_risk, self) and not is_cover(result - 1, at_risk, self)
 
-  @spares_for(@on_the_way + min(@waiting, @good + @blemished))
+  acceptable = min(@blemished, @waiting - @waiting_for_good)
+  @spares_for(@on_the_way + min(@waiting, @good + acceptable))
 }
 
 // One order is left, all others have arrived with no report open, and the factory has sent it all.
