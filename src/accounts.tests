@@ -1,5 +1,6 @@
 import keys
-import server/scenarios { anonymous }
+import tasks
+import server/scenarios { anonymous, wait }
 import ./harness { add_member, add_volunteer, organizer, with_server }
 
 with scenarios
@@ -12,6 +13,24 @@ test "only the organizer hands out tokens, and a new token ends the last one" {
     expect ann.post("/accounts/2/token", "").status() == 403
     expect organizer().post("/accounts/2/token", "").status() == 201
     expect ann.get("/parts").status() == 401
+  })
+}
+
+test "a request that's under way can't outlast its token" {
+  with_server(() => {
+    thief = add_member("oz", "organizer")
+    _ = harness.deliver(harness.case, 5)
+    statuses = tasks.map_index(2, i => {
+      if i == 0 {
+        return harness.release(thief.with_slow_body(400ms), harness.case, 5).status()
+      }
+
+      wait(100ms)
+      organizer().post("/accounts/2/token", "").status()
+    })
+
+    expect statuses == [401, 201]
+    expect organizer().get("/extras").int_at("items.size") == 0
   })
 }
 
