@@ -35,6 +35,7 @@ SPEC.md is a brief, so each of these was decided without it.
 5. My order comes in one parcel, unless I agreed to a split.
 6. Parts held back as replacements don't go to ordinary orders, except as question 2 says.
 7. Only I, my region's volunteers and the organizer see my order and my address.
+8. Once my token is replaced, the old one saves nothing, even by a request that had already begun.
 
 ## Other rules
 - A shipment's parts join the stock together, when its last lot is graded.

@@ -115,9 +115,10 @@ earliest payers; who may see and do what; and callers who act at the same time.
 - Two scenes are played with different addresses, orders or tracking, and strangers have to get the
   same replies. Strangers can still tell how many orders there are from the ids, and roughly how much
   others have paid for from their own wait.
+- Each write is sent with a token that's replaced while it's under way, and has to get 401.
 - test/full_size.py takes 300 members through two copies of the built server, and
   test/largest_allocation.py allocates all 200 parts to 200 members with one grade.
 
-Writes that bear on the stock take turns, and each recounts it. On four cores, a grade that allocates
+All writes take turns, and each recounts the stock. On four cores, a grade that allocates
 to all 300 members took about 0.5 s. It took about 3 s for 2,000 members, and 6 to 10 s for 300 who each
 ordered all 200 parts. Three times that last one might exceed a request's limit of 30 s.

@@ -22,49 +22,62 @@ pub Role is Row
 const inspector_rank = 2
 claim inspector_rank == Int(Role.inspector)
 
-pub type User = SignedIn<Text>
-pub type Inspector = verbs.HasRole<Text, inspector_rank>  // Or the organizer.
-pub type Organizer = Staff<Text>
+// `token_hash` is of the token that they sent, unless that's the one in the settings.
+pub type Caller { account_id: Int, token_hash: [u8; 32]? }
 
-pub fn id_of(user: User) -> Int {
-  user.id.to_int() else panic("sign_in gives each user a number")
-}
+pub type Router = http.Router<Caller>
+pub type User = SignedIn<Caller>
+pub type Inspector = verbs.HasRole<Caller, inspector_rank>  // Or the organizer.
+pub type Organizer = Staff<Caller>
+
+pub fn id_of(user: User) -> Int { user.id.account_id }
 
 fn role_of(user: User) -> Role { Role.all[user.role] }
 
 // The first migration adds this account.
-const organizer_id: Str = "1"
+const organizer_id = 1
 
 data TokenOwner is Row { id: Int, role: Role }
 
 // The first organizer's token is a setting. Every other is stored, as its hash.
-pub fn sign_in(request: http.SignInRequest, organizer_token: keys.Key) -> auth.SignIn<Text> {
+pub fn sign_in(request: http.SignInRequest, organizer_token: keys.Key) -> auth.SignIn<Caller> {
   proof = auth.verify_key("ORGANIZER_TOKEN", request.bearer(), organizer_token) catch e {
     return auth.key_unavailable(e)
   }
 
   if proof is not none {
-    return auth.by_proof_lookup(proof, _ => :found(copy organizer_id, Int(Role.organizer)))
+    first = Caller { account_id: organizer_id, token_hash: none }
+    return auth.by_proof_lookup_with_id(proof, _ => :found(first, Int(Role.organizer)), account_of)
   }
 
-  auth.by_hash(request.bearer(), hash => {
+  auth.by_hash_with_id(request.bearer(), hash => {
     owner = Accounts.whole().find_by_token<TokenOwner>("token_hash", hash) else return :unknown
-    :found("{owner.id}", Int(owner.role))
-  })
+    :found(Caller { account_id: owner.id, token_hash: hash }, Int(owner.role))
+  }, account_of)
 }
+
+// An account keeps its idempotency keys when it gets a new token.
+fn account_of(caller: Caller) -> Text { "{caller.account_id}" }
 
 // ## Taking turns
 
 type GroupOrder {}
 GroupOrder is tables.Shared { name = "group_order" }
 
-// Shows that this transaction holds the group order's lock. A table that bears on allocation can
-// only be written through one.
+// Shows that this transaction holds the group order's lock, and that its caller's token still
+// works. A table can only be written through one, so the token can't be replaced before the commit.
 pub check Turn {}
 
 // package.stet lets only stock.stet call this.
-pub fn take_turn(edit tx: Tx) -> Turn {
+pub fn take_turn(edit tx: Tx, user: User) -> Turn {
   _ = row.required(tx.one<Int>("select id from {GroupOrder.rows()} for update"))
+  if user.id.token_hash is some(hash) {
+    own = Accounts.readable(user.owner())
+    if tx.one<Int>("select id from {own} where token_hash = {hash}") is none {
+      fail error.new(401, "That token has been replaced.")
+    }
+  }
+
   Turn {}
 }
 
@@ -77,7 +90,11 @@ Accounts is tables.OfMember {
   member_column = "id"
 }
 
-pub fn accounts_for(organizer: Organizer) -> sql.Writable<Accounts, sql.Everyone> {
+pub fn accounts_for(organizer: Organizer) -> sql.Rows<Accounts> {
+  Accounts.whole().for_staff(organizer).read_only()
+}
+
+pub fn Turn.accounts(self, organizer: Organizer) -> sql.Writable<Accounts, sql.Everyone> {
   Accounts.whole().for_staff(organizer)
 }
 
@@ -93,7 +110,7 @@ pub type Regions {}
 Regions is tables.Shared { name = "region" }
 
 pub fn regions() -> sql.Rows<Regions> { Regions.rows().read_only() }
-pub fn regions_for(_: Organizer) -> sql.Writable<Regions, sql.Everyone> { Regions.rows() }
+pub fn Turn.regions(self, _: Organizer) -> sql.Writable<Regions, sql.Everyone> { Regions.rows() }
 
 // ## Orders
 

@@ -10,8 +10,9 @@ import server/verbs { Verbs }
 import ./access { Organizer, Role }
 import ./api { Added, Name, Paging }
 import ./catalog
+import ./stock
 
-pub fn add_routes(edit router: http.Router<Text>) {
+pub fn add_routes(edit router: access.Router) {
   router.read("GET /accounts", list_accounts)
   router.change("POST /accounts", add_account)
 
@@ -27,23 +28,28 @@ fn list_accounts(organizer: Organizer, paging: Paging) -> Page<Account> {
 
 data NewAccount is Json { name: Name, role: Role, region_id: Int? }
 
-fn add_account(organizer: Organizer, edit tx: Tx, new: NewAccount) -> Created<Added> {
+fn add_account(organizer: Organizer, edit outer: Tx, new: NewAccount) -> Created<Added> {
   if (new.role == :volunteer) != (new.region_id is not none) {
     fail error.bad_request("A volunteer needs a region_id, and nobody else has one.")
   }
 
-  if new.region_id is some(id) { catalog.check_region(edit tx, id) }
-  Created(row.required(tx.execute_one<Added>("""
-    insert into {access.accounts_for(organizer)} (name, role, region_id)
-    values ({new.name}, {new.role}, {new.region_id}) returning id
-    """)))
+  stock.change(edit outer, http.caller_of_staff(organizer), (tx, turn) => {
+    if new.region_id is some(id) { catalog.check_region(edit tx, id) }
+    Created(row.required(tx.execute_one<Added>("""
+      insert into {turn.accounts(organizer)} (name, role, region_id)
+      values ({new.name}, {new.role}, {new.region_id}) returning id
+      """)))
+  })
 }
 
 // The account's last token stops working. `must_change` fails with 404 if no row matches.
-fn replace_token(organizer: Organizer, edit tx: Tx, id: Int) -> http.Response {
+fn replace_token(organizer: Organizer, edit outer: Tx, id: Int) -> http.Response {
   token = auth.new_token()
-  tx.must_change(
-    "update {access.accounts_for(organizer)} set token_hash = {token.hash} where id = {id}"
-  )
+  stock.change(edit outer, http.caller_of_staff(organizer), (tx, turn) => {
+    tx.must_change(
+      "update {turn.accounts(organizer)} set token_hash = {token.hash} where id = {id}"
+    )
+  })
+
   http.json_with_token(201, "token", token)
 }

@@ -10,7 +10,7 @@ import ./access { Organizer, User }
 import ./api { Added, Count, Line, Name, Paging }
 import ./stock
 
-pub fn add_routes(edit router: http.Router<Text>) {
+pub fn add_routes(edit router: access.Router) {
   router.read("GET /parts", list_parts)
   router.change("POST /parts", add_part)
   router.change("PUT /parts/:id", change_part)
@@ -29,8 +29,8 @@ fn list_parts(_: User, paging: Paging) -> Page<Part> {
   db.page<Part>(access.parts(), "id", paging.page())
 }
 
-fn add_part(_: Organizer, edit outer: Tx, new: NewPart) -> Created<Added> {
-  stock.change(edit outer, (tx, turn) => {
+fn add_part(organizer: Organizer, edit outer: Tx, new: NewPart) -> Created<Added> {
+  stock.change(edit outer, http.caller_of_staff(organizer), (tx, turn) => {
     if row.required(tx.one<Int>("select count(*) from {access.parts()}")) >= max_parts {
       fail error.conflict("There are too many parts.", code: "too_many_parts")
     }
@@ -44,8 +44,8 @@ fn add_part(_: Organizer, edit outer: Tx, new: NewPart) -> Created<Added> {
   })
 }
 
-fn change_part(_: Organizer, edit outer: Tx, id: Int, new: NewPart) {
-  stock.change(edit outer, (tx, turn) => {
+fn change_part(organizer: Organizer, edit outer: Tx, id: Int, new: NewPart) {
+  stock.change(edit outer, http.caller_of_staff(organizer), (tx, turn) => {
     namesake = tx.one<Int>("select id from {access.parts()} where name = {new.name} and id <> {id}")
     if namesake is not none { fail api.name_taken() }
     tx.must_change(
@@ -61,13 +61,15 @@ fn list_regions(_: User, paging: Paging) -> Page<Region> {
   db.page<Region>(access.regions(), "id", paging.page())
 }
 
-fn add_region(organizer: Organizer, edit tx: Tx, new: NewRegion) -> Created<Added> {
-  added = tx.execute_one<Added>("""
-    insert into {access.regions_for(organizer)} (name) values ({new.name})
-    on conflict (name) do nothing returning id
-    """)
+fn add_region(organizer: Organizer, edit outer: Tx, new: NewRegion) -> Created<Added> {
+  stock.change(edit outer, http.caller_of_staff(organizer), (tx, turn) => {
+    added = tx.execute_one<Added>("""
+      insert into {turn.regions(organizer)} (name) values ({new.name})
+      on conflict (name) do nothing returning id
+      """)
 
-  Created(added else fail api.name_taken())
+    Created(added else fail api.name_taken())
+  })
 }
 
 // Fails with 400 unless the request's `region_id` is a region's.

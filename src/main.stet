@@ -32,7 +32,7 @@ claim before overview.save_release(_, _, part_id, units) inside stock.change {
 
 claim never uses access.Turn.releases except [overview.save_release]
 
-fn add_routes(edit router: http.Router<Text>) {
+fn add_routes(edit router: access.Router) {
   accounts.add_routes(edit router)
   catalog.add_routes(edit router)
   orders.add_routes(edit router)

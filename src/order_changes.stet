@@ -1,13 +1,12 @@
 // Members change their minds, and orders are canceled. Either may put parcels back in stock.
 import json { Json }
 import server/db { Tx }
-import server/http
 import server/verbs { Verbs }
 import ./access { User }
 import ./orders { Address }
 import ./stock
 
-pub fn add_routes(edit router: http.Router<Text>) {
+pub fn add_routes(edit router: access.Router) {
   router.change("PATCH /orders/:id", change_order)
   router.change("POST /orders/:id/cancellation", cancel_order)
 }
@@ -17,7 +16,7 @@ Changes is Json { null_is_none = false }
 
 // Nobody can agree on a member's behalf, not even the organizer. The order keeps its place.
 fn change_order(user: User, edit outer: Tx, id: Int, changes: Changes) {
-  stock.change(edit outer, (tx, turn) => {
+  stock.change(edit outer, user, (tx, turn) => {
     order = orders.find(edit tx, user, id)
     access.check_is_member(user, order.member_id)
 
@@ -37,7 +36,7 @@ fn change_order(user: User, edit outer: Tx, id: Int, changes: Changes) {
 
 // What has been forwarded stays with the member, and the rest is no longer owed.
 fn cancel_order(user: User, edit outer: Tx, id: Int) {
-  stock.change(edit outer, (tx, turn) => {
+  stock.change(edit outer, user, (tx, turn) => {
     order = orders.find(edit tx, user, id)
     access.check_may_cancel(user, order.member_id, is_paid: order.paid_position is not none)
     order.check_not_canceled()

@@ -12,7 +12,7 @@ import ./api { Added, Lines, Paging }
 import ./catalog
 import ./stock { Need }
 
-pub fn add_routes(edit router: http.Router<Text>) {
+pub fn add_routes(edit router: access.Router) {
   router.query("GET /orders", list_orders)
   router.query("GET /orders/:id", show_order)
   router.change("POST /orders", place_order)
@@ -112,7 +112,7 @@ data NewOrder is Json {
 }
 
 fn place_order(user: User, edit outer: Tx, new: NewOrder) -> Created<Added> {
-  stock.change(edit outer, (tx, turn) => {
+  stock.change(edit outer, user, (tx, turn) => {
     catalog.check_region(edit tx, new.region_id)
     catalog.check_lines(edit tx, new.lines)
 
@@ -139,8 +139,8 @@ fn place_order(user: User, edit outer: Tx, new: NewOrder) -> Created<Added> {
 }
 
 // Puts the order at the back of the queue.
-fn record_payment(_: Organizer, edit outer: Tx, id: Int) {
-  stock.change(edit outer, (tx, turn) => {
+fn record_payment(organizer: Organizer, edit outer: Tx, id: Int) {
+  stock.change(edit outer, http.caller_of_staff(organizer), (tx, turn) => {
     order = error.found(tx.find<Order>(turn.orders(), id))
     order.check_not_canceled()
     if order.paid_position is not none {

@@ -12,7 +12,7 @@ import ./api { Added, Count, Paging }
 import ./stock
 import ./supply { ExtrasBlock, ReleaseRefusal }
 
-pub fn add_routes(edit router: http.Router<Text>) {
+pub fn add_routes(edit router: access.Router) {
   router.query("GET /overview", show_overview)
   router.read("GET /extras", list_releases)
   router.change("POST /extras", release_extras)
@@ -74,9 +74,9 @@ fn list_releases(_: Organizer, paging: Paging) -> Page<Release> {
 data NewRelease is Json { part_id: Int, good: Count = 0, blemished: Count = 0 }
 
 // The parts leave the stock for good.
-fn release_extras(_: Organizer, edit outer: Tx, new: NewRelease) -> Created<Added> {
+fn release_extras(organizer: Organizer, edit outer: Tx, new: NewRelease) -> Created<Added> {
   error.check(new.good + new.blemished > 0, "Release at least one part.")
-  stock.change(edit outer, (tx, turn) => {
+  stock.change(edit outer, http.caller_of_staff(organizer), (tx, turn) => {
     supplies = stock.supplies(edit tx)
     at = error.check_field(
       "part_id",

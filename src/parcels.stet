@@ -11,7 +11,7 @@ import ./access { User }
 import ./api { Name, Paging }
 import ./stock
 
-pub fn add_routes(edit router: http.Router<Text>) {
+pub fn add_routes(edit router: access.Router) {
   router.query("GET /parcels", list_parcels)
   router.query("GET /parcels/:id", show_parcel)
   router.change("POST /parcels/:id/forwarding", record_forwarding)
@@ -73,7 +73,7 @@ fn show_parcel(user: User, edit tx: Tx, id: Int) -> ParcelView {
 data Forwarding is Json { tracking: Name }
 
 fn record_forwarding(user: User, edit outer: Tx, id: Int, forwarding: Forwarding) {
-  stock.change(edit outer, (tx, turn) => {
+  stock.change(edit outer, user, (tx, turn) => {
     parcel = find(edit tx, user, id)
     access.check_handles(edit tx, user, parcel.order_id)
     if parcel.status != :allocated {
@@ -92,7 +92,7 @@ fn record_forwarding(user: User, edit outer: Tx, id: Int, forwarding: Forwarding
 // Its parts then need no reserve. Anyone who sees the parcel may say so, since some members never
 // will.
 fn record_arrival(user: User, edit outer: Tx, id: Int) {
-  stock.change(edit outer, (tx, turn) => {
+  stock.change(edit outer, user, (tx, turn) => {
     match find(edit tx, user, id).status {
       :allocated => fail not_forwarded()
       :forwarded => tx.must_change("update {turn.parcels()} set status = 'arrived' where id = {id}")

@@ -12,7 +12,7 @@ import ./api { Added, Count, Lines, Name, Paging }
 import ./catalog
 import ./stock
 
-pub fn add_routes(edit router: http.Router<Text>) {
+pub fn add_routes(edit router: access.Router) {
   router.query("GET /shipments", list_shipments)
   router.query("GET /shipments/:id", show_shipment)
   router.change("POST /shipments", receive_shipment)
@@ -60,8 +60,8 @@ fn show_shipment(_: Inspector, edit tx: Tx, id: Int) -> ShipmentView {
 // `reference` is the factory's name for it, so two people can't both record the same shipment.
 data NewShipment is Json { reference: Name, lines: Lines }
 
-fn receive_shipment(_: Inspector, edit outer: Tx, new: NewShipment) -> Created<Added> {
-  stock.change(edit outer, (tx, turn) => {
+fn receive_shipment(inspector: Inspector, edit outer: Tx, new: NewShipment) -> Created<Added> {
+  stock.change(edit outer, inspector.caller, (tx, turn) => {
     catalog.check_lines(edit tx, new.lines)
     added = tx.execute_one<Added>("""
       insert into {turn.shipments()} (reference) values ({new.reference})
@@ -81,8 +81,8 @@ fn receive_shipment(_: Inspector, edit outer: Tx, new: NewShipment) -> Created<A
 }
 
 // For one that was recorded by mistake.
-fn remove_shipment(_: Inspector, edit outer: Tx, id: Int) {
-  stock.change(edit outer, (tx, turn) => {
+fn remove_shipment(inspector: Inspector, edit outer: Tx, id: Int) {
+  stock.change(edit outer, inspector.caller, (tx, turn) => {
     if error.found(tx.find<Shipment>(access.shipments(), id)).is_inspected {
       fail error.conflict(
         "Its parts are in stock. Correct their grades instead.",
@@ -100,7 +100,7 @@ data Grades is Json { good: Count, blemished: Count = 0, damaged: Count = 0, mis
 // A shipment joins the stock all at once, with its last lot. Otherwise the lot that happened to be
 // graded first would go to later orders, while an earlier one's other parts sat on the bench.
 fn grade_lot(inspector: Inspector, edit outer: Tx, id: Int, part_id: Int, grades: Grades) {
-  stock.change(edit outer, (tx, turn) => {
+  stock.change(edit outer, inspector.caller, (tx, turn) => {
     lot = error.found(
       tx.one<Lot>("select * from {access.lots()} where shipment_id = {id} and part_id = {part_id}")
     )

@@ -4,16 +4,19 @@ import error
 import sql { Row }
 import server/db { Tx }
 import server/row
-import ./access { Turn }
+import ./access { Turn, User }
 import ./allocation { Request, Share, Units }
 import ./correction { Holding }
 import ./supply { Supply }
 
-// The one way to change anything that bears on who gets which part. Such changes take turns, so
-// what `make` reads is still true when it's saved. Whatever can then be allocated is, in the same
-// transaction.
-pub fn change<T: Owned>(edit tx: Tx, make: fn(edit Tx, Turn) -> T fails error.Error) -> T {
-  turn = access.take_turn(edit tx)
+// The one way to save anything. Changes take turns, so what `make` reads is still true when it's
+// saved. Whatever can then be allocated is, in the same transaction.
+pub fn change<T: Owned>(
+  edit tx: Tx,
+  user: User,
+  make: fn(edit Tx, Turn) -> T fails error.Error,
+) -> T {
+  turn = access.take_turn(edit tx, user)
   outcome = make(edit tx, turn)
   allocate(edit tx, turn)
   outcome
