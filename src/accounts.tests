@@ -16,6 +16,13 @@ test "only the organizer hands out tokens, and a new token ends the last one" {
   })
 }
 
+test "the token that's a setting can't be replaced by a request" {
+  with_server(() => {
+    expect harness.conflict(organizer().post("/accounts/1/token", "")) == "token_is_a_setting"
+    expect organizer().get("/overview").status() == 200
+  })
+}
+
 // Makes a call as account 2, and replaces that account's token while the body is on its way.
 fn status_if_overtaken(client: TestClient, call: fn(TestClient) -> Reply) -> Int {
   statuses = tasks.map_index(2, i => {
