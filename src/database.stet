@@ -329,5 +329,14 @@ pub Migrations is db.Schema {
       "parcel",
       "old.status = 'allocated' or new.status <> 'allocated'",
     ),
+    // No account has two tokens, and the first organizer's is a setting.
+    db.step(
+      "first_token_is_a_setting",
+      """
+        update account set token_hash = null where id = 1;
+        alter table account
+          add constraint first_token_is_a_setting check (id <> 1 or token_hash is null)
+        """,
+    ),
   ]
 }

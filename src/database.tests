@@ -176,3 +176,11 @@ test "the database keeps each order's place in the queue, and a sent parcel out 
       .contains("sent_parcels_stay_sent")
   })
 }
+
+test "the database stores no second token for the first organizer" {
+  with_server(() => {
+    _ = add_member("ann")
+    expect refusal_of("update account set token_hash = 'x' where id = 1") == "a value is invalid"
+    expect refusal_of("update account set token_hash = 'x' where id = 2") == "none"
+  })
+}
