@@ -34,7 +34,7 @@ volunteer may, and any account may place orders. A `?` marks a field that can be
 | Route | Who | Body, or what it shows |
 |-|-|-|
 | `GET`, `POST /accounts` | organizer | `name`, `role` (member, volunteer, inspector or organizer), and a volunteer's `region_id` |
-| `POST /accounts/:id/token` | organizer | Returns a new token, and ends the last one |
+| `POST /accounts/:id/token` | organizer | Returns a new token, and ends the last one. Account 1 gets 409, since its token is ORGANIZER_TOKEN |
 | `GET /regions`, `GET /parts` | anyone | The catalog |
 | `POST /regions` | organizer | `name` |
 | `POST /parts`, `PUT /parts/:id` | organizer | `name`, and how many are `ordered` from the factory |

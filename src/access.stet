@@ -35,7 +35,7 @@ pub fn id_of(user: User) -> Int { user.id.account_id }
 fn role_of(user: User) -> Role { Role.all[user.role] }
 
 // The first migration adds this account.
-const organizer_id = 1
+pub const organizer_id = 1
 
 data TokenOwner is Row { id: Int, role: Role }
 

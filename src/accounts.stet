@@ -44,6 +44,10 @@ fn add_account(organizer: Organizer, edit outer: Tx, new: NewAccount) -> Created
 
 // The account's last token stops working. `must_change` fails with 404 if no row matches.
 fn replace_token(organizer: Organizer, edit outer: Tx, id: Int) -> http.Response {
+  if id == access.organizer_id {
+    fail error.conflict("Change ORGANIZER_TOKEN and restart instead.", code: "token_is_a_setting")
+  }
+
   token = auth.new_token()
   stock.change(edit outer, http.caller_of_staff(organizer), (tx, turn) => {
     tx.must_change(
