@@ -23,9 +23,23 @@ SPEC.md is a brief, so each of these was decided without it.
 7. **Is there one group order?** Here each database holds one, and the organizer makes the accounts.
 8. **How much may an inspector see and decide?** Here they see every damage report, with its order's
    id, part, quantity and description, but not the order, its member or its address. They may decide a
-   report on an order of their own.
-9. **What if the reserve keeps the last few orders waiting?** Question 2 only frees it for one. With
-   heavy damage, two orders can both wait though the stock would fill them. The `shortfall` shows it.
+   report on an order of their own, and so award themselves one replacement after another. The
+   alternative is that someone else has to decide it.
+9. **What if the reserve keeps the last few orders waiting?** Question 2 only frees it for one. Two
+   orders can both wait though the stock would fill them, even with light damage. Say that one wants 90
+   of a part and 1 of another, the other wants the reverse, and each part came as 91 good and 2 damaged.
+   Neither is served until the organizer buys the `shortfall`. The alternative is to free it for the
+   earliest order once nothing else can move.
+10. **Should a correction win back the reserve?** Here it only takes back the parts that are gone. If 10
+    parts went to 10 orders and 2 turn out damaged, 8 keep their parcels and no spare is left, where the
+    right grades at first would have served 6 and kept 2.
+11. **Should a member who stops accepting blemishes go ahead of later unsent parcels?** Here they wait
+    for new stock, even if a later payer has the good part that they'd have had by refusing at first.
+12. **Should a new address stop a packed parcel?** Here it doesn't, so a volunteer who printed the label
+    earlier isn't warned. The alternative is to repack it, so that its old id gets 404.
+13. **May the organizer act as a member?** They can't change a member's choices themselves, but they hand
+    out the tokens, so they could sign in as one. That ends the member's own token.
+14. **Are "First" and "first " one shipment?** Here a reference has to match exactly, so both are recorded.
 
 ## Rules that must always hold
 1. I never get a blemished part unless I agreed to it, and I can change my mind until it's posted.

@@ -80,9 +80,9 @@ database.
 - The first parcel that's lost is one that those ahead of it left too few for.
 
 **Proved,** for any counts (src/supply.stet and src/shortfall_proof.stet):
-- The reserve is the least whole number that covers the open reports and the expected damage. The
-  allocation is given all of it, except for the last order, as NOTES.md describes. Then it's lowered
-  by just as much as that order needs.
+- The reserve is the least whole number that covers the open reports, and the expected damage to the
+  parts that are on the way or could be sent. The allocation is given all of it, except for the last
+  order, as NOTES.md describes. Then it's lowered by just as much as that order needs.
 - No extras are offered unless no paid order is waiting and every part's reserve is covered. What's
   offered is then all that can go while leaving the reserve covered.
 - A release passes its check exactly if no paid order is waiting, the parts are in stock and every
@@ -121,4 +121,6 @@ earliest payers; who may see and do what; and callers who act at the same time.
 
 All writes take turns, and each recounts the stock. On four cores, a grade that allocates
 to all 300 members took about 0.5 s. It took about 3 s for 2,000 members, and 6 to 10 s for 300 who each
-ordered all 200 parts. Three times that last one might exceed a request's limit of 30 s.
+ordered all 200 parts, where a correction that changed every parcel took 14 s. With 900 such members a
+grade took 26 s. With 1,300 it exceeded a request's limit of 30 s, got 503 and saved nothing, so a run
+of that size has to be recorded as several smaller shipments.
