@@ -75,9 +75,10 @@ database.
   reserve, or by a later member who refuses blemishes.
 
 **Proved,** for any unsent parcels that a corrected grade leaves short (src/correction.stet):
-- Nobody loses a parcel while one behind it keeps a part that they'd accept, and nobody is switched to
-  a blemish that they refuse.
-- The first parcel that's lost is one that those ahead of it left too few for.
+- Nobody loses a parcel while one behind it keeps any of the corrected part that they'd accept, and
+  nobody is switched to a blemish that they refuse.
+- The first parcel that's lost is one that those ahead of it left too few for. That no more are lost
+  behind it than need be is only tested.
 
 **Proved,** for any counts (src/supply.stet and src/shortfall_proof.stet):
 - The reserve is the least whole number that covers the open reports, and the expected damage to the
@@ -107,8 +108,9 @@ the lock, and only for a release that's safe by that turn's latest count.
   marked unsent, and its lines aren't added to or changed.
 
 **Only tested:** that the queue is in payment sequence with replacements first; that the saved
-parcels keep to that sequence and to the reserve; finding and deleting the parcels that are taken back; that spare good parts go to the
-earliest payers; who may see and do what; and callers who act at the same time.
+parcels keep to that sequence and to the reserve; finding, deleting and repacking the parcels that are
+taken back; that spare good parts go to the earliest payers; who may see and do what; and callers who
+act at the same time.
 - Generated histories (src/main.tests) have three members and two parts. After each write, every
   parcel and the overview's stock, reserve, shortfall and extras have to match books that the test
   keeps itself (src/books.tests). Each history ends by delivering the shortfall.
