@@ -124,6 +124,90 @@ test "the last order takes the reserve, but only once nobody else could need it"
   })
 }
 
+// Each order wants nearly all of one part, so neither can be completed outside the reserve.
+fn two_large_orders(ordered: Int) -> List<Int> {
+  for part in [case, plate] { harness.set_ordered(part, ordered) }
+  orders: List<Int> = [
+    buy(add_member("ann"), [(case, 90), (plate, 1)]),
+    buy(add_member("bob"), [(case, 1), (plate, 90)]),
+  ]
+
+  id = receive(organizer(), "all", [(case, 93), (plate, 93)]).int_at("id")
+  for part in [case, plate] {
+    expect grade(organizer(), id, part, 91, damaged: 2).status() == 204
+  }
+
+  orders
+}
+
+// Forwards an order's latest parcel, and records its arrival.
+fn send(order: Int) {
+  expect forward(organizer(), parcel_of(order)).status() == 204
+  expect confirm(organizer(), parcel_of(order)).status() == 204
+}
+
+test "once the parts are finished, the last orders are served one after the other" {
+  with_server(() => {
+    orders = two_large_orders(ordered: 91)
+    expect orders.map(id => given(id)) == ["case 90+0, plate 1+0", ""]
+    expect forward(organizer(), parcel_of(orders[0])).status() == 204
+    expect given(orders[1]) == ""
+    expect confirm(organizer(), parcel_of(orders[0])).status() == 204
+    expect given(orders[1]) == "case 1+0, plate 90+0"
+  })
+}
+
+test "a part isn't finished while the factory owes any, and each is finished by itself" {
+  with_server(() => {
+    orders = two_large_orders(ordered: 92)
+    expect orders.map(id => given(id)) == ["", ""]
+    harness.set_ordered(case, 91)
+    expect orders.map(id => given(id)) == ["case 90+0, plate 1+0", ""]
+  })
+}
+
+test "a finished part's reserve goes to the earlier payer, before a small order can pass" {
+  with_server(() => {
+    harness.set_ordered(case, 91)
+    orders = [buy(add_member("ann"), [(case, 90)]), buy(add_member("bob"), [(case, 1)])]
+    _ = deliver(case, 91, damaged: 2)
+    expect orders.map(id => given(id)) == ["case 90+0", ""]
+
+    overview = organizer().get("/overview")
+    expect overview.int_at("parts.0.in_stock.good") == 1 and overview.int_at("parts.0.reserve") == 2
+    send(orders[0])
+    expect given(orders[1]) == "case 1+0"
+  })
+}
+
+test "a finished part's reserve is used after the blemished parts that the order accepts" {
+  with_server(() => {
+    harness.set_ordered(case, 4)
+    orders = [
+      buy(add_member("ann"), [(case, 4)], blemishes: true),
+      buy(add_member("bob"), [(case, 1)]),
+    ]
+
+    _ = deliver(case, 4, blemished: 1, damaged: 5)
+    expect orders.map(id => given(id)) == ["case 3+1", ""]
+    send(orders[0])
+    expect given(orders[1]) == "case 1+0"
+  })
+}
+
+test "after the first order to get a finished part, the others keep to the reserve" {
+  with_server(() => {
+    harness.set_ordered(case, 10)
+    orders = List.filled_by(10, n => buy(add_member("member {n}"), [(case, 1)]))
+    _ = deliver(case, 10, damaged: 10)
+    expect orders.filter(id => given(id) != "") == orders[..5]
+    expect organizer().get("/overview").int_at("parts.0.in_stock.good") == 5
+
+    for order in orders[..5] { send(order) }
+    expect orders.filter(id => given(id) != "") == orders[..7]
+  })
+}
+
 test "payments and grades at the same moment give each part once, in sequence" {
   with_server(() => {
     ann = add_member("ann")
