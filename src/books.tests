@@ -443,6 +443,21 @@ fn Books.could_complete(self, order: Order, also: [Line]) -> Bool {
   })
 }
 
+// Whether the stock has all that the order is waiting for, counting the reserve.
+fn Books.is_on_the_shelf(self, order: Order) -> Bool {
+  parts.all(part => {
+    @missing(order, part) <= @good(part) + if order.wish.blemishes { @blemished(part) } else { 0 }
+  })
+}
+
+// Whether nothing is left to happen that could bring any parts, or free them.
+pub fn Books.is_over(self) -> Bool {
+  parts.all(part => @graded_good(part) >= @ordered[part])
+    and @lots.all(lot => lot.is_graded)
+    and @parcels.all(parcel => parcel.status == "arrived")
+    and @reports.all(report => report.decision != :open)
+}
+
 // How many of a part in these parcels the order would accept.
 fn Order.usable(self, part: Int, parcels: [Parcel]) -> Int {
   lines = parcels.flat_map(parcel => parcel.lines)
@@ -510,6 +525,7 @@ fn Books.check_rules(self, before: Books) {
     )
     if is_waiting {
       expect not @could_complete(order, passing.flat_map(parcel => parcel.lines))
+      expect not (@is_over() and @is_on_the_shelf(order))
     }
   }
 }

@@ -30,6 +30,7 @@ type Step =
   | release(is_case: Bool, good: Few, blemished: Few)
   | set_debt(is_case: Bool, Few)  // The factory is to make just this many more.
   | confirm_all
+  | wind_up
 
 // `members` has a client for each Member.
 data History { members: List<TestClient>, books: Books = Books {} }
@@ -93,7 +94,17 @@ fn History.perform(edit self, step: Step) {
     :confirm_all => for parcel in @books.parcels.filter(parcel => parcel.status != "arrived") {
       @confirm(parcel)
     }
+    :wind_up => @wind_up()
   }
+}
+
+// Ends the run with the parts that it has, and sees every parcel home.
+fn History.wind_up(edit self) {
+  while @books.lots.first_where(lot => not lot.is_graded) is some(lot) { @remove(lot.shipment) }
+  for part in parts { @set_ordered(part, @books.graded_good(part)) }
+  for report in @books.reports.filter(report => report.decision == :open) { @decide(report, true) }
+  while @books.parcels.any(parcel => parcel.status != "arrived") { @perform(:confirm_all) }
+  expect @books.is_over()
 }
 
 // ## Orders
@@ -349,6 +360,20 @@ test "every rule holds at the end of a run" (
     :buy(last),
   ]
   _ = play(steps + rest)
+}
+
+// The factory's only shipment has damage, so the reserve stands between several orders and their
+// parts.
+test "no order is left waiting for parts that are in stock" (
+  wishes: [Wish; 3],
+  installment: [Grades; 2],
+  rest: FewSteps,
+) {
+  set_time_limit(5m)
+  var steps: List<Step> = wishes.map(wish => Step.buy(wish))
+  lots = installment.map(lot => Grades { ..lot, damaged: max(lot.damaged, 1) })
+  steps.extend([:set_debt(true, 1), :set_debt(false, 1), :deliver(lots[0], lots[1])])
+  _ = play(steps + rest + [:wind_up])
 }
 
 // Every order wants a case, so that each correction has several parcels to choose from.
