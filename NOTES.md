@@ -8,10 +8,6 @@ SPEC.md is a brief, so each of these was decided without it.
    approved reports, over all the parts graded. A blemish isn't damage. At risk are the parts that
    are allocated and haven't arrived safely, and those in stock that paid orders wait for and
    would accept.
-2. **Should the reserve keep the very last order waiting?** Here it doesn't. Once the factory owes
-   none of a part, none awaits inspection, all others have arrived, no report is open and one order is
-   left, that order may take as much of the reserve as it needs. If it accepts blemishes, it uses
-   those first.
 3. **What's a fair division of grades?** A member who accepts blemishes gets a blemished part only
    when the good ones are gone, or are needed by the reserve and by paid members who refuse
    blemishes. Spare good parts go to the earliest payers.
@@ -25,11 +21,6 @@ SPEC.md is a brief, so each of these was decided without it.
    id, part, quantity and description, but not the order, its member or its address. They may decide a
    report on an order of their own, and so award themselves one replacement after another. The
    alternative is that someone else has to decide it.
-9. **What if the reserve keeps the last few orders waiting?** Question 2 only frees it for one. Two
-   orders can both wait though the stock would fill them, even with light damage. Say that one wants 90
-   of a part and 1 of another, the other wants the reverse, and each part came as 91 good and 2 damaged.
-   Neither is served until the organizer buys the `shortfall`. The alternative is to free it for the
-   earliest order once nothing else can move.
 10. **Should a correction win back the reserve?** Here it only takes back the parts that are gone. If 10
     parts went to 10 orders and 2 turn out damaged, 8 keep their parcels and no spare is left, where the
     right grades at first would have served 6 and kept 2.
@@ -47,9 +38,12 @@ SPEC.md is a brief, so each of these was decided without it.
 3. Extras aren't released until every paid order and the reserve are covered, in whole parts.
 4. No part is promised twice, and nobody gets more than they paid for.
 5. My order comes in one parcel, unless I agreed to a split.
-6. Parts held back as replacements don't go to ordinary orders, except as question 2 says.
+6. Parts held back as replacements go to no ordinary order, except the first that is given a
+   finished part.
 7. Only I, my region's volunteers and the organizer see my order and my address.
 8. Once my token is replaced, the old one saves nothing, even by a request that had already begun.
+9. Once all that the factory owes has come and been graded, every parcel has arrived and every report
+   is decided, no paid order waits that the stock could complete.
 
 ## Other rules
 - A shipment's parts join the stock together, when its last lot is graded.
@@ -57,6 +51,15 @@ SPEC.md is a brief, so each of these was decided without it.
   earlier order, or because the reserve has grown.
 - Approved replacements go ahead of all waiting orders, in payment sequence among themselves. They
   follow the member's choice about blemishes, and go as parts turn up, whatever was said about splits.
+- A part is *finished* when, as an allocation starts, the factory owes none of it, none awaits
+  inspection, none is on the way, and no report on it is open. Going down the queue, the first order
+  to be given any of it, as a replacement or not, may draw on its reserve. It takes only what it
+  needs, after the good parts outside the reserve and any blemished ones that it accepts. An order
+  that refuses splits and still can't be completed takes nothing, and the chance passes to the next.
+  Everyone after that first order keeps to the reserve, until the part is finished again.
+- An order that's first by its replacement may also draw for the rest of what it's waiting for. But
+  by rule 2 it may not if an earlier payer needs that reserve, and the finished parts' reserves would
+  complete their order.
 - An open damage report adds its whole quantity to the reserve until it's decided.
 - A member may report damage at any time after a parcel is forwarded, even once it has arrived, for no
   more parts than it held.

@@ -66,11 +66,12 @@ database.
 
 **Proved,** for any stock and any queue (src/allocation.stet):
 - Nobody is given a blemished part without having agreed to it.
-- An order is completed exactly when those ahead of it left enough outside the reserve. So it's
-  passed only if it can't be completed.
+- An order is completed exactly when those ahead of it left enough outside the reserve, or in a
+  reserve that it may draw on. So it's passed only if it can't be completed from those.
 - Nobody gets more than they're waiting for, or just some of it without having agreed to a split.
   Those who agreed get all that's left for them.
-- No part is given twice, and only a replacement takes from the reserve that the allocation is given.
+- No part is given twice. Only a replacement takes from the reserve that the allocation is given, or
+  the first order to get any of a finished part, as NOTES.md describes.
 - While a blemished part is left, a member who accepts those takes no good one that's needed by the
   reserve, or by a later member who refuses blemishes.
 
@@ -82,8 +83,8 @@ database.
 
 **Proved,** for any counts (src/supply.stet and src/shortfall_proof.stet):
 - The reserve is the least whole number that covers the open reports, and the expected damage to the
-  parts that are on the way or could be sent. The allocation is given all of it, except for the last
-  order, as NOTES.md describes. Then it's lowered by just as much as that order needs.
+  parts that are on the way or could be sent. The allocation is given all of it, and is told that a
+  part is finished exactly when none is owed, uninspected, on the way or in an open report.
 - No extras are offered unless no paid order is waiting and every part's reserve is covered. What's
   offered is then all that can go while leaving the reserve covered.
 - A release passes its check exactly if no paid order is waiting, the parts are in stock and every

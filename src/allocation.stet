@@ -1,16 +1,18 @@
 // Divides the stock among those who are waiting. A part is known by its position, which is the same
 // in the stock, in a request and in a share.
+part allocation_proof
 
 pub data Units { good: Size, blemished: Size }
 
 pub fn Units.total(self) -> Int { @good + @blemished }
 
 // The stock of one part. `reserve` good ones are held back for replacements, if there are that
-// many.
-pub data Pile { good: Size, blemished: Size, reserve: Size }
+// many. If the part is finished, the first order to be given any of it may draw on them too.
+pub data Pile { good: Size, blemished: Size, reserve: Size, is_finished: Bool }
 
 // What a paid order is still waiting for, or the replacements that it's owed.
 pub data Request {
+  order_id: Int,
   wants: List<Size>,
   accepts_blemishes: Bool,
   accepts_splits: Bool,
@@ -19,12 +21,6 @@ pub data Request {
 
 // What one request is given of each part.
 pub type Share = List<Units>
-
-// How many of a part this request could be given.
-spec fn on_offer(request: Request, pile: Pile) -> Int {
-  good = if request.is_replacement { pile.good } else { max(pile.good - pile.reserve, 0) }
-  good + if request.accepts_blemishes { pile.blemished } else { 0 }
-}
 
 pub spec fn completes(share: [Units], request: Request) -> Bool {
   share.size == request.wants.size
@@ -43,8 +39,9 @@ spec fn blemished_given(shares: [Share], part: Int) -> Int {
   shares.sum(share => if share.get(part) is some(units) { units.blemished } else { 0 })
 }
 
-// How many of a part a request could be given, once the `earlier` shares have been taken out.
-spec fn left_for(request: Request, part: Int, pile: Pile, earlier: [Share]) -> Int {
+// How many of a part a request could be given, once the `earlier` shares have been taken out. With
+// `draws`, that includes the reserve, as it always does for a replacement.
+spec fn left_for(request: Request, part: Int, pile: Pile, earlier: [Share], draws: Bool) -> Int {
   good = pile.good - good_given(earlier, part)
   blemished = if request.accepts_blemishes {
     pile.blemished - blemished_given(earlier, part)
@@ -52,7 +49,66 @@ spec fn left_for(request: Request, part: Int, pile: Pile, earlier: [Share]) -> I
     0
   }
 
-  blemished + max(good - if request.is_replacement { 0 } else { pile.reserve }, 0)
+  blemished + max(good - if draws or request.is_replacement { 0 } else { pile.reserve }, 0)
+}
+
+spec fn is_untouched(part: Int, earlier: [Share]) -> Bool {
+  good_given(earlier, part) == 0 and blemished_given(earlier, part) == 0
+}
+
+// Whether the finished parts' reserves would complete a request, and it needs this part's.
+spec fn needs_reserve(request: Request, part: Int, stock: [Pile], earlier: [Share]) -> Bool {
+  request.wants[part] > left_for(request, part, stock[part], earlier, false)
+    and every each, pile in stock {
+      request.wants[each] <= left_for(request, each, pile, earlier, pile.is_finished)
+    }
+}
+
+// Whether `earlier` could be the shares of the front of this queue.
+spec fn is_turn(stock: [Pile], queue: [Request], earlier: [Share]) -> Bool {
+  earlier.size <= queue.size
+    and (every request in queue { request.wants.size == stock.size })
+    and every share in earlier { share.size == stock.size }
+}
+
+// Whether an order may draw on a part's reserve after the `earlier` shares. The part is finished,
+// no other order was the first to get any, and nobody since then has needed the reserve.
+spec fn may_draw(
+  order_id: Int,
+  part: Int,
+  stock: [Pile],
+  queue: [Request],
+  earlier: [Share],
+) -> Bool {
+  opaque
+
+  require 0 <= part < stock.size, is_turn(stock, queue, earlier)
+
+  share = earlier.last() else return stock[part].is_finished
+  (request, before) = (queue[earlier.size - 1], earlier[..earlier.size - 1])
+  may_draw(order_id, part, stock, queue, before)
+    and if is_untouched(part, before) {
+      share[part].good + share[part].blemished == 0 or request.order_id == order_id
+    } else {
+      not needs_reserve(request, part, stock, before)
+    }
+}
+
+// How many of a part a request is offered, when its turn comes after the `earlier` shares.
+spec fn offered(
+  request: Request,
+  part: Int,
+  stock: [Pile],
+  queue: [Request],
+  earlier: [Share],
+) -> Int {
+  left_for(
+    request,
+    part,
+    stock[part],
+    earlier,
+    may_draw(request.order_id, part, stock, queue, earlier),
+  )
 }
 
 // How many of a part the members in this queue who refuse blemishes are waiting for.
@@ -76,16 +132,16 @@ pub fn allocate(stock: [Pile], queue: [Request]) -> List<Share> {
 
   // A request is completed exactly if those ahead of it left enough, whatever is behind it.
   claim every at, request in queue {
-    completes(result[at], request) == every part, pile in stock {
-      request.wants[part] <= left_for(request, part, pile, result[..at])
+    completes(result[at], request) == every part in 0..stock.size {
+      request.wants[part] <= offered(request, part, stock, queue, result[..at])
     }
   }
 
   // A member who accepts a split gets as much as is left for them.
   claim every at, request in queue {
-    not request.accepts_splits or every part, pile in stock {
+    not request.accepts_splits or every part in 0..stock.size {
       result[at][part].good + result[at][part].blemished
-        == min(request.wants[part], left_for(request, part, pile, result[..at]))
+        == min(request.wants[part], offered(request, part, stock, queue, result[..at]))
     }
   }
 
@@ -103,10 +159,11 @@ pub fn allocate(stock: [Pile], queue: [Request]) -> List<Share> {
     good_given(result, part) <= pile.good and blemished_given(result, part) <= pile.blemished
   }
 
-  // Only a replacement takes from the reserve.
+  // Only a replacement takes from the reserve, or the first order to get a finished part.
   claim every at, request in queue {
     request.is_replacement or every part, pile in stock {
       result[at][part].good <= max(pile.good - good_given(result[..at], part) - pile.reserve, 0)
+        or may_draw(request.order_id, part, stock, queue, result[..at])
     }
   }
 
@@ -122,21 +179,29 @@ pub fn allocate(stock: [Pile], queue: [Request]) -> List<Share> {
   }
 
   var left = copy stock, shares = List<Share>()
+  var chances = stock.map(pile => if pile.is_finished { Chance.open } else { Chance.closed })
   var good_needed: List<Size> = List.filled_by(stock.size, part => {
     queue.sum(request => if request.accepts_blemishes { 0 } else { request.wants[part] })
   })
 
   for at, request in queue {
-    invariant shares.size == at and left.size == stock.size and good_needed.size == stock.size
-    invariant every part, pile in stock {
-      left[part].reserve == pile.reserve
-        and left[part].good == pile.good - good_given(shares, part)
-        and left[part].blemished == pile.blemished - blemished_given(shares, part)
+    invariant shares.size == at and good_needed.size == stock.size
+    invariant is_turn(stock, queue, shares)
+    invariant is_left(left, stock, shares) and are_chances(chances, stock, queue, shares)
+    invariant every part, needed in good_needed { needed >= good_wanted(queue[at..], part) }
+    invariant every done in 0..at { is_served(shares[done], stock, queue, shares[..done]) }
+
+    share = share_for(request, left, good_needed, chances)
+    prove is_served(share, stock, queue, shares) by {
+      prove every part in 0..stock.size {
+        left_for(request, 0, left[part], [], chances[part].is_for(request.order_id))
+          == offered(request, part, stock, queue, shares)
+      }
     }
 
-    invariant every part, needed in good_needed { needed >= good_wanted(queue[at..], part) }
-
-    share = share_for(request, left, good_needed)
+    next = chances_after(request, share, left, chances)
+    proof chances_follow(chances, next, left, stock, queue, shares, share)
+    chances = next
     for part, units in share {
       left[part].good -= units.good
       left[part].blemished -= units.blemished
@@ -149,9 +214,48 @@ pub fn allocate(stock: [Pile], queue: [Request]) -> List<Share> {
   shares
 }
 
-fn share_for(request: Request, stock: [Pile], good_needed: [Size]) -> Share {
+// Who may draw on one part's reserve, besides the replacements.
+type Chance = open | taken_by(order_id: Int) | closed
+
+fn Chance.is_for(self, order_id: Int) -> Bool { self == :open or self == :taken_by(order_id) }
+
+// An order may take the chance with its replacement, at the front of the queue, and use it at its
+// own place. It loses it to an earlier payer whom the reserve would complete, or it would pass them
+// with the very parts that they were refused.
+fn Chance.after(self, order_id: Int, is_given: Bool, is_needed: Bool) -> Chance {
+  match self {
+    :open if is_given => :taken_by(order_id)
+    :taken_by(_) if is_needed => :closed
+    else => self
+  }
+}
+
+fn chances_after(request: Request, share: Share, stock: [Pile], chances: [Chance]) -> List<Chance> {
+  require request.wants.size == stock.size
+  claim is_next(result, request, share, stock, chances)
+
+  could_complete = every part, pile in stock {
+    request.wants[part] <= pile.on_offer(request, draws: pile.is_finished)
+  }
+
+  List.filled_by(stock.size, part => {
+    is_needed = could_complete and request.wants[part] > stock[part].on_offer(request, draws: false)
+    chances[part].after(request.order_id, share[part].total() > 0, is_needed)
+  })
+}
+
+fn Pile.good_for(self, request: Request, draws: Bool) -> Size {
+  if draws or request.is_replacement { @good } else { max(@good - @reserve, 0) }
+}
+
+fn Pile.on_offer(self, request: Request, draws: Bool) -> Int {
+  @good_for(request, draws) + if request.accepts_blemishes { @blemished } else { 0 }
+}
+
+fn share_for(request: Request, stock: [Pile], good_needed: [Size], chances: [Chance]) -> Share {
   offer = List.filled_by(stock.size, part => {
-    pick(request, request.wants[part], stock[part], good_needed[part])
+    draws = chances[part].is_for(request.order_id)
+    pick(request, request.wants[part], stock[part], good_needed[part], draws)
   })
 
   is_complete = every part, units in offer { units.total() == request.wants[part] }
@@ -161,8 +265,8 @@ fn share_for(request: Request, stock: [Pile], good_needed: [Size]) -> Share {
 
 // Returns as many of one part as the request can have, up to `wanted`. `good_needed` is how many
 // are still wanted by the members who refuse blemishes, wherever they are in the queue.
-fn pick(request: Request, wanted: Size, pile: Pile, good_needed: Size) -> Units {
-  claim result.good + result.blemished == min(wanted, on_offer(request, pile))
+fn pick(request: Request, wanted: Size, pile: Pile, good_needed: Size, draws: Bool) -> Units {
+  claim result.good + result.blemished == min(wanted, left_for(request, 0, pile, [], draws))
 
   // Agreeing to blemishes costs a member a good part only if someone else needs it.
   claim if result.blemished > 0 { pile.good - result.good <= pile.reserve + good_needed }
@@ -172,7 +276,7 @@ fn pick(request: Request, wanted: Size, pile: Pile, good_needed: Size) -> Units 
     pile.good - result.good >= pile.reserve + good_needed
   }
 
-  free = if request.is_replacement { pile.good } else { max(pile.good - pile.reserve, 0) }
+  free = pile.good_for(request, draws)
   if not request.accepts_blemishes { return Units { good: min(wanted, free), blemished: 0 } }
 
   spare = max(pile.good - pile.reserve - good_needed, 0)

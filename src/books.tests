@@ -52,9 +52,11 @@ pub type Situation =
   | part_of_a_split
   | part_of_a_replacement
   | replacement_went_first
-  | last_order_took_reserve
-  | last_order_left_some_reserve
-  | last_order_was_owed_a_replacement
+  | first_order_took_reserve
+  | first_order_left_some_reserve
+  | first_order_was_owed_a_replacement
+  | first_order_left_others_waiting
+  | first_order_gave_way
   | repacked
   | correction_took_back
   | correction_took_replacement
@@ -307,54 +309,61 @@ fn Books.waiting_for_good(self, part: Int) -> Int {
   @orders.sum(order => if order.wish.blemishes { 0 } else { @owed(order, part) })
 }
 
-// Question 2 in NOTES.md.
-fn Books.is_down_to_last_order(self, part: Int) -> Bool {
+fn Books.is_finished(self, part: Int) -> Bool {
   @graded_good(part) >= @ordered[part]
     and @uninspected(part) == 0
     and @on_the_way(part) == 0
     and @reported(part, :open, _ => true) == 0
-    and @orders.count(order => @owed(order, part) > 0) == 1
 }
 
 fn Books.fills_orders(self, part: Int, good: Int) -> Bool {
   good >= @waiting_for_good(part) and good + @blemished(part) >= @waiting(part)
 }
 
-// How many good parts the ordinary orders can't have.
-fn Books.held_back(self, part: Int) -> Int {
-  var held = @reserve(part)
-  if @is_down_to_last_order(part) {
-    while held > 0 and not @fills_orders(part, @good(part) - held) { held -= 1 }
-  }
+// What an order could be given of each part, chosen one at a time. `start` is the books as the
+// allocation began, and the order may draw on the reserves of the `open` parts.
+fn Books.offer(self, start: Books, order: Order, is_replacement: Bool, open: [Int]) -> List<Line> {
+  parts.map(part => {
+    reserve = start.reserve(part)
+    var line = Line { part_id: part, good: 0, blemished: 0 }
+    for _ in 0..@missing(order, part, is_replacement) {
+      good_left = @good(part) - line.good
+      is_good_spare = good_left > reserve + @waiting_for_good(part)
+      if order.wish.blemishes and not is_good_spare and line.blemished < @blemished(part) {
+        line.blemished += 1
+      } else if good_left > if is_replacement or open.has(part) { 0 } else { reserve } {
+        line.good += 1
+      }
+    }
 
-  held
+    line
+  })
 }
 
-// What an order could be given of a part, chosen one at a time.
-fn Books.offer(self, order: Order, is_replacement: Bool, part: Int, held_back: Int) -> Line {
-  var line = Line { part_id: part, good: 0, blemished: 0 }
-  for _ in 0..@missing(order, part, is_replacement) {
-    good_left = @good(part) - line.good
-    is_good_spare = good_left > held_back + @waiting_for_good(part)
-    if order.wish.blemishes and not is_good_spare and line.blemished < @blemished(part) {
-      line.blemished += 1
-    } else if good_left > if is_replacement { 0 } else { held_back } {
-      line.good += 1
-    }
-  }
-
-  line
+// The order that has the first of these parcels with any of the part.
+fn first_given(part: Int, parcels: [Parcel]) -> Int? {
+  parcels.first_where(parcel => all_in(parcel.lines, part) > 0)?.order_id
 }
 
 // Serves the replacements and then the orders, each in the sequence of their payments.
 fn Books.allocate(edit self) {
-  held_back = Map.of(parts, part => (part, @held_back(part)))
-  for is_replacement in [true, false] {
-    for order in @queue() {
-      lines = parts.map(part => @offer(order, is_replacement, part, held_back[part]))
-      is_complete = parts.all(part => all_in(lines, part) == @missing(order, part, is_replacement))
-      if is_complete or order.wish.splits or is_replacement { @pack(order, is_replacement, lines) }
+  start = copy self
+  for order in @queue() { @pack(order, true, @offer(start, order, true, [])) }
+
+  finished = parts.filter(part => start.is_finished(part))
+  var needed_earlier = Set<Int>()
+  for order in @queue() {
+    fresh = @parcels[start.parcels.size..]
+    open = finished.filter(part => {
+      (first_given(part, fresh) else order.id) == order.id and not needed_earlier.has(part)
+    })
+
+    lines = @offer(start, order, false, open)
+    if @is_completed_from(order, @offer(start, order, false, finished)) {
+      needed_earlier.extend(parts.filter(part => all_in(lines, part) < @missing(order, part)))
     }
+
+    if @is_completed_from(order, lines) or order.wish.splits { @pack(order, false, lines) }
   }
 }
 
@@ -390,6 +399,14 @@ fn Books.situations(self, before: Books) -> List<Situation> {
       if parcel.is_replacement {
         if is_passing { found.push(:replacement_went_first) }
         if @missing(queue[at], part, true) > 0 { found.push(:part_of_a_replacement) }
+        if is_passing
+            and before.is_finished(part)
+            and @good(part) > 0
+            and queue[at].wish.splits
+            and @missing(queue[at], part) > 0 {
+          found.push(:first_order_gave_way)
+        }
+
         continue
       }
 
@@ -402,11 +419,13 @@ fn Books.situations(self, before: Books) -> List<Situation> {
 
       if line.good > 0 and @good(part) < @reserve(part) {
         if before.missing(queue[at], part, true) > 0 {
-          found.push(:last_order_was_owed_a_replacement)
+          found.push(:first_order_was_owed_a_replacement)
         }
 
+        if @waiting(part) > 0 { found.push(:first_order_left_others_waiting) }
+
         found.push(
-          if @good(part) == 0 { :last_order_took_reserve } else { :last_order_left_some_reserve }
+          if @good(part) == 0 { :first_order_took_reserve } else { :first_order_left_some_reserve }
         )
       }
     }
@@ -443,11 +462,17 @@ fn Books.could_complete(self, order: Order, also: [Line]) -> Bool {
   })
 }
 
-// Whether the stock has all that the order is waiting for, counting the reserve.
-fn Books.is_on_the_shelf(self, order: Order) -> Bool {
+// Whether these lines have all that the order is waiting for, in grades that it accepts.
+fn Books.is_completed_from(self, order: Order, lines: [Line]) -> Bool {
   parts.all(part => {
-    @missing(order, part) <= @good(part) + if order.wish.blemishes { @blemished(part) } else { 0 }
+    @missing(order, part)
+      <= if order.wish.blemishes { all_in(lines, part) } else { good_in(lines, part) }
   })
+}
+
+// All that's in stock, including the reserve.
+fn Books.shelf(self) -> List<Line> {
+  parts.map(part => Line { part_id: part, good: @good(part), blemished: @blemished(part) })
 }
 
 // Whether nothing is left to happen that could bring any parts, or free them.
@@ -487,8 +512,12 @@ fn Books.check_rules(self, before: Books) {
   fresh = @parcels[before.parcels.size..]
   for part in parts {
     expect @orders.all(order => @missing(order, part) >= 0 and @missing(order, part, true) >= 0)
-    if fresh.any(parcel => not parcel.is_replacement and good_in(parcel.lines, part) > 0) {
-      expect @good(part) >= @reserve(part) or before.is_down_to_last_order(part)
+    var good = before.good(part)
+    for parcel in fresh {
+      good -= good_in(parcel.lines, part)
+      if not parcel.is_replacement and good_in(parcel.lines, part) > 0 and good < @reserve(part) {
+        expect before.is_finished(part) and first_given(part, fresh) == parcel.order_id
+      }
     }
 
     for order in @orders {
@@ -524,8 +553,10 @@ fn Books.check_rules(self, before: Books) {
         and queue[at + 1..].any(later => later.id == parcel.order_id)
     )
     if is_waiting {
-      expect not @could_complete(order, passing.flat_map(parcel => parcel.lines))
-      expect not (@is_over() and @is_on_the_shelf(order))
+      passed_with = passing.flat_map(parcel => parcel.lines)
+      expect not @could_complete(order, passed_with)
+      expect not @is_completed_from(order, passed_with)
+      expect not (@is_over() and @is_completed_from(order, @shelf()))
     }
   }
 }

@@ -416,19 +416,34 @@ fn steps_to(situation: Situation) -> List<Step> {
     :part_of_a_split => [:buy(wish(3, 1, splits: true)), one, cases(2)]
     :part_of_a_replacement => [:buy(wish(2)), cases(2), :report(0, 0, 2, true), cases(1)]
     :replacement_went_first => [:buy(wish(2)), one, cases(1), replace, cases(3)]
-    :last_order_took_reserve => [cases(2, damaged: 1), :buy(wish(2)), :set_debt(true, 0)]
-    :last_order_left_some_reserve => [
+    :first_order_took_reserve => [cases(2, damaged: 1), :buy(wish(2)), :set_debt(true, 0)]
+    :first_order_left_some_reserve => [
       cases(3, 1, 3),
       :buy(wish(3, blemishes: true)),
       :set_debt(true, 0),
     ]
-    :last_order_was_owed_a_replacement => [
+    :first_order_was_owed_a_replacement => [
       :buy(wish(3, splits: true)),
       cases(1),
       replace,
       :confirm_all,
       :set_debt(true, 3),
       cases(3),
+    ]
+    :first_order_left_others_waiting => [
+      cases(2, damaged: 1),
+      :buy(wish(2)),
+      :buy(wish(2)),
+      :set_debt(true, 0),
+    ]
+    :first_order_gave_way => [
+      :buy(wish(2)),
+      :buy(wish(3, splits: true)),
+      cases(1),
+      replace,
+      :confirm_all,
+      :set_debt(true, 3),
+      cases(3, damaged: 3),
     ]
     :repacked => [:buy(wish(2, splits: true)), cases(1), cases(1), :prefer(0, none, false)]
     :correction_took_back => [

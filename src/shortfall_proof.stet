@@ -56,8 +56,7 @@ pub proof fn the_shortfall_is_enough(
   allocation.enough_stays_enough(stock, queue, shares, queue.size)
 }
 
-// A made-up part's pile holds back the whole reserve, even from the last order, and still fills the
-// orders.
+// A made-up part's pile holds back the whole reserve, and still fills the orders.
 proof fn made_up_pile(before: Supply, after: Supply, pile: Pile) {
   require is_possible(before), is_made_up(before, after), is_pile_of(pile, after)
   claim pile.good == after.good and pile.blemished == after.blemished

@@ -72,7 +72,7 @@ pub fn supplies(edit tx: Tx) -> List<Supply> {
       from {access.every_parcel_line()} join {access.every_parcel()} on parcel.id = parcel_id
       group by part_id
     ), wanted as materialized (
-      select part_id, sum(quantity) as quantity, count(distinct order_id) as orders,
+      select part_id, sum(quantity) as quantity,
         sum(quantity) filter (where not accepts_blemishes) as good
       from {needs()} need
       group by part_id
@@ -98,7 +98,6 @@ pub fn supplies(edit tx: Tx) -> List<Supply> {
         - coalesce(released.blemished, 0))::bigint as blemished,
       coalesce(wanted.quantity, 0)::bigint as waiting,
       coalesce(wanted.good, 0)::bigint as waiting_for_good,
-      coalesce(wanted.orders, 0) as waiting_orders,
       coalesce(given.on_the_way, 0)::bigint as on_the_way,
       coalesce(reported.open, 0)::bigint as reports_open,
       coalesce(reported.approved, 0)::bigint as reports_approved
@@ -117,29 +116,29 @@ fn allocate(edit tx: Tx, turn: Turn) {
   if not parts.any(part => part.waiting > 0 and part.good + part.blemished > 0) { return }
 
   waiting = tx.all<Need>("select * from {needs()} need order by is_replacement desc, paid_position")
-  (order_ids, queue) = queue_of(waiting, parts)
+  queue = queue_of(waiting, parts)
   for at, share in allocation.allocate(parts.map(part => part.pile()), queue) {
     contents = contents_of(share, parts)
     if not contents.is_empty() {
-      add_parcel(edit tx, turn, order_ids[at], queue[at].is_replacement, contents)
+      add_parcel(edit tx, turn, queue[at].order_id, queue[at].is_replacement, contents)
     }
   }
 }
 
-// Returns a request for each order, or each order's replacements, and beside those the orders' ids.
-fn queue_of(waiting: [Need], parts: [Supply]) -> (List<Int>, List<Request>) {
+// Returns a request for each order, or each order's replacements.
+fn queue_of(waiting: [Need], parts: [Supply]) -> List<Request> {
   var positions = Map<Int, Size>()
   for at, part in parts { positions[part.part_id] = at }
 
-  var order_ids = List<Int>(), queue = List<Request>()
+  var queue = List<Request>()
   for lines in waiting.chunks_by(need => (need.order_id, need.is_replacement)) {
     var wants = List<Size>.filled(parts.size, 0)
     for need in lines { wants[positions[need.part_id]] = need.quantity }
 
     // Replacements don't wait for each other, or later orders could take the parts meanwhile.
     Need { order_id, is_replacement, accepts_blemishes, accepts_splits, .. } = lines[0]
-    order_ids.push(order_id)
     queue.push(Request {
+      order_id,
       wants,
       is_replacement,
       accepts_blemishes,
@@ -147,7 +146,7 @@ fn queue_of(waiting: [Need], parts: [Supply]) -> (List<Int>, List<Request>) {
     })
   }
 
-  (order_ids, queue)
+  queue
 }
 
 data Content is Row { part_id: Int, good: Int, blemished: Int }

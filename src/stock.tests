@@ -85,9 +85,9 @@ test "blemished parts that nobody will take hold no good ones back" {
   })
 }
 
-type Obstacle = factory_owes | uninspected | on_the_way | open_report | another_order
+type Obstacle = factory_owes | uninspected | on_the_way | open_report
 
-test "the last order takes the reserve, but only once nobody else could need it" {
+test "an order takes the reserve, but only once the part is finished" {
   obstacle = each(Obstacle.all)
   with_server(() => {
     ann = add_member("ann")
@@ -97,14 +97,13 @@ test "the last order takes the reserve, but only once nobody else could need it"
     _ = forward(organizer(), parcel)
     last = buy(ann, [(case, 1)])
 
-    // These two don't count as orders that are left.
-    _ = (place(ann, [(case, 1)]), buy(ann, [(plate, 1)]))
+    // It doesn't matter who else is waiting.
+    _ = (place(ann, [(case, 1)]), buy(ann, [(plate, 1)]), buy(ann, [(case, 1)]))
 
     var id = 0
     match obstacle {
       :uninspected => id = receive(organizer(), "late", [(case, 1)]).int_at("id")
       :open_report => id = report(ann, parcel, case, 1).int_at("id")
-      :another_order => id = buy(ann, [(case, 1)])
       :factory_owes | :on_the_way => {}
     }
 
@@ -117,7 +116,6 @@ test "the last order takes the reserve, but only once nobody else could need it"
       :uninspected => _ = organizer().delete("/shipments/{id}")
       :on_the_way => _ = confirm(ann, parcel)
       :open_report => _ = rule_on(organizer(), id, false)
-      :another_order => _ = organizer().post("/orders/{id}/cancellation", "")
     }
 
     expect given(last) == "case 1+0"
@@ -205,6 +203,22 @@ test "after the first order to get a finished part, the others keep to the reser
 
     for order in orders[..5] { send(order) }
     expect orders.filter(id => given(id) != "") == orders[..7]
+  })
+}
+
+test "a replacement doesn't let its order take the finished parts that an earlier payer needs" {
+  with_server(() => {
+    (ann, bob) = (add_member("ann"), add_member("bob"))
+    harness.set_ordered(case, 4)
+    orders = [buy(ann, [(case, 2)]), buy(bob, [(case, 3)], splits: true)]
+    _ = deliver(case, 1)
+    send(orders[1])
+    _ = rule_on(organizer(), report(bob, parcel_of(orders[1]), case, 1).int_at("id"), true)
+
+    _ = deliver(case, 3, damaged: 4)
+    expect orders.map(id => given(id)) == ["", "case 1+0 | case 1+0"]
+    send(orders[1])
+    expect orders.map(id => given(id)) == ["case 2+0", "case 1+0 | case 1+0"]
   })
 }
 

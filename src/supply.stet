@@ -23,7 +23,6 @@ pub data Supply is Row {
   // What paid orders and their replacements still need, and how much of that has to be good.
   waiting: Size,
   waiting_for_good: Size,
-  waiting_orders: Size,
 
   // Allocated, and not yet known to have arrived safely.
   on_the_way: Size,
@@ -77,25 +76,6 @@ pub fn Supply.reserve(self) -> Size {
   @spares_for(@on_the_way + min(@waiting, @good + acceptable))
 }
 
-// One order is left, all others have arrived with no report open, and the factory has sent it all.
-spec fn is_last_order(supply: Supply) -> Bool {
-  supply.waiting_orders == 1
-    and supply.on_the_way == 0
-    and supply.reports_open == 0
-    and supply.uninspected == 0
-    and supply.graded_good >= supply.ordered
-}
-
-// If nobody else can need the reserve and no more parts are coming, holding it back would keep the
-// last order waiting forever, for the sake of that order's own replacements.
-fn Supply.is_down_to_last_order(self) -> Bool {
-  @waiting_orders == 1
-    and @on_the_way == 0
-    and @reports_open == 0
-    and @factory_owes() == 0
-    and @uninspected == 0
-}
-
 // How many good parts those who are waiting need, once the blemished ones have gone to those who
 // accept them.
 fn Supply.good_needed(self) -> Size { max(@waiting_for_good, @waiting - @blemished) }
@@ -105,28 +85,27 @@ spec fn fills_orders(good: Int, supply: Supply) -> Bool {
   good >= supply.waiting_for_good and good + supply.blemished >= supply.waiting
 }
 
-// The pile holds back the reserve and no more. But the last order is never kept waiting by that,
-// and takes no more of it than it needs.
+// The pile holds back the reserve and no more. It's finished if the factory has sent it all, that's
+// all graded, and what went out has arrived with no report open.
 spec fn is_pile_of(pile: Pile, supply: Supply) -> Bool {
   at_risk = parts_at_risk(supply)
-  free = supply.good - pile.reserve
   pile.good == supply.good
     and pile.blemished == supply.blemished
+    and is_cover(pile.reserve, at_risk, supply)
     and not is_cover(pile.reserve - 1, at_risk, supply)
-    and if is_last_order(supply) {
-      (pile.reserve == 0 or fills_orders(free, supply))
-        and (is_cover(pile.reserve, at_risk, supply) or not fills_orders(free - 1, supply))
-    } else {
-      is_cover(pile.reserve, at_risk, supply)
-    }
+    and pile.is_finished
+      == (supply.graded_good >= supply.ordered
+        and supply.uninspected + supply.on_the_way + supply.reports_open == 0)
 }
 
+// Nothing more can happen to a finished part by itself, so an order that waited for its reserve to
+// shrink would wait forever.
 pub fn Supply.pile(self) -> Pile {
   claim is_pile_of(result, self)
 
-  var reserve = @reserve()
-  if @is_down_to_last_order() { reserve = min(reserve, max(@good - @good_needed(), 0)) }
-  Pile { good: @good, blemished: @blemished, reserve }
+  is_finished =
+    @factory_owes() == 0 and @uninspected == 0 and @on_the_way == 0 and @reports_open == 0
+  Pile { good: @good, blemished: @blemished, reserve: @reserve(), is_finished }
 }
 
 // Whether `good` parts would fill the orders, and leave spares for all that would then be on the

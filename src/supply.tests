@@ -10,7 +10,6 @@ const nothing_yet = Supply {
   blemished: 0,
   waiting: 0,
   waiting_for_good: 0,
-  waiting_orders: 0,
   on_the_way: 0,
   reports_open: 0,
   reports_approved: 0,
@@ -37,20 +36,13 @@ test "a small installment isn't swallowed by the reserve for the whole run" {
   expect Supply { ..graded, good: 20, waiting: 500 }.reserve() == 2
 }
 
-test "only the last order may take the reserve" {
-  last = Supply { ..graded, ordered: 80, good: 1, waiting: 1, waiting_orders: 1 }
-  expect last.pile().reserve == 0
-  expect Supply { ..last, ordered: 81 }.pile().reserve == 1
-  expect Supply { ..last, on_the_way: 1 }.pile().reserve == 1
-  expect Supply { ..last, waiting: 2, waiting_orders: 2 }.pile().reserve == 1
-}
-
-test "the last order takes no more of the reserve than it needs" {
-  last = Supply { ..graded, ordered: 80, good: 31, waiting: 30, waiting_orders: 1 }
-  expect last.reserve() == 3 and last.pile().reserve == 1
-  expect Supply { ..last, blemished: 1 }.pile().reserve == 2
-  expect Supply { ..last, blemished: 9 }.pile().reserve == 3
-  expect Supply { ..last, blemished: 9, waiting_for_good: 30 }.pile().reserve == 1
+test "a part is finished once none is owed, uninspected, on the way or reported" {
+  last = Supply { ..graded, ordered: 80, good: 31, waiting: 30 }
+  expect last.pile() == Pile { good: 31, blemished: 0, reserve: 3, is_finished: true }
+  expect not Supply { ..last, ordered: 81 }.pile().is_finished
+  expect not Supply { ..last, uninspected: 1 }.pile().is_finished
+  expect not Supply { ..last, on_the_way: 1 }.pile().is_finished
+  expect not Supply { ..last, reports_open: 1 }.pile().is_finished
 }
 
 test "the shortfall counts blemished parts only for those who accept them" {
