@@ -72,6 +72,9 @@ database.
   Those who agreed get all that's left for them.
 - No part is given twice. Only a replacement takes from the reserve that the allocation is given, or
   the first order to get any of a finished part, as NOTES.md describes.
+- If every part is finished, the first order that the stock could complete is completed, unless one
+  ahead of it has just been given something.
+- Nobody is refused reserves that would complete their order, only for later orders to get them.
 - While a blemished part is left, a member who accepts those takes no good one that's needed by the
   reserve, or by a later member who refuses blemishes.
 

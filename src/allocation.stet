@@ -284,6 +284,90 @@ fn pick(request: Request, wanted: Size, pile: Pile, good_needed: Size, draws: Bo
   Units { good: min(wanted - blemished, free), blemished }
 }
 
+// ## The harm that drawing on a reserve must never do
+
+// Whether the request at this position is an ordinary one, and got some of the part's reserve.
+spec fn took_reserve(at: Int, part: Int, stock: [Pile], queue: [Request], shares: [Share]) -> Bool {
+  free = max(stock[part].good - good_given(shares[..at], part) - stock[part].reserve, 0)
+  not queue[at].is_replacement and shares[at][part].good > free
+}
+
+// If every part is finished and nothing goes out ahead of a request, no reserve keeps it waiting.
+pub proof fn nobody_waits_for_good(stock: [Pile], queue: [Request], shares: [Share], at: Int) {
+  require is_turn(stock, queue, shares), 0 <= at < shares.size, shares.size == queue.size
+  require shares == allocate(stock, queue)
+  require every part, pile in stock { pile.is_finished and is_untouched(part, shares[..at]) }
+  claim completes(shares[at], queue[at]) == every part, pile in stock {
+    queue[at].wants[part]
+      <= pile.good + if queue[at].accepts_blemishes { pile.blemished } else { 0 }
+  }
+
+  prove every part in 0..stock.size {
+    may_draw(queue[at].order_id, part, stock, queue, shares[..at])
+  } by {
+    untouched_is_open(queue[at].order_id, part, stock, queue, shares[..at])
+  }
+}
+
+// The reserve goes to no ordinary order, except the first that's given a finished part.
+pub proof fn only_the_first_draws(
+  stock: [Pile],
+  queue: [Request],
+  shares: [Share],
+  at: Int,
+  part: Int,
+) {
+  require is_turn(stock, queue, shares), 0 <= at < shares.size, shares.size == queue.size
+  require shares == allocate(stock, queue), 0 <= part < stock.size
+  require took_reserve(at, part, stock, queue, shares)
+  claim stock[part].is_finished
+  claim every first in 0..at {
+    if is_untouched(part, shares[..first])
+        and shares[first][part].good + shares[first][part].blemished > 0 {
+      queue[first].order_id == queue[at].order_id
+    }
+  }
+
+  chance_was_kept(queue[at].order_id, part, stock, queue, shares, at)
+}
+
+// Nobody is refused reserves that would complete their order, only for later orders to get them.
+pub proof fn nobody_is_passed_with_the_reserve(
+  stock: [Pile],
+  queue: [Request],
+  shares: [Share],
+  at: Int,
+) {
+  require is_turn(stock, queue, shares), 0 <= at < shares.size, shares.size == queue.size
+  require shares == allocate(stock, queue)
+  require every part, pile in stock {
+    went_later = any later in at + 1..queue.size { took_reserve(later, part, stock, queue, shares) }
+    queue[at].wants[part] <= left_for(queue[at], part, pile, shares[..at], went_later)
+  }
+
+  claim completes(shares[at], queue[at])
+
+  prove every part in 0..stock.size {
+    every later in at + 1..queue.size {
+      if took_reserve(later, part, stock, queue, shares) {
+        stock[part].is_finished
+          and (is_untouched(part, shares[..at])
+            or not needs_reserve(queue[at], part, stock, shares[..at]))
+      }
+    }
+  } by {
+    chance_was_kept(queue[later].order_id, part, stock, queue, shares, later)
+  }
+
+  prove every part in 0..stock.size {
+    if stock[part].is_finished and is_untouched(part, shares[..at]) {
+      may_draw(queue[at].order_id, part, stock, queue, shares[..at])
+    }
+  } by {
+    untouched_is_open(queue[at].order_id, part, stock, queue, shares[..at])
+  }
+}
+
 // ## When there's enough for everyone
 
 // Whether, once the `earlier` shares have been taken out, the pile has its reserve and all that the

@@ -1,4 +1,4 @@
-// Ties the variables of `allocate`'s loop to the words of its claims.
+// What only the proofs in allocation.stet use: the facts about its loop, and lemmas on `may_draw`.
 part of allocation
 
 spec fn is_left(left: [Pile], stock: [Pile], earlier: [Share]) -> Bool {
@@ -82,5 +82,46 @@ spec fn is_served(share: [Units], stock: [Pile], queue: [Request], earlier: [Sha
         or units.good == 0
         or blemished_given(earlier, part) + units.blemished == pile.blemished
         or good_left >= pile.reserve + good_wanted(queue[earlier.size..], part))
+  }
+}
+
+proof fn untouched_is_open(
+  order_id: Int,
+  part: Int,
+  stock: [Pile],
+  queue: [Request],
+  earlier: [Share],
+) {
+  require 0 <= part < stock.size, is_turn(stock, queue, earlier)
+  claim if stock[part].is_finished and is_untouched(part, earlier) {
+    may_draw(order_id, part, stock, queue, earlier)
+  }
+
+  if earlier.size > 0 {
+    untouched_is_open(order_id, part, stock, queue, earlier[..earlier.size - 1])
+  }
+}
+
+proof fn chance_was_kept(
+  order_id: Int,
+  part: Int,
+  stock: [Pile],
+  queue: [Request],
+  shares: [Share],
+  done: Int,
+) {
+  require 0 <= part < stock.size, is_turn(stock, queue, shares), 0 <= done <= shares.size
+  claim if may_draw(order_id, part, stock, queue, shares[..done]) {
+    stock[part].is_finished and every at in 0..done {
+      if is_untouched(part, shares[..at]) {
+        shares[at][part].good + shares[at][part].blemished == 0 or queue[at].order_id == order_id
+      } else {
+        not needs_reserve(queue[at], part, stock, shares[..at])
+      }
+    }
+  }
+
+  if done > 0 {
+    chance_was_kept(order_id, part, stock, queue, shares, done - 1)
   }
 }
