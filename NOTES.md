@@ -47,8 +47,8 @@ SPEC.md is a brief, so each of these was decided without it.
 
 ## Other rules
 - A shipment's parts join the stock together, when its last lot is graded.
-- Parts are allocated as soon as any change allows it. An allocated parcel isn't taken back for an
-  earlier order, or because the reserve has grown.
+- Parts are allocated as soon as any change allows it, and when the service starts. An allocated
+  parcel isn't taken back for an earlier order, or because the reserve has grown.
 - Approved replacements go ahead of all waiting orders, in payment sequence among themselves. They
   follow the member's choice about blemishes, and go as parts turn up, whatever was said about splits.
 - A part is *finished* when, as an allocation starts, the factory owes none of it, none awaits

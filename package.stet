@@ -7,7 +7,7 @@ limits src/main.stet
 
   // One file says which rows a statement can reach. Plain SQL can reach any (stet doc POSTGRES).
   only src/access may use server/tables
-  only src/stock may use src/access.take_turn
+  only src/stock may use src/access.take_turn, src/access.take_own_turn
   only src/stock may use src/access.every_order, src/access.every_order_line
   only src/stock may use src/access.every_parcel, src/access.every_parcel_line, src/access.every_report
   nobody may use db.unchecked

@@ -68,9 +68,14 @@ GroupOrder is tables.Shared { name = "group_order" }
 // works. A table can only be written through one, so the token can't be replaced before the commit.
 pub check Turn {}
 
-// package.stet lets only stock.stet call this.
-pub fn take_turn(edit tx: Tx, user: User) -> Turn {
+// package.stet lets only stock.stet call these. This one is for work that has no caller.
+pub fn take_own_turn(edit tx: Tx) -> Turn {
   _ = row.required(tx.one<Int>("select id from {GroupOrder.rows()} for update"))
+  Turn {}
+}
+
+pub fn take_turn(edit tx: Tx, user: User) -> Turn {
+  turn = take_own_turn(edit tx)
   if user.id.token_hash is some(hash) {
     own = Accounts.readable(user.owner())
     if tx.one<Int>("select id from {own} where token_hash = {hash}") is none {
@@ -78,7 +83,7 @@ pub fn take_turn(edit tx: Tx, user: User) -> Turn {
     }
   }
 
-  Turn {}
+  turn
 }
 
 // ## Accounts

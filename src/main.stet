@@ -64,6 +64,7 @@ pub fn main() {
   // They take turns under one lock instead, in `stock.change`.
   var opened = db.open_from_settings(db.all_read_committed())
   opened.migrate<database.Migrations>()
+  with Db = opened { stock.catch_up() }
 
   // Up to four cores serve requests. They share what's created above, and the database's
   // connections. Each has its own copy of anything that's created inside this call.

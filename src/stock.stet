@@ -9,8 +9,8 @@ import ./allocation { Request, Share, Units }
 import ./correction { Holding }
 import ./supply { Supply }
 
-// The one way to save anything. Changes take turns, so what `make` reads is still true when it's
-// saved. Whatever can then be allocated is, in the same transaction.
+// The one way for a caller to save anything. Changes take turns, so what `make` reads is still true
+// when it's saved. Whatever can then be allocated is, in the same transaction.
 pub fn change<T: Owned>(
   edit tx: Tx,
   user: User,
@@ -20,6 +20,14 @@ pub fn change<T: Owned>(
   outcome = make(edit tx, turn)
   allocate(edit tx, turn)
   outcome
+}
+
+// Allocates what an earlier build held back, which would otherwise wait for the next change.
+pub fn catch_up() {
+  db.transaction(tx => {
+    turn = access.take_own_turn(edit tx)
+    allocate(edit tx, turn)
+  })
 }
 
 // How many of one part a paid order is still waiting for, or is owed as replacements.

@@ -1,0 +1,32 @@
+// Starts the server on rows that an earlier build could have left.
+import keys
+import sql
+import server/db { Schema }
+import server/scenarios
+import server/test_db
+import ./database
+import ./harness { given }
+import ./main
+
+with scenarios
+with Keys, keys.KeyChecks = harness.fake_keys()
+
+// The database has `rows`, and the migrations up to first_token_is_a_setting. `main` runs the rest.
+fn with_old_rows(rows: Sql, scene: fn()) {
+  test_db.run(main.main, database.Migrations.steps[..32], inserts: [rows], scene)
+}
+
+const stalled_orders: Sql = """
+  insert into region (name) values ('Europe');
+  insert into part (name, ordered) values ('case', 4);
+  insert into orders
+    (member_id, region_id, address, accepts_blemishes, accepts_splits, paid_position)
+  values (1, 1, '1 Key Street', false, false, 1), (1, 1, '2 Cap Road', false, false, 2);
+  insert into order_line values (1, 1, 2), (2, 1, 2);
+  with added as (insert into shipment (reference, is_inspected) values ('all', true) returning id)
+  insert into lot select id, 1, 12, 1, 4, 0, 8, 0 from added
+  """
+
+test "orders that an earlier build left stalled are served without waiting for a write" {
+  with_old_rows(stalled_orders, () => { expect [1, 2].map(id => given(id)) == ["case 2+0", ""] })
+}
