@@ -48,6 +48,25 @@ test "a replacement that has to wait goes first, and isn't blemished unless that
   })
 }
 
+test "nobody decides a report on an order of their own" {
+  role = each("inspector", "organizer", "first organizer")
+  with_server(() => {
+    ivy = if role == "first organizer" { organizer() } else { add_member("ivy", role) }
+    _ = deliver(case, 10)
+    order = buy(ivy, [(case, 1)])
+    _ = forward(organizer(), parcel_of(order))
+    id = report(ivy, parcel_of(order), case, 1).int_at("id")
+
+    for is_approved in [true, false] { expect rule_on(ivy, id, is_approved).status() == 403 }
+    expect ivy.get("/damage-reports?status=open").int_at("items.0.id") == id
+    expect given(order) == "case 1+0"
+
+    expect rule_on(add_member("ian", "inspector"), id, true).status() == 204
+    expect given(order) == "case 1+0 | case 1+0"
+    expect rule_on(ivy, id, false).status() == 403 and rule_on(ivy, id + 1, true).status() == 404
+  })
+}
+
 test "a member reports only what they were sent, and each part once" {
   with_server(() => {
     ann = add_member("ann")
