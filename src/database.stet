@@ -338,5 +338,14 @@ pub Migrations is db.Schema {
           add constraint first_token_is_a_setting check (id <> 1 or token_hash is null)
         """,
     ),
+    // This is about the moment of a decision, since older ones may break it.
+    db_rules.on_update(
+      "someone_else_decides",
+      "damage_report",
+      """
+        new.status = old.status
+          or new.decided_by <> (select member_id from orders where orders.id = new.order_id)
+        """,
+    ),
   ]
 }

@@ -184,3 +184,21 @@ test "the database stores no second token for the first organizer" {
     expect refusal_of("update account set token_hash = 'x' where id = 2") == "none"
   })
 }
+
+test "the database refuses a decision by the report's own member, or by nobody" {
+  with_server(() => {
+    ann = add_member("ann")
+    _ = deliver(case, 1)
+    parcel = parcel_of(buy(ann, [(case, 1)]))
+    _ = forward(organizer(), parcel)
+    _ = report(ann, parcel, case, 1)
+
+    status = each("approved", "rejected")
+    for decider in [some(2), none] {
+      expect refusal_of("update damage_report set status = {status}, decided_by = {decider}")
+        .contains("someone_else_decides")
+    }
+
+    expect refusal_of("update damage_report set status = {status}, decided_by = 1") == "none"
+  })
+}
