@@ -17,10 +17,8 @@ SPEC.md is a brief, so each of these was decided without it.
 6. **What's the payment sequence?** It's the sequence in which the organizer records the payments.
    The service handles no money, and a payment can't be backdated.
 7. **Is there one group order?** Here each database holds one, and the organizer makes the accounts.
-8. **How much may an inspector see and decide?** Here they see every damage report, with its order's
-   id, part, quantity and description, but not the order, its member or its address. They may decide a
-   report on an order of their own, and so award themselves one replacement after another. The
-   alternative is that someone else has to decide it.
+8. **How much may an inspector see?** Here they see every damage report, with its order's id, part,
+   quantity and description, but not the order, its member or its address.
 10. **Should a correction win back the reserve?** Here it only takes back the parts that are gone. If 10
     parts went to 10 orders and 2 turn out damaged, 8 keep their parcels and no spare is left, where the
     right grades at first would have served 6 and kept 2.
@@ -44,6 +42,7 @@ SPEC.md is a brief, so each of these was decided without it.
 8. Once my token is replaced, the old one saves nothing, even by a request that had already begun.
 9. Once all that the factory owes has come and been graded, every parcel has arrived and every report
    is decided, no paid order waits that the stock could complete.
+10. Nobody decides a report on an order of their own, not even an organizer. They may file and see it.
 
 ## Other rules
 - A shipment's parts join the stock together, when its last lot is graded.

@@ -51,7 +51,7 @@ volunteer may, and any account may place orders. A `?` marks a field that can be
 | `POST /parcels/:id/arrival` | its member or volunteers | |
 | `POST /parcels/:id/damage-reports` | only its member | `part_id`, `quantity`, `description` |
 | `GET /damage-reports` | its member or volunteers, or an inspector | Filter by `status` (open, approved or rejected) |
-| `POST /damage-reports/:id/decision` | inspector | `is_approved` |
+| `POST /damage-reports/:id/decision` | inspector | `is_approved`. Whoever placed the order gets 403 |
 | `GET /overview` | organizer | `extras_blocked_by`, and each part's `factory_owes`, `reserve`, `shortfall` and `extras` |
 | `GET`, `POST /extras` | organizer | `part_id`, `good?`, `blemished?` |
 
@@ -107,6 +107,7 @@ the lock, and only for a release that's safe by that turn's latest count.
   that brings it up to as many parts as were ordered.
 - No more parts are given out or released than were graded in fully inspected shipments.
 - Nobody gets more than they paid for plus their approved replacements.
+- A report is never decided by the account that placed its order.
 - When extras are released, no paid order or replacement is waiting, and every reserve is covered.
 - A release and a payment's place in the sequence never change. A forwarded parcel isn't deleted or
   marked unsent, and its lines aren't added to or changed.

@@ -220,6 +220,12 @@ pub fn reports_seen_by(user: User) -> sql.Rows<Reports> {
   every_report().where("order_id in (select orders.id from {orders_seen_by(user)})")
 }
 
+// Nobody decides a report on an order of their own, not even an organizer.
+pub fn check_may_decide(edit tx: Tx, inspector: Inspector, order_id: Int) {
+  member_id = row.required(tx.one<Int>("select member_id from {every_order()} where id = {order_id}"))
+  if member_id == id_of(inspector.caller) { fail error.forbidden() }
+}
+
 pub fn Turn.reports(self) -> sql.Writable<Reports, sql.Everyone> { Reports.rows() }
 
 // ## Extras

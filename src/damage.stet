@@ -76,7 +76,9 @@ data Decision is Json { is_approved: Bool }
 
 fn decide(inspector: Inspector, edit outer: Tx, id: Int, decision: Decision) {
   stock.change(edit outer, inspector.caller, (tx, turn) => {
-    if error.found(tx.find<Report>(turn.reports(), id)).status != :open {
+    report = error.found(tx.find<Report>(turn.reports(), id))
+    access.check_may_decide(edit tx, inspector, report.order_id)
+    if report.status != :open {
       fail error.conflict("That report is decided.", code: "already_decided")
     }
 
