@@ -222,7 +222,8 @@ pub fn reports_seen_by(user: User) -> sql.Rows<Reports> {
 
 // Nobody decides a report on an order of their own, not even an organizer.
 pub fn check_may_decide(edit tx: Tx, inspector: Inspector, order_id: Int) {
-  member_id = row.required(tx.one<Int>("select member_id from {every_order()} where id = {order_id}"))
+  member_id =
+    row.required(tx.one<Int>("select member_id from {every_order()} where id = {order_id}"))
   if member_id == id_of(inspector.caller) { fail error.forbidden() }
 }
 

@@ -1,3 +1,4 @@
+import json
 import keys
 import tasks
 import server/scenarios { Reply, TestClient }
@@ -11,6 +12,10 @@ with Keys, keys.KeyChecks = harness.fake_keys()
 
 fn set(member: TestClient, order: Int, field: Str, value: Bool) -> Reply {
   member.patch("/orders/{order}", "\{\"accepts_{field}\":{value}}")
+}
+
+fn move_to(member: TestClient, order: Int, address: Str) -> Reply {
+  member.patch("/orders/{order}", json.object().put("address", address).finish())
 }
 
 fn cancel(client: TestClient, order: Int) -> Reply {
@@ -81,6 +86,23 @@ test "a member who stops accepting splits waits for the whole order, or gets it 
 
     whole = parcel_of(orders[0])
     expect set(ann, orders[0], "splits", false).status() == 204 and parcel_of(orders[0]) == whole
+  })
+}
+
+test "a new address repacks an unsent parcel, and gives an earlier payer none of it" {
+  with_server(() => {
+    (ann, bob) = (add_member("ann"), add_member("bob"))
+    orders = [buy(ann, [(case, 2)]), buy(bob, [(case, 1)])]
+    _ = (deliver(case, 1), deliver(case, 1))
+    labeled = parcel_of(orders[1])
+
+    expect move_to(bob, orders[1], "2 Cap Road").status() == 204
+    expect forward(organizer(), labeled).status() == 404
+    expect orders.map(id => given(id)) == ["", "case 1+0"]
+
+    repacked = parcel_of(orders[1])
+    expect move_to(bob, orders[1], "2 Cap Road").status() == 204
+    expect parcel_of(orders[1]) == repacked and forward(organizer(), repacked).status() == 204
   })
 }
 
