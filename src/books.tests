@@ -10,7 +10,13 @@ pub type Few = Int where 0 <= it <= 3
 pub type Member = ann | bo | cy
 pub data Wish { member: Member, cases: Few, plates: Few, blemishes: Bool, splits: Bool }
 
-pub data Order { id: Int, wish: Wish, paid_position: Int? = none, is_canceled: Bool = false }
+pub data Order {
+  id: Int,
+  wish: Wish,
+  address: Text = "1 Key Street",
+  paid_position: Int? = none,
+  is_canceled: Bool = false,
+}
 
 pub data Lot {
   shipment: Int,
@@ -58,6 +64,8 @@ pub type Situation =
   | first_order_left_others_waiting
   | first_order_gave_way
   | repacked
+  | moved_several_parcels
+  | moved_a_replacement
   | correction_took_back
   | correction_took_replacement
   | correction_left_replacement
@@ -200,7 +208,7 @@ pub fn Books.is_all_covered(self) -> Bool {
 
 // ## Taking parcels back
 
-fn Parcel.is_unsent_for(self, order: Order) -> Bool {
+pub fn Parcel.is_unsent_for(self, order: Order) -> Bool {
   @order_id == order.id and @status == "allocated"
 }
 
@@ -228,6 +236,16 @@ pub fn Books.follow_choices(edit self, order: Order) {
       Line { part_id: part, good: good_in(held, part), blemished: blemished_in(held, part) }
     }))
   }
+}
+
+// Follows a change of address.
+pub fn Books.relabel(edit self, order: Order) {
+  unsent = @parcels.filter(parcel => parcel.is_unsent_for(order))
+  @parcels.retain(parcel => not parcel.is_unsent_for(order))
+  for parcel in unsent { @pack(order, parcel.is_replacement, parcel.lines) }
+
+  if unsent.size > 1 { @seen.add(:moved_several_parcels) }
+  if unsent.any(parcel => parcel.is_replacement) { @seen.add(:moved_a_replacement) }
 }
 
 // Changes unsent parcels until the stock of a part isn't overdrawn, and returns whether that

@@ -347,5 +347,15 @@ pub Migrations is db.Schema {
           or new.decided_by <> (select member_id from orders where orders.id = new.order_id)
         """,
     ),
+    // now() is when the transaction began, so only a parcel that it packed itself may be unsent.
+    db_rules.on_update(
+      "a_new_address_repacks",
+      "orders",
+      """
+        new.address = old.address or not exists (
+          select 1 from parcel
+          where parcel.order_id = new.id and status = 'allocated' and allocated_at <> now())
+        """,
+    ),
   ]
 }

@@ -202,3 +202,15 @@ test "the database refuses a decision by the report's own member, or by nobody" 
     expect refusal_of("update damage_report set status = {status}, decided_by = 1") == "none"
   })
 }
+
+test "the database refuses a new address while a parcel with the old one could be sent" {
+  with_server(() => {
+    _ = deliver(case, 1)
+    parcel = parcel_of(buy(add_member("ann"), [(case, 1)]))
+    expect refusal_of("update orders set address = '2 Cap Road'").contains("a_new_address_repacks")
+    expect refusal_of("update orders set address = '1 Key Street'") == "none"
+
+    _ = forward(organizer(), parcel)
+    expect refusal_of("update orders set address = '2 Cap Road'") == "none"
+  })
+}

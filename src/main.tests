@@ -17,7 +17,8 @@ type Step =
   | place(Wish)
   | pay(Pick)
   | buy(Wish)
-  | prefer(Pick, blemishes: Bool?, splits: Bool?)
+  | prefer(Pick, blemishes: Bool?, splits: Bool?, house: Few?)
+  | move(Pick, house: Few)  // Every order begins at house 1.
   | cancel(Pick)
   | receive(cases: Few, plates: Few)
   | remove(Pick)
@@ -51,9 +52,10 @@ fn History.perform(edit self, step: Step) {
       @pay((pick_from(unpaid, pick) else return).id)
     }
     :buy(wish) => @pay(@place(wish) else return)
-    :prefer(pick, blemishes, splits) => {
-      @prefer(pick_from(@books.orders, pick) else return, blemishes, splits)
+    :prefer(pick, blemishes, splits, house) => {
+      @prefer(pick_from(@books.orders, pick) else return, blemishes, splits, house)
     }
+    :move(pick, house) => @move(pick_from(@books.orders, pick) else return, house)
     :cancel(pick) => @cancel(pick_from(@books.orders, pick) else return)
     :receive(cases, plates) => _ = @receive(cases * 2, plates * 2)
     :remove(pick) => @remove((pick_from(@books.lots, pick) else return).shipment)
@@ -142,8 +144,12 @@ fn History.pay(edit self, id: Int) {
   @books.settle()
 }
 
-fn History.prefer(edit self, order: Order, blemishes: Bool?, splits: Bool?) {
+fn History.prefer(edit self, order: Order, blemishes: Bool?, splits: Bool?, house: Few?) {
+  address = house.map(number => "{number} Key Street")
+  labeled = @books.parcels.filter(parcel => parcel.is_unsent_for(order))
+
   var body = json.object()
+  if address is some(value) { body = body.put("address", value) }
   if blemishes is some(value) { body = body.put("accepts_blemishes", value) }
   if splits is some(value) { body = body.put("accepts_splits", value) }
   expect @member_of(order.id).patch("/orders/{order.id}", body.finish()).status() == 204
@@ -156,7 +162,32 @@ fn History.prefer(edit self, order: Order, blemishes: Bool?, splits: Bool?) {
 
   @order(order.id).wish = wish
   @books.follow_choices(Order { ..order, wish })
+  if address is some(new) and new != order.address {
+    for parcel in labeled {
+      expect harness.forward(organizer(), parcel.id).status() == 404
+    }
+
+    @order(order.id).address = new
+    @books.relabel(order)
+  }
+
   @books.settle()
+}
+
+// A new address by itself moves no part to or from anyone.
+fn History.move(edit self, order: Order, house: Few) {
+  before = @holdings()
+  @prefer(order, none, none, house)
+  expect @holdings() == before
+}
+
+// What each order's parcels hold.
+fn History.holdings(self) -> List<List<Line>> {
+  @books.orders.map(order => {
+    @books
+      .lines(parcel => parcel.order_id == order.id)
+      .sorted_by(line => (line.part_id, line.good, line.blemished))
+  })
 }
 
 fn History.cancel(edit self, order: Order) {
@@ -390,6 +421,23 @@ test "every rule holds after a correction" (
   _ = play(steps + rest)
 }
 
+// The parts come in two installments, so that an order may have several parcels when it moves.
+test "every rule holds after a new address" (
+  wishes: [Wish; 3],
+  installments: [Grades; 3],
+  changes: [(Pick, Bool?, Bool?, Few); 2],
+  rest: FewSteps,
+) {
+  set_time_limit(5m)
+  var steps: List<Step> = wishes.map(wish => Step.buy(wish))
+  steps.extend([:deliver(installments[0], installments[1]), :deliver(installments[2], none)])
+  for (pick, blemishes, splits, house) in changes {
+    steps.push(:prefer(pick, blemishes, splits, house))
+  }
+
+  _ = play(steps + rest)
+}
+
 test "every rule holds through a long history" (steps: [Step; 30]) {
   set_time_limit(5m)
   _ = play(steps)
@@ -445,7 +493,9 @@ fn steps_to(situation: Situation) -> List<Step> {
       :set_debt(true, 3),
       cases(3, damaged: 3),
     ]
-    :repacked => [:buy(wish(2, splits: true)), cases(1), cases(1), :prefer(0, none, false)]
+    :repacked => [:buy(wish(2, splits: true)), cases(1), cases(1), :prefer(0, none, false, none)]
+    :moved_several_parcels => [:buy(wish(3, 1, true, true)), cases(1), cases(1, 1), :move(0, 2)]
+    :moved_a_replacement => [one, cases(2), replace, :cancel(0), :move(0, 2)]
     :correction_took_back => [
       :place(wish(1)),
       one,

@@ -106,6 +106,25 @@ test "a new address repacks an unsent parcel, and gives an earlier payer none of
   })
 }
 
+test "a parcel is forwarded before its member moves, or not at all" {
+  with_server(() => {
+    ann = add_member("ann")
+    _ = deliver(case, 1)
+    id = buy(ann, [(case, 1)])
+    labeled = parcel_of(id)
+    statuses = simulate(only: [], () => tasks.map_index(2, i => {
+      if i == 0 {
+        forward(organizer(), labeled).status()
+      } else {
+        move_to(ann, id, "2 Cap Road").status()
+      }
+    }))
+
+    expect statuses == [if parcel_of(id) == labeled { 204 } else { 404 }, 204]
+    expect given(id) == "case 1+0"
+  })
+}
+
 test "a canceled order's parts go to the next in line, apart from those that have gone" {
   with_server(() => {
     ann = add_member("ann")
