@@ -24,8 +24,6 @@ SPEC.md is a brief, so each of these was decided without it.
     right grades at first would have served 6 and kept 2.
 11. **Should a member who stops accepting blemishes go ahead of later unsent parcels?** Here they wait
     for new stock, even if a later payer has the good part that they'd have had by refusing at first.
-12. **Should a new address stop a packed parcel?** Here it doesn't, so a volunteer who printed the label
-    earlier isn't warned. The alternative is to repack it, so that its old id gets 404.
 13. **May the organizer act as a member?** They can't change a member's choices themselves, but they hand
     out the tokens, so they could sign in as one. That ends the member's own token.
 14. **Are "First" and "first " one shipment?** Here a reference has to match exactly, so both are recorded.
@@ -43,6 +41,7 @@ SPEC.md is a brief, so each of these was decided without it.
 9. Once all that the factory owes has come and been graded, every parcel has arrived and every report
    is decided, no paid order waits that the stock could complete.
 10. Nobody decides a report on an order of their own, not even an organizer. They may file and see it.
+11. A parcel packed before I changed my address can't be recorded as forwarded afterward.
 
 ## Other rules
 - A shipment's parts join the stock together, when its last lot is graded.
@@ -66,6 +65,9 @@ SPEC.md is a brief, so each of these was decided without it.
 - A member who stops accepting blemishes loses each unsent parcel that has one, and keeps their place.
 - A member who stops accepting splits has their unsent parcels made into one if those complete the
   order, and otherwise loses them and keeps their place.
+- A new address repacks each of the order's unsent parcels, replacements included, with the same parts
+  and grades. It moves no part to or from anyone else. Sending the same address again repacks nothing.
+  Choices that are changed in the same request act as they do alone.
 - Canceling an order puts its unsent parcels back in stock. Its replacements are still owed.
 - Grading a lot again corrects it. If the stock can't cover the correction, unsent parcels are taken
   back from the latest payers first, and replacements last. If that isn't enough, it's refused.

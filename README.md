@@ -40,14 +40,14 @@ volunteer may, and any account may place orders. A `?` marks a field that can be
 | `POST /parts`, `PUT /parts/:id` | organizer | `name`, and how many are `ordered` from the factory |
 | `POST /orders` | anyone | `region_id`, `address`, `accepts_blemishes`, `accepts_splits`, `lines` of `part_id` and `quantity` |
 | `GET /orders`, `GET /orders/:id` | its member or volunteers | Its status, its `paid_position`, and what it's waiting for |
-| `PATCH /orders/:id` | only its member | `address?`, `accepts_blemishes?`, `accepts_splits?` |
+| `PATCH /orders/:id` | only its member | `address?`, `accepts_blemishes?`, `accepts_splits?`. A new address gives its unsent parcels new ids |
 | `POST /orders/:id/payment` | organizer | Puts it at the back of the queue |
 | `POST /orders/:id/cancellation` | organizer, or its member until it's paid | |
 | `GET`, `POST /shipments` | inspector | The factory's `reference`, and `lines` of `part_id` and `quantity` |
 | `GET`, `DELETE /shipments/:id` | inspector | It can be deleted until it's all graded |
 | `PUT /shipments/:id/grades/:part_id` | inspector | `good`, `blemished?`, `damaged?`, `missing?`, which add up to the quantity |
 | `GET /parcels`, `GET /parcels/:id` | its member or volunteers | Filter by `order_id`, or by `status` (allocated, forwarded or arrived) |
-| `POST /parcels/:id/forwarding` | its volunteers | `tracking`. Record it before posting the parcel, in case that has been taken back |
+| `POST /parcels/:id/forwarding` | its volunteers | `tracking`. Record it before posting the parcel, in case that has been taken back or its address has changed |
 | `POST /parcels/:id/arrival` | its member or volunteers | |
 | `POST /parcels/:id/damage-reports` | only its member | `part_id`, `quantity`, `description` |
 | `GET /damage-reports` | its member or volunteers, or an inspector | Filter by `status` (open, approved or rejected) |
@@ -107,6 +107,7 @@ the lock, and only for a release that's safe by that turn's latest count.
   that brings it up to as many parts as were ordered.
 - No more parts are given out or released than were graded in fully inspected shipments.
 - Nobody gets more than they paid for plus their approved replacements.
+- An address doesn't change while a parcel that was packed earlier is still unsent.
 - A report is never decided by the account that placed its order.
 - When extras are released, no paid order or replacement is waiting, and every reserve is covered.
 - A release and a payment's place in the sequence never change. A forwarded parcel isn't deleted or
@@ -114,7 +115,7 @@ the lock, and only for a release that's safe by that turn's latest count.
 
 **Only tested:** that the queue is in payment sequence with replacements first; that the saved
 parcels keep to that sequence and to the reserve; finding, deleting and repacking the parcels that are
-taken back; that spare good parts go to the earliest payers; who may see and do what; and callers who
+taken back or readdressed; that spare good parts go to the earliest payers; who may see and do what; and callers who
 act at the same time.
 - Generated histories (src/main.tests) have three members and two parts. After each write, every
   parcel and the overview's stock, reserve, shortfall and extras have to match books that the test

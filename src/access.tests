@@ -72,21 +72,20 @@ test "nor the address or the tracking of a parcel that was reported damaged" {
     ann = add_member("ann")
     _ = harness.deliver(case, 3)
     order = harness.buy(ann, [(case, 1)])
-    parcel = harness.parcel_of(order)
     _ = worlds.secretly_either(
       owner: ann,
       outsiders: strangers(),
-      () => send_to(ann, order, parcel, "Cap Road"),
-      () => send_to(ann, order, parcel, "Switch Lane"),
+      () => send_to(ann, order, "Cap Road"),
+      () => send_to(ann, order, "Switch Lane"),
     )
-    expect harness.report(ann, parcel, case, 1).status() == 201
+    expect harness.report(ann, harness.parcel_of(order), case, 1).status() == 201
   })
 }
 
-fn send_to(member: TestClient, order: Int, parcel: Int, address: Str) -> Reply {
+fn send_to(member: TestClient, order: Int, address: Str) -> Reply {
   _ = member.patch("/orders/{order}", json.object().put("address", address).finish())
   tracking = json.object().put("tracking", "to {address}").finish()
-  organizer().post("/parcels/{parcel}/forwarding", tracking)
+  organizer().post("/parcels/{harness.parcel_of(order)}/forwarding", tracking)
 }
 
 fn set_up_everyone(name: Str) -> Customer {

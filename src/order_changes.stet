@@ -20,17 +20,21 @@ fn change_order(user: User, edit outer: Tx, id: Int, changes: Changes) {
     order = orders.find(edit tx, user, id)
     access.check_is_member(user, order.member_id)
 
+    address = changes.address else order.address
     accepts_blemishes = changes.accepts_blemishes else order.accepts_blemishes
     accepts_splits = changes.accepts_splits else order.accepts_splits
     tx.must_change("""
       update {turn.own_orders(user)}
-      set address = {changes.address else order.address}, accepts_blemishes = {accepts_blemishes},
+      set address = {address}, accepts_blemishes = {accepts_blemishes},
         accepts_splits = {accepts_splits}
       where id = {id}
       """)
 
     if not accepts_blemishes { stock.take_back_blemished(edit tx, turn, id) }
     if not accepts_splits { stock.keep_together(edit tx, turn, id) }
+
+    // A volunteer may have labeled its parcels already.
+    if address != order.address { stock.repack_all(edit tx, turn, id) }
   })
 }
 
