@@ -1,5 +1,5 @@
 import keys
-import server/scenarios
+import server/scenarios { Reply }
 import ./harness {
   add_member, add_volunteer, buy, deliver, forward, given, parcel_of, case, conflict, grade,
   organizer, plate, receive, with_server,
@@ -46,6 +46,23 @@ test "a shipment is recorded once, and a mistaken one can be removed" {
     expect conflict(receive(organizer(), "one", [(case, 1)])) == "already_recorded"
     expect organizer().delete("/shipments/{id}").status() == 204
     expect receive(organizer(), "one", [(case, 1)]).status() == 201
+  })
+}
+
+fn record(reference: Str) -> Reply { receive(organizer(), reference, [(case, 1)]) }
+
+test "a reference is the same in any case, and with spaces at either end" {
+  with_server(() => {
+    id = record("First").int_at("id")
+    for same in ["first ", " FIRST", "First"] {
+      expect conflict(record(same)) == "already_recorded"
+    }
+
+    expect record("First 2").status() == 201
+
+    expect organizer().delete("/shipments/{id}").status() == 204
+    expect organizer().get("/shipments/{record("first ").int_at("id")}").text_at("reference")
+      == "first "
   })
 }
 
