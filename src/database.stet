@@ -357,5 +357,17 @@ pub Migrations is db.Schema {
           where parcel.order_id = new.id and status = 'allocated' and allocated_at <> now())
         """,
     ),
+    // This isn't a unique index, since older shipments may break it. In the collation "C", only A
+    // to Z have a lower case.
+    db_rules.on_insert(
+      "a_box_is_recorded_once",
+      "shipment",
+      """
+        not exists (
+          select 1 from shipment other
+          where other.id <> new.id
+            and lower(btrim(other.reference) collate "C") = lower(btrim(new.reference) collate "C"))
+        """,
+    ),
   ]
 }

@@ -214,3 +214,13 @@ test "the database refuses a new address while a parcel with the old one could b
     expect refusal_of("update orders set address = '2 Cap Road'") == "none"
   })
 }
+
+test "the database refuses a shipment whose reference is another's, typed differently" {
+  with_server(() => {
+    _ = receive(organizer(), "First", [(case, 1)])
+    expect refusal_of("insert into shipment (reference, is_inspected) values (' fIRST ', true)")
+      .contains("a_box_is_recorded_once")
+    expect refusal_of("insert into shipment (reference, is_inspected) values ('First 2', true)")
+      == "none"
+  })
+}

@@ -1,4 +1,5 @@
 import keys
+import tasks
 import server/scenarios { Reply }
 import ./harness {
   add_member, add_volunteer, buy, deliver, forward, given, parcel_of, case, conflict, grade,
@@ -63,6 +64,44 @@ test "a reference is the same in any case, and with spaces at either end" {
     expect organizer().delete("/shipments/{id}").status() == 204
     expect organizer().get("/shipments/{record("first ").int_at("id")}").text_at("reference")
       == "first "
+  })
+}
+
+// Only the case of A to Z is ignored, and only spaces, so the rest of these all differ.
+const spellings: List<Text> = ["az", "AZ", "aZ", "a z", "a  z", "é", "É", "k", "\u{212a}", "%", ""]
+const paddings: List<Text> = ["", " ", "  ", "\t", "\u{a0}"]
+
+fn box_of(reference: Str) -> Text { reference.trim_chars(" ").lower_ascii() }
+
+test "a reference is refused exactly if it names a box that's recorded" (
+  typed: [(u8, u8, u8); 24],
+) {
+  with_server(() => {
+    var boxes = Set<Text>()
+    for (before, word, after) in typed {
+      (start, end) = (paddings[Int(before) % paddings.size], paddings[Int(after) % paddings.size])
+      reference = start + spellings[Int(word) % spellings.size] + end
+      reply = record(reference)
+      if reference.is_empty() {
+        expect reply.status() == 400
+      } else if boxes.has(box_of(reference)) {
+        expect conflict(reply) == "already_recorded"
+      } else {
+        boxes.add(box_of(reference))
+        expect organizer().get("/shipments/{reply.int_at("id")}").text_at("reference") == reference
+      }
+    }
+  })
+}
+
+test "when two inspectors record one box at once, one is refused" {
+  with_server(() => {
+    inspectors = [add_member("ivy", "inspector"), add_member("ian", "inspector")]
+    statuses = simulate(only: [], () => tasks.map_index(2, i => {
+      receive(inspectors[i], if i == 0 { "First" } else { "first " }, [(case, 1)]).status()
+    }))
+
+    expect statuses.sorted() == [201, 409]
   })
 }
 
