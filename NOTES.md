@@ -26,7 +26,6 @@ SPEC.md is a brief, so each of these was decided without it.
     for new stock, even if a later payer has the good part that they'd have had by refusing at first.
 13. **May the organizer act as a member?** They can't change a member's choices themselves, but they hand
     out the tokens, so they could sign in as one. That ends the member's own token.
-14. **Are "First" and "first " one shipment?** Here a reference has to match exactly, so both are recorded.
 
 ## Rules that must always hold
 1. I never get a blemished part unless I agreed to it, and I can change my mind until it's posted.
@@ -44,6 +43,9 @@ SPEC.md is a brief, so each of these was decided without it.
 11. A parcel packed before I changed my address can't be recorded as forwarded afterward.
 
 ## Other rules
+- Two references name the same shipment if they differ only in the case of A to Z, or in spaces at
+  either end, and the second is refused. Each is shown as it was typed. A pair that's already
+  recorded is kept.
 - A shipment's parts join the stock together, when its last lot is graded.
 - Parts are allocated as soon as any change allows it, and when the service starts. An allocated
   parcel isn't taken back for an earlier order, or because the reserve has grown.

@@ -43,7 +43,7 @@ volunteer may, and any account may place orders. A `?` marks a field that can be
 | `PATCH /orders/:id` | only its member | `address?`, `accepts_blemishes?`, `accepts_splits?`. A new address gives its unsent parcels new ids |
 | `POST /orders/:id/payment` | organizer | Puts it at the back of the queue |
 | `POST /orders/:id/cancellation` | organizer, or its member until it's paid | |
-| `GET`, `POST /shipments` | inspector | The factory's `reference`, and `lines` of `part_id` and `quantity` |
+| `GET`, `POST /shipments` | inspector | The factory's `reference`, and `lines` of `part_id` and `quantity`. A reference that's recorded gets 409, whatever the case of A to Z or the spaces around it |
 | `GET`, `DELETE /shipments/:id` | inspector | It can be deleted until it's all graded |
 | `PUT /shipments/:id/grades/:part_id` | inspector | `good`, `blemished?`, `damaged?`, `missing?`, which add up to the quantity |
 | `GET /parcels`, `GET /parcels/:id` | its member or volunteers | Filter by `order_id`, or by `status` (allocated, forwarded or arrived) |
@@ -107,6 +107,7 @@ the lock, and only for a release that's safe by that turn's latest count.
   that brings it up to as many parts as were ordered.
 - No more parts are given out or released than were graded in fully inspected shipments.
 - Nobody gets more than they paid for plus their approved replacements.
+- No shipment is added with another's reference, whatever the case of A to Z or the spaces around it.
 - An address doesn't change while a parcel that was packed earlier is still unsent.
 - A report is never decided by the account that placed its order.
 - When extras are released, no paid order or replacement is waiting, and every reserve is covered.

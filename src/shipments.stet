@@ -6,6 +6,7 @@ import json { Json }
 import sql { Row }
 import server/db { Page, Tx }
 import server/http { Created }
+import server/row
 import server/verbs { Verbs }
 import ./access { Inspector }
 import ./api { Added, Count, Lines, Name, Paging }
@@ -60,14 +61,28 @@ fn show_shipment(_: Inspector, edit tx: Tx, id: Int) -> ShipmentView {
 // `reference` is the factory's name for it, so two people can't both record the same shipment.
 data NewShipment is Json { reference: Name, lines: Lines }
 
+// Ignores spaces at either end, and the case of A to Z, which is all that the collation "C" lowers.
+fn is_recorded(edit tx: Tx, reference: Str) -> Bool {
+  twin = tx.one<Int>("""
+    select id from {access.shipments()}
+    where lower(btrim(reference) collate "C") = lower(btrim({reference}) collate "C") limit 1
+    """)
+
+  twin is not none
+}
+
 fn receive_shipment(inspector: Inspector, edit outer: Tx, new: NewShipment) -> Created<Added> {
   stock.change(edit outer, inspector.caller, (tx, turn) => {
     catalog.check_lines(edit tx, new.lines)
-    added = tx.execute_one<Added>("""
-      insert into {turn.shipments()} (reference) values ({new.reference})
-      on conflict (reference) do nothing returning id
-      """)
-      else fail error.conflict("That shipment is recorded.", code: "already_recorded")
+    if is_recorded(edit tx, new.reference) {
+      fail error.conflict("That shipment is recorded.", code: "already_recorded")
+    }
+
+    added = row.required(
+      tx.execute_one<Added>(
+        "insert into {turn.shipments()} (reference) values ({new.reference}) returning id"
+      )
+    )
 
     lots = new.lines.map(line => Lot {
       shipment_id: added.id,

@@ -5,7 +5,7 @@ import server/db { Schema }
 import server/scenarios
 import server/test_db
 import ./database
-import ./harness { given }
+import ./harness { case, conflict, given, organizer, receive }
 import ./main
 
 with scenarios
@@ -29,4 +29,22 @@ const stalled_orders: Sql = """
 
 test "orders that an earlier build left stalled are served without waiting for a write" {
   with_old_rows(stalled_orders, () => { expect [1, 2].map(id => given(id)) == ["case 2+0", ""] })
+}
+
+const doubled_shipment: Sql = """
+  insert into part (name, ordered) values ('case', 4);
+  with added as (insert into shipment (reference) values ('First'), ('first ') returning id)
+  insert into lot select id, 1, 4, null, 0, 0, 0, 0 from added
+  """
+
+test "a shipment that an earlier build recorded twice is kept, and isn't recorded again" {
+  with_old_rows(doubled_shipment, () => {
+    listed = organizer().get("/shipments")
+    expect [0, 1].map(at => listed.text_at("items.{at}.reference")) == ["First", "first "]
+    expect conflict(receive(organizer(), "FIRST", [(case, 4)])) == "already_recorded"
+
+    expect harness.grade(organizer(), 2, case, 4).status() == 204
+    expect organizer().delete("/shipments/1").status() == 204
+    expect conflict(receive(organizer(), "First", [(case, 4)])) == "already_recorded"
+  })
 }
