@@ -1,32 +1,5 @@
 # Notes
 
-## Open questions for the owner
-SPEC.md is a brief, so each of these was decided without it.
-
-1. **How large is the reserve?** For each part, it's the damage rate times the parts at risk,
-   rounded up, and it's kept in good parts. The rate is the parts graded damaged, plus the members'
-   approved reports, over all the parts graded. A blemish isn't damage. At risk are the parts that
-   are allocated and haven't arrived safely, and those in stock that paid orders wait for and
-   would accept.
-3. **What's a fair division of grades?** A member who accepts blemishes gets a blemished part only
-   when the good ones are gone, or are needed by the reserve and by paid members who refuse
-   blemishes. Spare good parts go to the earliest payers.
-4. **Does the factory owe a remake of a blemished part?** Here it does, even if a member took it.
-5. **May an order that accepts splits take parts that would complete a later one?** Here it may,
-   since it paid first.
-6. **What's the payment sequence?** It's the sequence in which the organizer records the payments.
-   The service handles no money, and a payment can't be backdated.
-7. **Is there one group order?** Here each database holds one, and the organizer makes the accounts.
-8. **How much may an inspector see?** Here they see every damage report, with its order's id, part,
-   quantity and description, but not the order, its member or its address.
-10. **Should a correction win back the reserve?** Here it only takes back the parts that are gone. If 10
-    parts went to 10 orders and 2 turn out damaged, 8 keep their parcels and no spare is left, where the
-    right grades at first would have served 6 and kept 2.
-11. **Should a member who stops accepting blemishes go ahead of later unsent parcels?** Here they wait
-    for new stock, even if a later payer has the good part that they'd have had by refusing at first.
-13. **May the organizer act as a member?** They can't change a member's choices themselves, but they hand
-    out the tokens, so they could sign in as one. That ends the member's own token.
-
 ## Rules that must always hold
 1. I never get a blemished part unless I agreed to it, and I can change my mind until it's posted.
 2. Someone who paid after me is served first only if my order can't be completed.
@@ -43,6 +16,17 @@ SPEC.md is a brief, so each of these was decided without it.
 11. A parcel packed before I changed my address can't be recorded as forwarded afterward.
 
 ## Other rules
+- Each database holds one group order, and the organizer makes the accounts.
+- The payment sequence is the one in which the organizer records the payments. The service handles no
+  money, and a payment can't be backdated.
+- A part's reserve is its damage rate times the parts at risk, rounded up, and it's kept in good parts.
+  The rate is the parts graded damaged, plus the members' approved reports, over all the parts graded.
+  A blemish isn't damage. At risk are the parts that are allocated and haven't arrived safely, and
+  those in stock that paid orders wait for and would accept.
+- A member who accepts blemishes gets a blemished part only when the good ones are gone, or are needed
+  by the reserve and by paid members who refuse blemishes. Spare good parts go to the earliest payers.
+- The factory owes a remake of a blemished part, even if a member took it.
+- An order that accepts splits may take parts that would complete a later one.
 - Two references name the same shipment if they differ only in the case of A to Z, or in spaces at
   either end, and the second is refused. Each is shown as it was typed. A pair that's already
   recorded is kept.
@@ -63,8 +47,11 @@ SPEC.md is a brief, so each of these was decided without it.
 - An open damage report adds its whole quantity to the reserve until it's decided.
 - A member may report damage at any time after a parcel is forwarded, even once it has arrived, for no
   more parts than it held.
+- An inspector sees every damage report, with its order's id, part, quantity and description, but not
+  the order, its member or its address.
 - A parcel counts as on the way until someone records its arrival.
 - A member who stops accepting blemishes loses each unsent parcel that has one, and keeps their place.
+  They wait for new stock, even if a later payer's unsent parcel has a good part.
 - A member who stops accepting splits has their unsent parcels made into one if those complete the
   order, and otherwise loses them and keeps their place.
 - A new address repacks each of the order's unsent parcels, replacements included, with the same parts
@@ -73,6 +60,7 @@ SPEC.md is a brief, so each of these was decided without it.
 - Canceling an order puts its unsent parcels back in stock. Its replacements are still owed.
 - Grading a lot again corrects it. If the stock can't cover the correction, unsent parcels are taken
   back from the latest payers first, and replacements last. If that isn't enough, it's refused.
+- A correction only takes back the parts that are gone, and doesn't win back the reserve.
 - If a correction costs a member who accepts blemishes a part, and a later unsent parcel has the other
   grade, theirs is repacked with that, and the later one bears the loss.
 - A parcel that's taken back or repacked is deleted, so its id gets 404.

@@ -4,7 +4,7 @@ An HTTP service on Postgres that follows one keyboard group order from the facto
 Inspectors grade each installment. The service gives the parts to paid orders in payment sequence,
 and holds back replacements according to the damage so far. Regional volunteers record forwarding,
 and the organizer sees what the factory owes and when extras can be sold. NOTES.md has the exact
-rules, and the questions that the brief left open.
+rules.
 
 ## Running it
 Build it with `stet build`, and give it an empty database on Postgres 14 or later. It creates its
@@ -30,6 +30,11 @@ Then, as the organizer, order a case, record its payment, and grade a shipment t
 ## Routes
 Every route but `GET /healthz` needs a bearer token. The organizer may do whatever an inspector or a
 volunteer may, and any account may place orders. A `?` marks a field that can be left out.
+
+**An organizer can sign in as any member, by issuing a token for that account,** which ends the
+member's own token. They can then do whatever the member can, such as agree to blemishes or change
+the address. The same goes for an inspector's account, so the rules below are about accounts, and
+don't hold back an organizer who uses someone else's.
 
 | Route | Who | Body, or what it shows |
 |-|-|-|
@@ -121,10 +126,13 @@ act at the same time.
 - Generated histories (src/main.tests) have three members and two parts. After each write, every
   parcel and the overview's stock, reserve, shortfall and extras have to match books that the test
   keeps itself (src/books.tests). Each history ends by delivering the shortfall.
+- The histories also check that a new address moves no part and ends each unsent parcel's id, and that
+  once a run is over no order waits that the stock could complete.
 - Two scenes are played with different addresses, orders or tracking, and strangers have to get the
   same replies. Strangers can still tell how many orders there are from the ids, and roughly how much
   others have paid for from their own wait.
 - Each write is sent with a token that's replaced while it's under way, and has to get 401.
+- src/upgrade.tests starts the server on an earlier build's stalled orders and doubled shipment.
 - test/full_size.py takes 300 members through two copies of the built server, and
   test/largest_allocation.py allocates all 200 parts to 200 members with one grade.
 
