@@ -35,5 +35,10 @@ def run():
     assert call("GET", "/overview")["extras_blocked_by"] is None
     call("POST", "/extras", {"part_id": 1, "good": 1})
 
+    [labeled] = call("GET", "/parcels?order_id=1")["items"]
+    call("PATCH", "/orders/1", {"address": "2 Cap Road"})
+    [repacked] = call("GET", "/parcels?order_id=1")["items"]
+    assert repacked["id"] != labeled["id"] and repacked["lines"] == labeled["lines"]
+
 
 serve(run)
