@@ -1,19 +1,28 @@
 # Notes
 
+## Open question for the owner
+**Does a due order *lack* a part if all that it needs of it is set aside?** Here it doesn't, so a
+later order that's first by its replacement may still draw on that part's reserve. The set-aside parts
+stay in stock, but they then make up the reserve, so the due order's `set_aside` can fall until those
+parcels arrive. The other reading would keep the later order waiting for the due one's other parts.
+
 ## Rules that must always hold
 1. I never get a blemished part unless I agreed to it, and I can change my mind until it's posted.
-2. Someone who paid after me is served first only if my order can't be completed.
+2. Someone who paid after me is served first only if my order can't be completed. Parts that are set
+   aside for an earlier payer don't count toward it.
 3. Extras aren't released until every paid order and the reserve are covered, in whole parts.
 4. No part is promised twice, and nobody gets more than they paid for.
 5. My order comes in one parcel, unless I agreed to a split.
 6. Parts held back as replacements go to no ordinary order, except the first that is given a
-   finished part.
+   finished part or has it set aside.
 7. Only I, my region's volunteers and the organizer see my order and my address.
 8. Once my token is replaced, the old one saves nothing, even by a request that had already begun.
 9. Once all that the factory owes has come and been graded, every parcel has arrived and every report
-   is decided, no paid order waits that the stock could complete.
+   is decided, no paid order waits that the stock could complete. So setting aside strands nobody.
 10. Nobody decides a report on an order of their own, not even an organizer. They may file and see it.
 11. A parcel packed before I changed my address can't be recorded as forwarded afterward.
+12. While my order is due, a later payer is given a part that I'd accept only as a replacement, or if
+    all that I need of that part is already packed or set aside for me.
 
 ## Other rules
 - Each database holds one group order, and the organizer makes the accounts.
@@ -32,18 +41,32 @@
   recorded is kept.
 - A shipment's parts join the stock together, when its last lot is graded.
 - Parts are allocated as soon as any change allows it, and when the service starts. An allocated
-  parcel isn't taken back for an earlier order, or because the reserve has grown.
+  parcel isn't taken back for an earlier order, to set its parts aside, or because the reserve has
+  grown.
+- A part's *coming* count is what awaits inspection, plus what the factory owes unless the part is
+  delayed. A delay changes neither what's owed nor whether the part is finished.
+- The *forecast* is an allocation in which all that's coming is in stock and good, there's no reserve,
+  and nothing is set aside. A paid order that's waiting for any of its own lines is *due* if the
+  forecast completes it. A line's `uncovered` is how many of its `waiting` aren't there at the order's
+  turn in the forecast, in a grade that the member accepts.
+- A due order that refuses splits and can't yet be completed gets no parcel, and has *set aside* what
+  it would be given if it accepted them. For everyone behind it, those parts count as given. An order
+  that isn't due has nothing set aside.
+- Each allocation works out afresh what's set aside. Those parts are still stock, so replacements, a
+  grown reserve and a corrected grade can take them. An order and the overview show what an allocation
+  that started now would work out.
 - Approved replacements go ahead of all waiting orders, in payment sequence among themselves. They
   follow the member's choice about blemishes, and go as parts turn up, whatever was said about splits.
 - A part is *finished* when, as an allocation starts, the factory owes none of it, none awaits
   inspection, none is on the way, and no report on it is open. Going down the queue, the first order
-  to be given any of it, as a replacement or not, may draw on its reserve. It takes only what it
-  needs, after the good parts outside the reserve and any blemished ones that it accepts. An order
-  that refuses splits and still can't be completed takes nothing, and the chance passes to the next.
-  Everyone after that first order keeps to the reserve, until the part is finished again.
+  to be given any of it, as a replacement or not, or to have any set aside, may draw on its reserve.
+  It takes only what it needs, after the good parts outside the reserve and any blemished ones that
+  it accepts. An order that refuses splits, isn't due and still can't be completed takes nothing, and
+  the chance passes to the next. Everyone after that first order keeps to the reserve, until the part
+  is finished again.
 - An order that's first by its replacement may also draw for the rest of what it's waiting for. But
   by rule 2 it may not if an earlier payer needs that reserve, and the finished parts' reserves would
-  complete their order.
+  complete their order. And by rule 12 it may not if an earlier due order lacks that part.
 - An open damage report adds its whole quantity to the reserve until it's decided.
 - A member may report damage at any time after a parcel is forwarded, even once it has arrived, for no
   more parts than it held.
