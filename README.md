@@ -42,7 +42,7 @@ don't hold back an organizer who uses someone else's.
 | `POST /accounts/:id/token` | organizer | Returns a new token, and ends the last one. Account 1 gets 409, since its token is ORGANIZER_TOKEN |
 | `GET /regions`, `GET /parts` | anyone | The catalog |
 | `POST /regions` | organizer | `name` |
-| `POST /parts`, `PUT /parts/:id` | organizer | `name`, and how many are `ordered` from the factory |
+| `POST /parts`, `PUT /parts/:id` | organizer | `name`, how many are `ordered` from the factory, and `is_delayed?`, which starts as false and which a PUT leaves alone unless it's sent |
 | `POST /orders` | anyone | `region_id`, `address`, `accepts_blemishes`, `accepts_splits`, `lines` of `part_id` and `quantity` |
 | `GET /orders`, `GET /orders/:id` | its member or volunteers | Its status, its `paid_position`, and what it's waiting for |
 | `PATCH /orders/:id` | only its member | `address?`, `accepts_blemishes?`, `accepts_splits?`. A new address gives its unsent parcels new ids |

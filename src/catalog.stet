@@ -21,9 +21,11 @@ pub fn add_routes(edit router: access.Router) {
 // Each allocation looks at every part.
 const max_parts = 200
 
-// `ordered` is how many the factory agreed to make.
-data Part is Json, Row { id: Int, name: Text, ordered: Int }
-data NewPart is Json { name: Name, ordered: Count }
+// `ordered` is how many the factory agreed to make. Nobody counts on the rest of a delayed part.
+data Part is Json, Row { id: Int, name: Text, ordered: Int, is_delayed: Bool }
+
+data NewPart { name: Name, ordered: Count, is_delayed: Bool? }
+NewPart is Json { null_is_none = false }
 
 fn list_parts(_: User, paging: Paging) -> Page<Part> {
   db.page<Part>(access.parts(), "id", paging.page())
@@ -36,7 +38,8 @@ fn add_part(organizer: Organizer, edit outer: Tx, new: NewPart) -> Created<Added
     }
 
     added = tx.execute_one<Added>("""
-      insert into {turn.parts()} (name, ordered) values ({new.name}, {new.ordered})
+      insert into {turn.parts()} (name, ordered, is_delayed)
+      values ({new.name}, {new.ordered}, {new.is_delayed else false})
       on conflict (name) do nothing returning id
       """)
 
@@ -48,9 +51,12 @@ fn change_part(organizer: Organizer, edit outer: Tx, id: Int, new: NewPart) {
   stock.change(edit outer, http.caller_of_staff(organizer), (tx, turn) => {
     namesake = tx.one<Int>("select id from {access.parts()} where name = {new.name} and id <> {id}")
     if namesake is not none { fail api.name_taken() }
-    tx.must_change(
-      "update {turn.parts()} set name = {new.name}, ordered = {new.ordered} where id = {id}"
-    )
+    tx.must_change("""
+      update {turn.parts()}
+      set name = {new.name}, ordered = {new.ordered},
+        is_delayed = coalesce({new.is_delayed}, is_delayed)
+      where id = {id}
+      """)
   })
 }
 

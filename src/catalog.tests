@@ -27,3 +27,28 @@ test "a name is used once" {
     expect conflict(organizer().post("/regions", `{"name":"Asia"}`)) == "name_taken"
   })
 }
+
+fn delays() -> List<Text> {
+  listed = organizer().get("/parts")
+  List.filled_by(listed.int_at("items.size"), at => listed.json_at("items.{at}.is_delayed"))
+}
+
+test "a part is delayed only when the organizer says so, and until they say otherwise" {
+  with_server(() => {
+    knob = `{"name":"knob","ordered":5,"is_delayed":true}`
+    expect organizer().post("/parts", knob).status() == 201
+    expect delays() == ["false", "false", "true"]
+
+    for wrong in [`"yes"`, "1", "null"] {
+      expect organizer().put("/parts/3", knob.replace("true", wrong)).status() == 400
+      expect organizer().post("/parts", knob.replace("true", wrong)).status() == 400
+    }
+
+    expect organizer().put("/parts/3", part("knob", 6)).status() == 204
+    expect organizer().put("/parts/1", knob.replace("knob", "case")).status() == 204
+    expect delays() == ["true", "false", "true"]
+
+    expect organizer().put("/parts/3", knob.replace("true", "false")).status() == 204
+    expect delays() == ["true", "false", "false"]
+  })
+}

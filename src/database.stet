@@ -369,5 +369,6 @@ pub Migrations is db.Schema {
             and lower(btrim(other.reference) collate "C") = lower(btrim(new.reference) collate "C"))
         """,
     ),
+    db.step("add_delay", "alter table part add is_delayed boolean not null default false"),
   ]
 }

@@ -31,6 +31,12 @@ test "orders that an earlier build left stalled are served without waiting for a
   with_old_rows(stalled_orders, () => { expect [1, 2].map(id => given(id)) == ["case 2+0", ""] })
 }
 
+test "an earlier build's parts aren't delayed" {
+  with_old_rows(stalled_orders, () => {
+    expect organizer().get("/parts").json_at("items.0.is_delayed") == "false"
+  })
+}
+
 const doubled_shipment: Sql = """
   insert into part (name, ordered) values ('case', 4);
   with added as (insert into shipment (reference) values ('First'), ('first ') returning id)
