@@ -44,7 +44,7 @@ don't hold back an organizer who uses someone else's.
 | `POST /regions` | organizer | `name` |
 | `POST /parts`, `PUT /parts/:id` | organizer | `name`, how many are `ordered` from the factory, and `is_delayed?`, which starts as false and which a PUT leaves alone unless it's sent |
 | `POST /orders` | anyone | `region_id`, `address`, `accepts_blemishes`, `accepts_splits`, `lines` of `part_id` and `quantity` |
-| `GET /orders`, `GET /orders/:id` | its member or volunteers | Its status, its `paid_position`, and what it's waiting for |
+| `GET /orders`, `GET /orders/:id` | its member or volunteers | Its status, its `paid_position`, and `is_due` while it's waiting for its own lines. Each line has how many are `waiting`, and how many of those are `uncovered` by what's coming |
 | `PATCH /orders/:id` | only its member | `address?`, `accepts_blemishes?`, `accepts_splits?`. A new address gives its unsent parcels new ids |
 | `POST /orders/:id/payment` | organizer | Puts it at the back of the queue |
 | `POST /orders/:id/cancellation` | organizer, or its member until it's paid | |

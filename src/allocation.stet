@@ -8,7 +8,8 @@ pub fn Units.total(self) -> Int { @good + @blemished }
 
 // The stock of one part. `reserve` good ones are held back for replacements, if there are that
 // many. If the part is finished, the first order to be given any of it may draw on them too.
-pub data Pile { good: Size, blemished: Size, reserve: Size, is_finished: Bool }
+// Only the forecast counts those that are `coming`.
+pub data Pile { good: Size, blemished: Size, reserve: Size, is_finished: Bool, coming: Size = 0 }
 
 // What a paid order is still waiting for, or the replacements that it's owed.
 pub data Request {
@@ -248,7 +249,7 @@ fn Pile.good_for(self, request: Request, draws: Bool) -> Size {
   if draws or request.is_replacement { @good } else { max(@good - @reserve, 0) }
 }
 
-fn Pile.on_offer(self, request: Request, draws: Bool) -> Int {
+pub fn Pile.on_offer(self, request: Request, draws: Bool) -> Int {
   @good_for(request, draws) + if request.accepts_blemishes { @blemished } else { 0 }
 }
 

@@ -76,6 +76,7 @@ pub type Situation =
 // `ordered` is from the factory, for each part. A parcel's id is 0 until the server has listed it.
 pub data Books {
   ordered: Map<Int, Int> = Map.of_pairs([(case, 100), (plate, 100)]),
+  delayed: Set<Int> = Set(),
   orders: List<Order> = [],
   lots: List<Lot> = [],
   reports: List<Report> = [],
@@ -117,6 +118,10 @@ fn Books.uninspected(self, part: Int) -> Int {
 
 fn Books.factory_owes(self, part: Int) -> Int {
   max(@ordered[part] - @graded_good(part) - @uninspected(part), 0)
+}
+
+fn Books.coming(self, part: Int) -> Int {
+  @uninspected(part) + if @delayed.has(part) { 0 } else { @factory_owes(part) }
 }
 
 pub fn Books.good(self, part: Int) -> Int {
@@ -338,11 +343,17 @@ fn Books.fills_orders(self, part: Int, good: Int) -> Bool {
   good >= @waiting_for_good(part) and good + @blemished(part) >= @waiting(part)
 }
 
-// What an order could be given of each part, chosen one at a time. `start` is the books as the
-// allocation began, and the order may draw on the reserves of the `open` parts.
-fn Books.offer(self, start: Books, order: Order, is_replacement: Bool, open: [Int]) -> List<Line> {
+// What an order could be given of each part, chosen one at a time. `reserves` are those that the
+// allocation began with, and the order may draw on those of the `open` parts.
+fn Books.offer(
+  self,
+  reserves: Map<Int, Int>,
+  order: Order,
+  is_replacement: Bool,
+  open: [Int],
+) -> List<Line> {
   parts.map(part => {
-    reserve = start.reserve(part)
+    reserve = reserves[part]
     var line = Line { part_id: part, good: 0, blemished: 0 }
     for _ in 0..@missing(order, part, is_replacement) {
       good_left = @good(part) - line.good
@@ -363,10 +374,39 @@ fn first_given(part: Int, parcels: [Parcel]) -> Int? {
   parcels.first_where(parcel => all_in(parcel.lines, part) > 0)?.order_id
 }
 
+// For each order that's waiting for its own lines, how many of each part wouldn't be there at its
+// turn, if all that's coming had come and there were no reserve.
+fn Books.forecast(self) -> Map<Int, Map<Int, Int>> {
+  var future = copy self, uncovered = Map<Int, Map<Int, Int>>()
+  for part in parts {
+    count = @coming(part)
+    future.lots.push(Lot { shipment: 0, part, quantity: count, is_graded: true, good: count })
+  }
+
+  reserves = Map.of(parts, part => (part, 0))
+  for order in @queue() {
+    future.pack(order, true, future.offer(reserves, order, true, []))
+  }
+
+  for order in @queue().filter(order => parts.any(part => @missing(order, part) > 0)) {
+    lines = future.offer(reserves, order, false, [])
+    uncovered[order.id] = Map.of(parts, part => (part, @missing(order, part) - all_in(lines, part)))
+    if @is_completed_from(order, lines) or order.wish.splits { future.pack(order, false, lines) }
+  }
+
+  uncovered
+}
+
+fn Books.due_orders(self) -> List<Int> {
+  forecast = @forecast()
+  forecast.keys().filter(id => forecast[id].all((_, uncovered) => uncovered == 0))
+}
+
 // Serves the replacements and then the orders, each in the sequence of their payments.
 fn Books.allocate(edit self) {
   start = copy self
-  for order in @queue() { @pack(order, true, @offer(start, order, true, [])) }
+  reserves = Map.of(parts, part => (part, @reserve(part)))
+  for order in @queue() { @pack(order, true, @offer(reserves, order, true, [])) }
 
   finished = parts.filter(part => start.is_finished(part))
   var needed_earlier = Set<Int>()
@@ -376,8 +416,8 @@ fn Books.allocate(edit self) {
       (first_given(part, fresh) else order.id) == order.id and not needed_earlier.has(part)
     })
 
-    lines = @offer(start, order, false, open)
-    if @is_completed_from(order, @offer(start, order, false, finished)) {
+    lines = @offer(reserves, order, false, open)
+    if @is_completed_from(order, @offer(reserves, order, false, finished)) {
       needed_earlier.extend(parts.filter(part => all_in(lines, part) < @missing(order, part)))
     }
 
@@ -402,6 +442,7 @@ pub fn Books.settle(edit self) {
   @parcels = listed
 
   @check_overview()
+  @check_orders(organizer(), @orders)
   @check_rules(before)
   @seen.extend(@situations(before))
 }
@@ -585,17 +626,26 @@ pub fn Books.check_lists(self, member: Member, client: TestClient) {
   expect json.decode<Listed>(client.get("/parcels").body).items
     == @parcels.filter(parcel => own.any(order => order.id == parcel.order_id))
 
+  @check_orders(client, own)
+}
+
+fn Books.check_orders(self, client: TestClient, orders: [Order]) {
   shown = json.decode<ShownOrders>(client.get("/orders").body).items
   expect shown.map(order => (order.id, order.paid_position))
-    == own.map(order => (order.id, order.paid_position))
-  for at, order in own {
+    == orders.map(order => (order.id, order.paid_position))
+
+  (forecast, due) = (@forecast(), @due_orders())
+  for at, order in orders {
+    is_waiting = forecast.has(order.id)
+    expect shown[at].is_due == if is_waiting { some(due.has(order.id)) } else { none }
     for line in shown[at].lines {
+      expect line.uncovered == if is_waiting { forecast[order.id][line.part_id] } else { 0 }
       expect line.waiting == @missing(order, line.part_id)
       expect line.replacements_waiting == @missing(order, line.part_id, is_replacement: true)
     }
   }
 }
 
-data ShownLine is Json { part_id: Int, waiting: Int, replacements_waiting: Int }
-data ShownOrder is Json { id: Int, paid_position: Int?, lines: List<ShownLine> }
+data ShownLine is Json { part_id: Int, waiting: Int, uncovered: Int, replacements_waiting: Int }
+data ShownOrder is Json { id: Int, paid_position: Int?, is_due: Bool?, lines: List<ShownLine> }
 data ShownOrders is Json { items: List<ShownOrder> }

@@ -47,6 +47,13 @@ pub fn set_ordered(part_id: Int, ordered: Int) {
   expect organizer().put("/parts/{part_id}", part(name_of(part_id), ordered)).status() == 204
 }
 
+pub fn set_delayed(part_id: Int, is_delayed: Bool) {
+  ordered = organizer().get("/parts").int_at("items.{part_id - 1}.ordered")
+  body = json.object().put("name", name_of(part_id)).put("ordered", ordered)
+  expect organizer().put("/parts/{part_id}", body.put("is_delayed", is_delayed).finish()).status()
+    == 204
+}
+
 fn with_token(name: Str, token: Str) -> TestClient {
   as_user(name).with_header("authorization", "Bearer {token}")
 }
@@ -159,6 +166,19 @@ pub fn given(order: Int) -> Text {
   }
 
   parcels.join(" | ")
+}
+
+// Whether an order is due, and each count that's uncovered, as in "due" or "plate short 1".
+pub fn outlook(order: Int) -> Text {
+  shown = json.parse(organizer().get("/orders/{order}").body)
+  var facts = List<Text>()
+  if shown.at("is_due").opt_bool() == true { facts.push("due") }
+  for line in shown.at("lines").items() {
+    (name, uncovered) = (name_of(line.at("part_id").int()), line.at("uncovered").int())
+    if uncovered != 0 { facts.push("{name} short {uncovered}") }
+  }
+
+  facts.join(", ")
 }
 
 // The id of an order's latest parcel.

@@ -30,6 +30,7 @@ type Step =
   | decide(Pick, is_approved: Bool)
   | release(is_case: Bool, good: Few, blemished: Few)
   | set_debt(is_case: Bool, Few)  // The factory is to make just this many more.
+  | delay(is_case: Bool, is_delayed: Bool)
   | confirm_all
   | wind_up
 
@@ -93,6 +94,7 @@ fn History.perform(edit self, step: Step) {
     :set_debt(is_case, debt) => {
       @set_ordered(part_for(is_case), @books.graded_good(part_for(is_case)) + debt)
     }
+    :delay(is_case, is_delayed) => @set_delayed(part_for(is_case), is_delayed)
     :confirm_all => for parcel in @books.parcels.filter(parcel => parcel.status != "arrived") {
       @confirm(parcel)
     }
@@ -204,6 +206,13 @@ fn History.cancel(edit self, order: Order) {
 fn History.set_ordered(edit self, part: Int, ordered: Int) {
   harness.set_ordered(part, ordered)
   @books.ordered[part] = ordered
+  @books.settle()
+}
+
+fn History.set_delayed(edit self, part: Int, is_delayed: Bool) {
+  harness.set_delayed(part, is_delayed)
+  @books.delayed.retain(each => each != part)
+  if is_delayed { @books.delayed.add(part) }
   @books.settle()
 }
 

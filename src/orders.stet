@@ -10,7 +10,7 @@ import server/verbs { Verbs }
 import ./access { Organizer, User }
 import ./api { Added, Lines, Paging }
 import ./catalog
-import ./stock { Need }
+import ./stock { Need, Prospect }
 
 pub fn add_routes(edit router: access.Router) {
   router.query("GET /orders", list_orders)
@@ -48,11 +48,23 @@ pub fn Order.check_not_canceled(self) {
 
 data OrderLine is Row { order_id: Int, part_id: Int, quantity: Int }
 
-// `waiting` is how many are paid for and not yet allocated.
-data LineView is Json { part_id: Int, quantity: Int, waiting: Int, replacements_waiting: Int }
+// `waiting` is how many are paid for and not yet allocated, and `uncovered` is some of those.
+data LineView is Json {
+  part_id: Int,
+  quantity: Int,
+  waiting: Int,
+  uncovered: Int,
+  replacements_waiting: Int,
+}
 
 type Status = unpaid | waiting | allocated | canceled
-data OrderView is Json { order: format.Flat<Order>, status: Status, lines: List<LineView> }
+
+data OrderView is Json {
+  order: format.Flat<Order>,
+  status: Status,
+  is_due: Bool?,
+  lines: List<LineView>,
+}
 
 fn Order.status(self, is_waiting: Bool) -> Status {
   if @canceled_at is not none { return :canceled }
@@ -66,14 +78,16 @@ fn total(needs: [Need], part_id: Int, is_replacement: Bool) -> Int {
     .sum(need => need.quantity)
 }
 
-fn Order.view(self, lines: [OrderLine], needs: [Need]) -> OrderView {
+fn Order.view(self, lines: [OrderLine], needs: [Need], prospect: read Prospect?) -> OrderView {
   OrderView {
     order: format.Flat(self),
     status: @status(is_waiting: not needs.is_empty()),
+    is_due: prospect?.is_due,
     lines: lines.map(line => LineView {
       part_id: line.part_id,
       quantity: line.quantity,
       waiting: total(needs, line.part_id, is_replacement: false),
+      uncovered: if prospect is some(known) { known.uncovered[line.part_id] } else { 0 },
       replacements_waiting: total(needs, line.part_id, is_replacement: true),
     }),
   }
@@ -86,10 +100,14 @@ fn views_of(edit tx: Tx, user: User, orders: [Order]) -> List<OrderView> {
     "select * from {access.order_lines_seen_by(user)} where order_id = any({ids}) order by part_id"
   )
 
+  waiting_ids = needs.filter(need => not need.is_replacement).map(need => need.order_id)
+  prospects = stock.prospects(edit tx, Set.of(waiting_ids))
+
   orders.map(order => {
     order.view(
       lines.filter(line => line.order_id == order.id),
       needs.filter(need => need.order_id == order.id),
+      prospects.get(order.id),
     )
   })
 }

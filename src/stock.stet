@@ -7,6 +7,7 @@ import server/row
 import ./access { Turn, User }
 import ./allocation { Request, Share, Units }
 import ./correction { Holding }
+import ./forecast
 import ./supply { Supply }
 
 // The one way for a caller to save anything. Changes take turns, so what `make` reads is still true
@@ -95,7 +96,7 @@ pub fn supplies(edit tx: Tx) -> List<Supply> {
       from {access.every_report()}
       group by part_id
     )
-    select part.id as part_id, part.name, part.ordered,
+    select part.id as part_id, part.name, part.ordered, part.is_delayed,
       coalesce(received.uninspected, 0)::bigint as uninspected,
       coalesce(received.good, 0)::bigint as graded_good,
       coalesce(received.blemished, 0)::bigint as graded_blemished,
@@ -123,8 +124,7 @@ fn allocate(edit tx: Tx, turn: Turn) {
   parts = supplies(edit tx)
   if not parts.any(part => part.waiting > 0 and part.good + part.blemished > 0) { return }
 
-  waiting = tx.all<Need>("select * from {needs()} need order by is_replacement desc, paid_position")
-  queue = queue_of(waiting, parts)
+  queue = read_queue(edit tx, parts)
   for at, share in allocation.allocate(parts.map(part => part.pile()), queue) {
     contents = contents_of(share, parts)
     if not contents.is_empty() {
@@ -133,8 +133,36 @@ fn allocate(edit tx: Tx, turn: Turn) {
   }
 }
 
+// How an order's own lines stand. `uncovered` has a count for each part's id.
+pub data Prospect { is_due: Bool, uncovered: Map<Int, Size> }
+
+// What an allocation that started now would work out, for those of these orders that are waiting
+// for any of their own lines.
+pub fn prospects(edit tx: Tx, order_ids: Set<Int>) -> Map<Int, Prospect> {
+  var found = Map<Int, Prospect>()
+  if order_ids.is_empty() { return found }
+
+  parts = supplies(edit tx)
+  queue = read_queue(edit tx, parts)
+  for at, outlook in forecast.forecast(parts.map(part => part.pile()), queue) {
+    if order_ids.has(queue[at].order_id) and not queue[at].is_replacement {
+      found[queue[at].order_id] = Prospect {
+        is_due: outlook.is_due,
+        uncovered: by_id(outlook.uncovered, parts),
+      }
+    }
+  }
+
+  found
+}
+
+fn by_id(counts: [Size], parts: [Supply]) -> Map<Int, Size> {
+  Map.of_pairs(List.filled_by(parts.size, at => (parts[at].part_id, counts[at])))
+}
+
 // Returns a request for each order, or each order's replacements.
-fn queue_of(waiting: [Need], parts: [Supply]) -> List<Request> {
+fn read_queue(edit tx: Tx, parts: [Supply]) -> List<Request> {
+  waiting = tx.all<Need>("select * from {needs()} need order by is_replacement desc, paid_position")
   var positions = Map<Int, Size>()
   for at, part in parts { positions[part.part_id] = at }
 

@@ -9,6 +9,7 @@ pub data Supply is Row {
   part_id: Int,
   name: Text,
   ordered: Size,
+  is_delayed: Bool,
 
   // From the factory. A shipment is `uninspected` until all of it is graded.
   uninspected: Size,
@@ -38,6 +39,11 @@ pub fn Supply.factory_owes(self) -> Size {
   claim result == 0 or result + @graded_good + @uninspected == @ordered
 
   max(@ordered - @graded_good - @uninspected, 0)
+}
+
+// How many more the forecast counts on.
+fn Supply.coming(self) -> Size {
+  @uninspected + if @is_delayed { 0 } else { @factory_owes() }
 }
 
 // Whether `spares` would replace every part in an open report, and also as many of `at_risk` parts
@@ -105,7 +111,7 @@ pub fn Supply.pile(self) -> Pile {
 
   is_finished =
     @factory_owes() == 0 and @uninspected == 0 and @on_the_way == 0 and @reports_open == 0
-  Pile { good: @good, blemished: @blemished, reserve: @reserve(), is_finished }
+  Pile { good: @good, blemished: @blemished, reserve: @reserve(), is_finished, coming: @coming() }
 }
 
 // Whether `good` parts would fill the orders, and leave spares for all that would then be on the

@@ -2,6 +2,7 @@ const nothing_yet = Supply {
   part_id: 1,
   name: "case",
   ordered: 100,
+  is_delayed: false,
   uninspected: 0,
   graded_good: 0,
   graded_blemished: 0,
@@ -43,6 +44,15 @@ test "a part is finished once none is owed, uninspected, on the way or reported"
   expect not Supply { ..last, uninspected: 1 }.pile().is_finished
   expect not Supply { ..last, on_the_way: 1 }.pile().is_finished
   expect not Supply { ..last, reports_open: 1 }.pile().is_finished
+}
+
+test "what's owed of a delayed part isn't coming, but it's still owed, and so isn't finished" {
+  expect Supply { ..graded, uninspected: 15 }.coming() == 20
+  expect Supply { ..graded, uninspected: 50 }.coming() == 50
+
+  delayed = Supply { ..graded, is_delayed: true }
+  expect delayed.coming() == 0 and Supply { ..delayed, uninspected: 15 }.coming() == 15
+  expect delayed.factory_owes() == 20 and not delayed.pile().is_finished
 }
 
 test "the shortfall counts blemished parts only for those who accept them" {
