@@ -11,13 +11,15 @@ pub fn Units.total(self) -> Int { @good + @blemished }
 // Only the forecast counts those that are `coming`.
 pub data Pile { good: Size, blemished: Size, reserve: Size, is_finished: Bool, coming: Size = 0 }
 
-// What a paid order is still waiting for, or the replacements that it's owed.
+// What a paid order is still waiting for, or the replacements that it's owed. One that's due gets
+// its share even if it refuses splits and that doesn't complete it. plan.stet then sets that aside.
 pub data Request {
   order_id: Int,
   wants: List<Size>,
   accepts_blemishes: Bool,
   accepts_splits: Bool,
   is_replacement: Bool = false,
+  is_due: Bool = false,
 }
 
 // What one request is given of each part.
@@ -57,12 +59,13 @@ spec fn is_untouched(part: Int, earlier: [Share]) -> Bool {
   good_given(earlier, part) == 0 and blemished_given(earlier, part) == 0
 }
 
-// Whether the finished parts' reserves would complete a request, and it needs this part's.
+// Whether a request needs this part's reserve, and is due or would be completed by the finished
+// parts' reserves.
 spec fn needs_reserve(request: Request, part: Int, stock: [Pile], earlier: [Share]) -> Bool {
   request.wants[part] > left_for(request, part, stock[part], earlier, false)
-    and every each, pile in stock {
+    and (request.is_due or every each, pile in stock {
       request.wants[each] <= left_for(request, each, pile, earlier, pile.is_finished)
-    }
+    })
 }
 
 // Whether `earlier` could be the shares of the front of this queue.
@@ -138,21 +141,24 @@ pub fn allocate(stock: [Pile], queue: [Request]) -> List<Share> {
     }
   }
 
-  // A member who accepts a split gets as much as is left for them.
+  // A member who accepts a split, or is due, gets as much as is left for them.
   claim every at, request in queue {
-    not request.accepts_splits or every part in 0..stock.size {
+    not (request.accepts_splits or request.is_due) or every part in 0..stock.size {
       result[at][part].good + result[at][part].blemished
         == min(request.wants[part], offered(request, part, stock, queue, result[..at]))
     }
   }
 
-  // Nobody gets more than they're waiting for, or only some of it without agreeing to a split.
+  // Nobody gets more than they're waiting for, or only some of it unless they're one of those.
   claim every at, request in queue {
     every part, units in result[at] { units.good + units.blemished <= request.wants[part] }
   }
 
   claim every at, request in queue {
-    request.accepts_splits or completes(result[at], request) or is_nothing(result[at])
+    request.accepts_splits
+      or request.is_due
+      or completes(result[at], request)
+      or is_nothing(result[at])
   }
 
   // No part is given twice.
@@ -221,8 +227,8 @@ type Chance = open | taken_by(order_id: Int) | closed
 fn Chance.is_for(self, order_id: Int) -> Bool { self == :open or self == :taken_by(order_id) }
 
 // An order may take the chance with its replacement, at the front of the queue, and use it at its
-// own place. It loses it to an earlier payer whom the reserve would complete, or it would pass them
-// with the very parts that they were refused.
+// own place. It loses it to an earlier payer who lacks the part and is due, or whom the reserve
+// would complete, or it would pass them with the very parts that they were refused.
 fn Chance.after(self, order_id: Int, is_given: Bool, is_needed: Bool) -> Chance {
   match self {
     :open if is_given => :taken_by(order_id)
@@ -235,12 +241,12 @@ fn chances_after(request: Request, share: Share, stock: [Pile], chances: [Chance
   require request.wants.size == stock.size
   claim is_next(result, request, share, stock, chances)
 
-  could_complete = every part, pile in stock {
+  has_priority = request.is_due or every part, pile in stock {
     request.wants[part] <= pile.on_offer(request, draws: pile.is_finished)
   }
 
   List.filled_by(stock.size, part => {
-    is_needed = could_complete and request.wants[part] > stock[part].on_offer(request, draws: false)
+    is_needed = has_priority and request.wants[part] > stock[part].on_offer(request, draws: false)
     chances[part].after(request.order_id, share[part].total() > 0, is_needed)
   })
 }
@@ -253,14 +259,17 @@ pub fn Pile.on_offer(self, request: Request, draws: Bool) -> Int {
   @good_for(request, draws) + if request.accepts_blemishes { @blemished } else { 0 }
 }
 
+pub fn Request.is_completed_by(self, share: [Units]) -> Bool {
+  every part, units in share { units.total() == @wants[part] }
+}
+
 fn share_for(request: Request, stock: [Pile], good_needed: [Size], chances: [Chance]) -> Share {
   offer = List.filled_by(stock.size, part => {
     draws = chances[part].is_for(request.order_id)
     pick(request, request.wants[part], stock[part], good_needed[part], draws)
   })
 
-  is_complete = every part, units in offer { units.total() == request.wants[part] }
-  if is_complete or request.accepts_splits { return offer }
+  if request.accepts_splits or request.is_due or request.is_completed_by(offer) { return offer }
   List.filled(stock.size, Units { good: 0, blemished: 0 })
 }
 

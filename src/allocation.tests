@@ -13,6 +13,8 @@ fn strict(wants: [Size]) -> Request {
 fn easy(wants: [Size]) -> Request { Request { ..strict(wants), accepts_blemishes: true } }
 fn split(wants: [Size]) -> Request { Request { ..strict(wants), accepts_splits: true } }
 
+fn due(wants: [Size]) -> Request { Request { ..strict(wants), is_due: true } }
+
 fn replacement(wants: [Size]) -> Request { Request { ..split(wants), is_replacement: true } }
 
 // Writes each share as good+blemished for each part. Each request is of a different order, unless
@@ -86,6 +88,22 @@ test "an order that's first by its replacement draws for the rest, unless an ear
   expect shown(stock, [owed, strict([3]), rest], [2, 1, 2]) == "1+0, 0+0, 2+0"
   expect shown(stock, [owed, strict([2]), rest], [2, 1, 2]) == "1+0, 0+0, 0+0"
   expect shown(stock, [owed, owed, rest], [1, 2, 2]) == "1+0, 1+0, 0+0"
+}
+
+test "an order that's due takes what it would if it accepted splits, and so uses up the chance" {
+  expect shown([pile(1), pile(0)], [due([1, 1]), strict([1, 0])]) == "1+0 0+0, 0+0 0+0"
+  expect shown([pile(3, reserve: 2)], [due([2]), due([1])]) == "1+0, 0+0"
+
+  stock: List<Pile> = [finished(2, reserve: 2), pile(0)]
+  expect shown(stock, [due([1, 1]), strict([1, 0])]) == "1+0 0+0, 0+0 0+0"
+}
+
+test "an order that's first by its replacement doesn't draw on a part that an earlier due one lacks" {
+  stock: List<Pile> = [finished(4, reserve: 2), pile(0)]
+  (owed, rest) = (replacement([1, 0]), split([2, 0]))
+  expect shown(stock, [owed, due([2, 1]), rest], [2, 1, 2]) == "1+0 0+0, 1+0 0+0, 0+0 0+0"
+  expect shown(stock, [owed, due([1, 1]), rest], [2, 1, 2]) == "1+0 0+0, 1+0 0+0, 2+0 0+0"
+  expect shown(stock, [owed, strict([2, 1]), rest], [2, 1, 2]) == "1+0 0+0, 0+0 0+0, 2+0 0+0"
 }
 
 type Few = Int where 0 <= it <= 4

@@ -69,11 +69,12 @@ spec fn is_served(share: [Units], stock: [Pile], queue: [Request], earlier: [Sha
     request.wants[part] <= offered(request, part, stock, queue, earlier)
   }
 
-  is_whole = request.accepts_splits or completes(share, request) or is_nothing(share)
+  takes_some = request.accepts_splits or request.is_due
+  is_whole = takes_some or completes(share, request) or is_nothing(share)
   completes(share, request) == is_on_offer and is_whole and every part, pile in stock {
     (units, most) = (share[part], offered(request, part, stock, queue, earlier))
     good_left = pile.good - good_given(earlier, part) - units.good
-    (not request.accepts_splits or units.good + units.blemished == min(request.wants[part], most))
+    (not takes_some or units.good + units.blemished == min(request.wants[part], most))
       and (units.good == 0
         or good_left >= pile.reserve
         or request.is_replacement

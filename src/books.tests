@@ -63,6 +63,10 @@ pub type Situation =
   | first_order_was_owed_a_replacement
   | first_order_left_others_waiting
   | first_order_gave_way
+  | first_order_gave_way_to_a_due_one
+  | set_aside_held_up_another
+  | set_aside_took_reserve
+  | set_aside_a_blemish
   | repacked
   | moved_several_parcels
   | moved_a_replacement
@@ -316,16 +320,16 @@ fn Books.hand_back(edit self, edit heap: Line, order: Order, parcel: Parcel) {
 
 // ## Allocating
 
-fn Books.pack(edit self, order: Order, is_replacement: Bool, lines: [Line]) {
+fn Books.pack(
+  edit self,
+  order: Order,
+  is_replacement: Bool,
+  lines: [Line],
+  status: Str = "allocated",
+) {
   held = lines.filter(line => line.good + line.blemished > 0)
   if held.is_empty() { return }
-  @parcels.push(Parcel {
-    id: 0,
-    order_id: order.id,
-    is_replacement,
-    status: "allocated",
-    lines: held,
-  })
+  @parcels.push(Parcel { id: 0, order_id: order.id, is_replacement, status, lines: held })
 }
 
 fn Books.waiting_for_good(self, part: Int) -> Int {
@@ -402,9 +406,11 @@ fn Books.due_orders(self) -> List<Int> {
   forecast.keys().filter(id => forecast[id].all((_, uncovered) => uncovered == 0))
 }
 
-// Serves the replacements and then the orders, each in the sequence of their payments.
-fn Books.allocate(edit self) {
+// Serves the replacements and then the orders, each in the sequence of their payments. What's set
+// aside is packed like the rest until the end, when it's put back and returned.
+fn Books.allocate(edit self) -> List<Parcel> {
   start = copy self
+  due = @due_orders()
   reserves = Map.of(parts, part => (part, @reserve(part)))
   for order in @queue() { @pack(order, true, @offer(reserves, order, true, [])) }
 
@@ -417,12 +423,20 @@ fn Books.allocate(edit self) {
     })
 
     lines = @offer(reserves, order, false, open)
-    if @is_completed_from(order, @offer(reserves, order, false, finished)) {
+    if due.has(order.id) or @is_completed_from(order, @offer(reserves, order, false, finished)) {
       needed_earlier.extend(parts.filter(part => all_in(lines, part) < @missing(order, part)))
     }
 
-    if @is_completed_from(order, lines) or order.wish.splits { @pack(order, false, lines) }
+    if @is_completed_from(order, lines) or order.wish.splits {
+      @pack(order, false, lines)
+    } else if due.has(order.id) {
+      @pack(order, false, lines, "set aside")
+    }
   }
+
+  set_aside = @parcels.filter(parcel => parcel.status == "set aside")
+  @parcels.retain(parcel => parcel.status != "set aside")
+  set_aside
 }
 
 // ## Checking
@@ -431,7 +445,7 @@ fn Books.allocate(edit self) {
 // the books do, and to have left every other parcel alone.
 pub fn Books.settle(edit self) {
   before = copy self
-  @allocate()
+  set_aside = @allocate()
 
   listed = json.decode<Listed>(organizer().get("/parcels").body).items
   expect @parcels == listed.map(parcel => {
@@ -443,8 +457,39 @@ pub fn Books.settle(edit self) {
 
   @check_overview()
   @check_orders(organizer(), @orders)
-  @check_rules(before)
-  @seen.extend(@situations(before))
+  @check_rules(before, set_aside)
+  @seen.extend(@situations(before) + @situations_set_aside(before, set_aside))
+}
+
+fn Books.situations_set_aside(self, before: Books, set_aside: [Parcel]) -> List<Situation> {
+  var found = List<Situation>()
+  lines = set_aside.flat_map(parcel => parcel.lines)
+  if lines.any(line => line.blemished > 0) { found.push(:set_aside_a_blemish) }
+  if parts.any(part => good_in(lines, part) > max(@good(part) - @reserve(part), 0)) {
+    found.push(:set_aside_took_reserve)
+  }
+
+  due = before.due_orders()
+  queue = @queue()
+  for at, order in queue {
+    if parts.any(part => @missing(order, part) > 0) and @could_complete(order, []) {
+      found.push(:set_aside_held_up_another)
+    }
+
+    is_replaced = before.missing(order, case, true) > @missing(order, case, true)
+    if is_replaced
+        and before.is_finished(case)
+        and order.wish.splits
+        and @missing(order, case) > 0
+        and @good(case) > 0
+        and queue[..at].any(
+          earlier => due.has(earlier.id) and @missing(earlier, plate) > @good(plate)
+        ) {
+      found.push(:first_order_gave_way_to_a_due_one)
+    }
+  }
+
+  found
 }
 
 fn Books.situations(self, before: Books) -> List<Situation> {
@@ -566,8 +611,8 @@ pub fn Books.check_correction(self, before: Books, part: Int) {
 }
 
 // The harm that must never happen, whatever `allocate` says. `before` is the books just before
-// that.
-fn Books.check_rules(self, before: Books) {
+// that, and `set_aside` is what it set aside.
+fn Books.check_rules(self, before: Books, set_aside: [Parcel]) {
   fresh = @parcels[before.parcels.size..]
   for part in parts {
     expect @orders.all(order => @missing(order, part) >= 0 and @missing(order, part, true) >= 0)
@@ -586,17 +631,23 @@ fn Books.check_rules(self, before: Books) {
         expect usable == 0 and @good(part) == 0
         expect not order.wish.blemishes or @blemished(part) == 0
       }
-
-      // An order that accepts splits has all that's left for it.
-      if order.wish.splits and @missing(order, part) > 0 {
-        expect @good(part) <= @reserve(part)
-        expect not order.wish.blemishes or @blemished(part) == 0
-      }
     }
   }
 
-  queue = @queue()
+  (queue, due) = (@queue(), before.due_orders())
   for at, order in queue {
+    // The books without what's set aside for earlier payers, which this order can't have.
+    var rest = copy self
+    rest.parcels.extend(
+      set_aside.filter(parcel => queue[..at].any(earlier => earlier.id == parcel.order_id))
+    )
+
+    // An order that accepts splits has all that's left for it.
+    for part in parts.filter(part => order.wish.splits and @missing(order, part) > 0) {
+      expect rest.good(part) <= @reserve(part)
+      expect not order.wish.blemishes or rest.blemished(part) == 0
+    }
+
     unsent = @parcels.filter(parcel => parcel.is_unsent_for(order))
     is_waiting = parts.any(part => @missing(order, part) > 0)
     if not order.wish.blemishes {
@@ -613,9 +664,16 @@ fn Books.check_rules(self, before: Books) {
     )
     if is_waiting {
       passed_with = passing.flat_map(parcel => parcel.lines)
-      expect not @could_complete(order, passed_with)
+      expect not rest.could_complete(order, passed_with)
       expect not @is_completed_from(order, passed_with)
       expect not (@is_over() and @is_completed_from(order, @shelf()))
+    }
+
+    // Only a due order has parts set aside, and nobody passes it with a part that it still lacks.
+    own = set_aside.filter(parcel => parcel.order_id == order.id)
+    expect own.is_empty() or (due.has(order.id) and is_waiting and not order.wish.splits)
+    for part in parts.filter(part => due.has(order.id) and order.usable(part, passing) > 0) {
+      expect order.usable(part, own) == @missing(order, part)
     }
   }
 }

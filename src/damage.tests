@@ -30,6 +30,7 @@ test "a replacement comes from the reserve, which waiting orders can't touch" {
 test "a replacement that has to wait goes first, and isn't blemished unless that was agreed" {
   with_server(() => {
     ann = add_member("ann")
+    harness.set_delayed(plate, true)  // Or the first case would be set aside for the early order.
     (early, late) = (buy(ann, [(case, 1), (plate, 1)]), buy(ann, [(case, 1)]))
     _ = deliver(case, 1)
     _ = forward(organizer(), parcel_of(late))

@@ -11,7 +11,7 @@ fn imagined(stock: [Pile]) -> List<Pile> {
 
 // Returns an outlook for each request. Only an order's own lines can be due.
 pub fn forecast(stock: [Pile], queue: [Request]) -> List<Outlook> {
-  require every request in queue { request.wants.size == stock.size }
+  require every request in queue { request.wants.size == stock.size and not request.is_due }
 
   var left = imagined(stock), outlooks = List<Outlook>()
   shares = allocation.allocate(left, queue)

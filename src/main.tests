@@ -469,10 +469,10 @@ fn steps_to(situation: Situation) -> List<Step> {
   (one, replace) = (Step.buy(wish(1)), Step.report(0, 0, 1, true))
   match situation {
     :served_before_an_earlier_id => [:place(wish(1)), one, :pay(0), cases(1)]
-    :order_passed => [:buy(wish(1, 1)), one, cases(1)]
+    :order_passed => [:delay(false, true), :buy(wish(1, 1)), one, cases(1)]
     :part_of_a_split => [:buy(wish(3, 1, splits: true)), one, cases(2)]
     :part_of_a_replacement => [:buy(wish(2)), cases(2), :report(0, 0, 2, true), cases(1)]
-    :replacement_went_first => [:buy(wish(2)), one, cases(1), replace, cases(3)]
+    :replacement_went_first => [:delay(true, true), :buy(wish(2)), one, cases(1), replace, cases(3)]
     :first_order_took_reserve => [cases(2, damaged: 1), :buy(wish(2)), :set_debt(true, 0)]
     :first_order_left_some_reserve => [
       cases(3, 1, 3),
@@ -494,6 +494,7 @@ fn steps_to(situation: Situation) -> List<Step> {
       :set_debt(true, 0),
     ]
     :first_order_gave_way => [
+      :delay(true, true),
       :buy(wish(2)),
       :buy(wish(3, splits: true)),
       cases(1),
@@ -502,6 +503,20 @@ fn steps_to(situation: Situation) -> List<Step> {
       :set_debt(true, 3),
       cases(3, damaged: 3),
     ]
+    :first_order_gave_way_to_a_due_one => [
+      :delay(false, true),
+      :buy(wish(2, 1)),
+      :buy(wish(3, splits: true)),
+      cases(1),
+      replace,
+      :confirm_all,
+      :set_debt(true, 3),
+      :delay(false, false),
+      cases(3, damaged: 3),
+    ]
+    :set_aside_held_up_another => [:buy(wish(1, 1)), one, cases(1)]
+    :set_aside_took_reserve => [:buy(wish(1, 1)), one, :set_debt(true, 1), cases(1, damaged: 1)]
+    :set_aside_a_blemish => [:buy(wish(1, 1, blemishes: true)), one, cases(1, 1)]
     :repacked => [:buy(wish(2, splits: true)), cases(1), cases(1), :prefer(0, none, false, none)]
     :moved_several_parcels => [:buy(wish(3, 1, true, true)), cases(1), cases(1, 1), :move(0, 2)]
     :moved_a_replacement => [one, cases(2), replace, :cancel(0), :move(0, 2)]

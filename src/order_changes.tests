@@ -92,6 +92,7 @@ test "a member who stops accepting splits waits for the whole order, or gets it 
 test "a new address repacks an unsent parcel, and gives an earlier payer none of it" {
   with_server(() => {
     (ann, bob) = (add_member("ann"), add_member("bob"))
+    harness.set_delayed(case, true)  // Or the first case would be set aside for Ann.
     orders = [buy(ann, [(case, 2)]), buy(bob, [(case, 1)])]
     _ = (deliver(case, 1), deliver(case, 1))
     labeled = parcel_of(orders[1])

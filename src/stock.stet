@@ -1,4 +1,4 @@
-// Reads the stock and the queue from the database, and saves what allocation.stet decides. No
+// Reads the stock and the queue from the database, and saves what plan.stet decides. No
 // total is stored, so none can drift from the rows that it counts.
 import error
 import sql { Row }
@@ -8,6 +8,7 @@ import ./access { Turn, User }
 import ./allocation { Request, Share, Units }
 import ./correction { Holding }
 import ./forecast
+import ./plan
 import ./supply { Supply }
 
 // The one way for a caller to save anything. Changes take turns, so what `make` reads is still true
@@ -125,7 +126,7 @@ fn allocate(edit tx: Tx, turn: Turn) {
   if not parts.any(part => part.waiting > 0 and part.good + part.blemished > 0) { return }
 
   queue = read_queue(edit tx, parts)
-  for at, share in allocation.allocate(parts.map(part => part.pile()), queue) {
+  for at, share in plan.make(parts.map(part => part.pile()), queue).parcels {
     contents = contents_of(share, parts)
     if not contents.is_empty() {
       add_parcel(edit tx, turn, queue[at].order_id, queue[at].is_replacement, contents)

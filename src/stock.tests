@@ -210,6 +210,7 @@ test "a replacement doesn't let its order take the finished parts that an earlie
   with_server(() => {
     (ann, bob) = (add_member("ann"), add_member("bob"))
     harness.set_ordered(case, 4)
+    harness.set_delayed(case, true)  // Or the first case would be set aside for Ann.
     orders = [buy(ann, [(case, 2)]), buy(bob, [(case, 3)], splits: true)]
     _ = deliver(case, 1)
     send(orders[1])
