@@ -44,7 +44,7 @@ don't hold back an organizer who uses someone else's.
 | `POST /regions` | organizer | `name` |
 | `POST /parts`, `PUT /parts/:id` | organizer | `name`, how many are `ordered` from the factory, and `is_delayed?`, which starts as false and which a PUT leaves alone unless it's sent |
 | `POST /orders` | anyone | `region_id`, `address`, `accepts_blemishes`, `accepts_splits`, `lines` of `part_id` and `quantity` |
-| `GET /orders`, `GET /orders/:id` | its member or volunteers | Its status, its `paid_position`, and `is_due` while it's waiting for its own lines. Each line has how many are `waiting`, and how many of those are `uncovered` by what's coming |
+| `GET /orders`, `GET /orders/:id` | its member or volunteers | Its status, its `paid_position`, and `is_due` while it's waiting for its own lines. Each line has how many are `waiting`, and how many of those are `set_aside`, or `uncovered` by what's coming |
 | `PATCH /orders/:id` | only its member | `address?`, `accepts_blemishes?`, `accepts_splits?`. A new address gives its unsent parcels new ids |
 | `POST /orders/:id/payment` | organizer | Puts it at the back of the queue |
 | `POST /orders/:id/cancellation` | organizer, or its member until it's paid | |
@@ -57,7 +57,7 @@ don't hold back an organizer who uses someone else's.
 | `POST /parcels/:id/damage-reports` | only its member | `part_id`, `quantity`, `description` |
 | `GET /damage-reports` | its member or volunteers, or an inspector | Filter by `status` (open, approved or rejected) |
 | `POST /damage-reports/:id/decision` | inspector | `is_approved`. Whoever placed the order gets 403 |
-| `GET /overview` | organizer | `extras_blocked_by`, and each part's `factory_owes`, `reserve`, `shortfall` and `extras` |
+| `GET /overview` | organizer | `extras_blocked_by`, and each part's `factory_owes`, `set_aside`, `reserve`, `shortfall` and `extras` |
 | `GET`, `POST /extras` | organizer | `part_id`, `good?`, `blemished?` |
 
 A list has up to 100 `items`, and a `next` to send as `?after=`. A refusal has an `error`, and a 409

@@ -439,6 +439,15 @@ fn Books.allocate(edit self) -> List<Parcel> {
   set_aside
 }
 
+// What an allocation that started now would set aside. The last one has to have left it nothing to
+// pack.
+fn Books.set_aside(self) -> List<Parcel> {
+  var again = copy self
+  set_aside = again.allocate()
+  expect again.parcels == @parcels
+  set_aside
+}
+
 // ## Checking
 
 // Call this after each write, once it's in the books. The server has to have allocated exactly what
@@ -540,7 +549,9 @@ fn Books.situations(self, before: Books) -> List<Situation> {
 
 fn Books.check_overview(self) {
   overview = organizer().get("/overview")
+  set_aside = @set_aside().flat_map(parcel => parcel.lines)
   for at, part in parts {
+    expect overview.int_at("parts.{at}.set_aside") == all_in(set_aside, part)
     expect overview.int_at("parts.{at}.in_stock.good") == @good(part)
     expect overview.int_at("parts.{at}.in_stock.blemished") == @blemished(part)
     expect overview.int_at("parts.{at}.uninspected") == @uninspected(part)
@@ -692,11 +703,13 @@ fn Books.check_orders(self, client: TestClient, orders: [Order]) {
   expect shown.map(order => (order.id, order.paid_position))
     == orders.map(order => (order.id, order.paid_position))
 
-  (forecast, due) = (@forecast(), @due_orders())
+  (forecast, due, set_aside) = (@forecast(), @due_orders(), @set_aside())
   for at, order in orders {
     is_waiting = forecast.has(order.id)
     expect shown[at].is_due == if is_waiting { some(due.has(order.id)) } else { none }
+    held = set_aside.filter(parcel => parcel.order_id == order.id).flat_map(parcel => parcel.lines)
     for line in shown[at].lines {
+      expect line.set_aside == all_in(held, line.part_id)
       expect line.uncovered == if is_waiting { forecast[order.id][line.part_id] } else { 0 }
       expect line.waiting == @missing(order, line.part_id)
       expect line.replacements_waiting == @missing(order, line.part_id, is_replacement: true)
@@ -704,6 +717,13 @@ fn Books.check_orders(self, client: TestClient, orders: [Order]) {
   }
 }
 
-data ShownLine is Json { part_id: Int, waiting: Int, uncovered: Int, replacements_waiting: Int }
+data ShownLine is Json {
+  part_id: Int,
+  waiting: Int,
+  set_aside: Int,
+  uncovered: Int,
+  replacements_waiting: Int,
+}
+
 data ShownOrder is Json { id: Int, paid_position: Int?, is_due: Bool?, lines: List<ShownLine> }
 data ShownOrders is Json { items: List<ShownOrder> }

@@ -44,7 +44,7 @@ test "the forecast has no reserve, and counts a blemished part only for those wh
     set_delayed(case, true)
     _ = deliver(case, 2, blemished: 1, damaged: 9)
     orders = [buy(ann, [(case, 3)]), buy(ann, [(case, 3)], blemishes: true)]
-    expect orders.map(id => outlook(id)) == ["case short 1", "due"]
+    expect orders.map(id => outlook(id)) == ["case short 1", "due, case aside 1"]
   })
 }
 

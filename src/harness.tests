@@ -168,13 +168,16 @@ pub fn given(order: Int) -> Text {
   parcels.join(" | ")
 }
 
-// Whether an order is due, and each count that's uncovered, as in "due" or "plate short 1".
+// Whether an order is due, and each count that's set aside or uncovered, as in "due, case aside 1"
+// or "plate short 1".
 pub fn outlook(order: Int) -> Text {
   shown = json.parse(organizer().get("/orders/{order}").body)
   var facts = List<Text>()
   if shown.at("is_due").opt_bool() == true { facts.push("due") }
   for line in shown.at("lines").items() {
     (name, uncovered) = (name_of(line.at("part_id").int()), line.at("uncovered").int())
+    set_aside = line.at("set_aside").int()
+    if set_aside != 0 { facts.push("{name} aside {set_aside}") }
     if uncovered != 0 { facts.push("{name} short {uncovered}") }
   }
 

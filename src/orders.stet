@@ -48,11 +48,13 @@ pub fn Order.check_not_canceled(self) {
 
 data OrderLine is Row { order_id: Int, part_id: Int, quantity: Int }
 
-// `waiting` is how many are paid for and not yet allocated, and `uncovered` is some of those.
+// `waiting` is how many are paid for and not yet allocated. It includes `set_aside` and
+// `uncovered`.
 data LineView is Json {
   part_id: Int,
   quantity: Int,
   waiting: Int,
+  set_aside: Int,
   uncovered: Int,
   replacements_waiting: Int,
 }
@@ -87,6 +89,7 @@ fn Order.view(self, lines: [OrderLine], needs: [Need], prospect: read Prospect?)
       part_id: line.part_id,
       quantity: line.quantity,
       waiting: total(needs, line.part_id, is_replacement: false),
+      set_aside: if prospect is some(known) { known.set_aside[line.part_id] } else { 0 },
       uncovered: if prospect is some(known) { known.uncovered[line.part_id] } else { 0 },
       replacements_waiting: total(needs, line.part_id, is_replacement: true),
     }),

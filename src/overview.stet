@@ -28,6 +28,7 @@ data PartView is Json {
   graded: Graded,
   factory_owes: Int,
   in_stock: Units,
+  set_aside: Int,  // These are still in stock.
   on_the_way: Int,
   waiting: Int,
   reserve: Int,
@@ -40,6 +41,7 @@ Overview is Json { writes_null = true }
 
 fn show_overview(_: Organizer, edit tx: Tx) -> Overview {
   supplies = stock.supplies(edit tx)
+  set_aside = stock.set_aside(edit tx, supplies)
   parts = List.filled_by(supplies.size, at => {
     part = supplies[at]
     PartView {
@@ -54,6 +56,7 @@ fn show_overview(_: Organizer, edit tx: Tx) -> Overview {
       },
       factory_owes: part.factory_owes(),
       in_stock: Units { good: part.good, blemished: part.blemished },
+      set_aside: set_aside[at],
       on_the_way: part.on_the_way,
       waiting: part.waiting,
       reserve: part.reserve(),

@@ -7,7 +7,6 @@ import server/row
 import ./access { Turn, User }
 import ./allocation { Request, Share, Units }
 import ./correction { Holding }
-import ./forecast
 import ./plan
 import ./supply { Supply }
 
@@ -121,9 +120,13 @@ pub fn supplies(edit tx: Tx) -> List<Supply> {
     """)
 }
 
+fn is_any_wanted(parts: [Supply]) -> Bool {
+  parts.any(part => part.waiting > 0 and part.good + part.blemished > 0)
+}
+
 fn allocate(edit tx: Tx, turn: Turn) {
   parts = supplies(edit tx)
-  if not parts.any(part => part.waiting > 0 and part.good + part.blemished > 0) { return }
+  if not is_any_wanted(parts) { return }
 
   queue = read_queue(edit tx, parts)
   for at, share in plan.make(parts.map(part => part.pile()), queue).parcels {
@@ -134,8 +137,8 @@ fn allocate(edit tx: Tx, turn: Turn) {
   }
 }
 
-// How an order's own lines stand. `uncovered` has a count for each part's id.
-pub data Prospect { is_due: Bool, uncovered: Map<Int, Size> }
+// How an order's own lines stand. Each map has a count for each part's id.
+pub data Prospect { is_due: Bool, set_aside: Map<Int, Int>, uncovered: Map<Int, Size> }
 
 // What an allocation that started now would work out, for those of these orders that are waiting
 // for any of their own lines.
@@ -145,10 +148,12 @@ pub fn prospects(edit tx: Tx, order_ids: Set<Int>) -> Map<Int, Prospect> {
 
   parts = supplies(edit tx)
   queue = read_queue(edit tx, parts)
-  for at, outlook in forecast.forecast(parts.map(part => part.pile()), queue) {
+  planned = plan.make(parts.map(part => part.pile()), queue)
+  for at, outlook in planned.outlooks {
     if order_ids.has(queue[at].order_id) and not queue[at].is_replacement {
       found[queue[at].order_id] = Prospect {
         is_due: outlook.is_due,
+        set_aside: by_id(planned.set_aside[at].map(units => units.total()), parts),
         uncovered: by_id(outlook.uncovered, parts),
       }
     }
@@ -157,7 +162,15 @@ pub fn prospects(edit tx: Tx, order_ids: Set<Int>) -> Map<Int, Prospect> {
   found
 }
 
-fn by_id(counts: [Size], parts: [Supply]) -> Map<Int, Size> {
+// How many of each of these parts an allocation that started now would set aside.
+pub fn set_aside(edit tx: Tx, parts: [Supply]) -> List<Int> {
+  if not is_any_wanted(parts) { return List.filled(parts.size, 0) }
+
+  shares = plan.make(parts.map(part => part.pile()), read_queue(edit tx, parts)).set_aside
+  List.filled_by(parts.size, at => shares.sum(share => share[at].total()))
+}
+
+fn by_id<T: Copy>(counts: [T], parts: [Supply]) -> Map<Int, T> {
   Map.of_pairs(List.filled_by(parts.size, at => (parts[at].part_id, counts[at])))
 }
 

@@ -37,6 +37,28 @@ test "an earlier build's parts aren't delayed" {
   })
 }
 
+// Each order is for a case and a plate. The last two accept splits, and one of them has a case.
+const passed_order: Sql = """
+  insert into region (name) values ('Europe');
+  insert into part (name, ordered) values ('case', 10), ('plate', 10);
+  insert into orders
+    (member_id, region_id, address, accepts_blemishes, accepts_splits, paid_position)
+  select 1, 1, '1 Key Street', false, n > 2, n from generate_series(1, 4) n;
+  insert into order_line select orders.id, part.id, 1 from orders, part;
+  with added as (insert into shipment (reference, is_inspected) values ('two', true) returning id)
+  insert into lot select id, 1, 2, 1, 2, 0, 0, 0 from added;
+  with added as (insert into parcel (order_id) values (3) returning id)
+  insert into parcel_line select id, 3, 1, 1, 0 from added
+  """
+
+test "the allocation at startup sets parts aside, and takes no parcel back for that" {
+  with_old_rows(passed_order, () => {
+    expect [1, 2, 3, 4].map(id => given(id)) == ["", "", "case 1+0", ""]
+    expect [1, 2].map(id => harness.outlook(id)) == ["due, case aside 1", "due"]
+    expect harness.parcel_of(3) == 1
+  })
+}
+
 const doubled_shipment: Sql = """
   insert into part (name, ordered) values ('case', 4);
   with added as (insert into shipment (reference) values ('First'), ('first ') returning id)
