@@ -2,23 +2,11 @@
 """Runs a whole group order through two copies of the built server, with many callers at once."""
 import os
 import random
-from concurrent.futures import ThreadPoolExecutor
 
-from servers import call, every, serve
+from servers import at_once, call, deliver, every, serve
 
 MEMBERS = int(os.environ.get("MEMBERS", 300))
 PARTS = 200  # The most that the catalog holds.
-
-
-def at_once(work, items):
-    with ThreadPoolExecutor(8) as pool:
-        return list(pool.map(work, items))
-
-
-def deliver(reference, grades):
-    lines = [{"part_id": part, "quantity": sum(lot.values())} for part, lot in grades.items()]
-    shipment = call("POST", "/shipments", {"reference": reference, "lines": lines})["id"]
-    at_once(lambda part: call("PUT", f"/shipments/{shipment}/grades/{part}", grades[part]), grades)
 
 
 def check_parcels(orders):

@@ -1,14 +1,15 @@
 #!/usr/bin/env python3
 """Has one grade give every part to every member, which has to fit in a request's time limit.
 
-The parcel tables are empty until then, which is when Postgres plans the rules' queries worst.
+Until then, all the other parts are set aside. So the parcel tables are empty, which is when
+Postgres plans the rules' queries worst.
 """
 import os
 import subprocess
 
-from servers import call, every, serve
+from servers import at_once, call, deliver, every, serve
 
-MEMBERS = 200
+MEMBERS = 300
 PARTS = 200  # The most that the catalog holds.
 
 
@@ -26,11 +27,18 @@ def run():
         select 1, 1, '1 Key Street', false, false, n from generate_series(1, {MEMBERS}) n;
         insert into order_line select orders.id, part.id, 2 from orders, part
         """)
-    lines = [{"part_id": part, "quantity": 1000} for part in range(1, PARTS + 1)]
-    shipment = call("POST", "/shipments", {"reference": "all", "lines": lines})["id"]
-    psql("update lot set inspector_id = 1, good = 900, damaged = 100 where part_id > 1; analyze")
+    lines = [{"part_id": part, "quantity": 1000} for part in range(2, PARTS + 1)]
+    shipment = call("POST", "/shipments", {"reference": "all but one", "lines": lines})["id"]
+    psql("update lot set inspector_id = 1, good = 900, damaged = 100 where part_id > 2; analyze")
+    call("PUT", f"/shipments/{shipment}/grades/2", {"good": 900, "damaged": 100})
 
-    call("PUT", f"/shipments/{shipment}/grades/1", {"good": 900, "damaged": 100})
+    each = [0] + [2] * (PARTS - 1)
+    for order in every("/orders") + at_once(lambda n: call("GET", f"/orders/{n}"), range(1, 17)):
+        assert order["is_due"] and [line["set_aside"] for line in order["lines"]] == each
+    totals = [part["set_aside"] for part in call("GET", "/overview")["parts"]]
+    assert totals == [count * MEMBERS for count in each] and every("/parcels") == []
+
+    deliver("the last", {1: {"good": 900, "damaged": 100}})
     assert [len(parcel["lines"]) for parcel in every("/parcels")] == [PARTS] * MEMBERS
     assert call("GET", "/overview")["extras_blocked_by"] is None
     call("POST", "/extras", {"part_id": 1, "good": 1})

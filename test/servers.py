@@ -6,6 +6,7 @@ import random
 import secrets
 import subprocess
 import time
+from concurrent.futures import ThreadPoolExecutor
 
 PORTS = [int(os.environ["PORT"]), int(os.environ["PORT"]) + 1]
 ORGANIZER = secrets.token_hex(16)
@@ -33,6 +34,17 @@ def every(path):
         page = call("GET", f"{path}?after={page['next']}")
         items += page["items"]
     return items
+
+
+def at_once(work, items):
+    with ThreadPoolExecutor(8) as pool:
+        return list(pool.map(work, items))
+
+
+def deliver(reference, grades):
+    lines = [{"part_id": part, "quantity": sum(lot.values())} for part, lot in grades.items()]
+    shipment = call("POST", "/shipments", {"reference": reference, "lines": lines})["id"]
+    at_once(lambda part: call("PUT", f"/shipments/{shipment}/grades/{part}", grades[part]), grades)
 
 
 def start(port):
