@@ -55,7 +55,8 @@ pub fn main() {
     fail config.invalid("ORGANIZER_TOKEN", "it's under 16 bytes, so it could be guessed")
   }
 
-  http_config = http.Config { max_body: 65_536, staff_role: Int(Role.organizer) }
+  // A plan goes down the whole queue twice, and doesn't wait in between.
+  http_config = http.Config { max_body: 65_536, cpu: 1s, staff_role: Int(Role.organizer) }
 
   // Check the settings first, since a migration can't be undone.
   http_config.validate(host)

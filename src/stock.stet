@@ -129,7 +129,9 @@ fn allocate(edit tx: Tx, turn: Turn) {
   if not is_any_wanted(parts) { return }
 
   queue = read_queue(edit tx, parts)
-  for at, share in plan.make(parts.map(part => part.pile()), queue).parcels {
+  planned = plan.make(parts.map(part => part.pile()), queue)
+  for at, share in planned.shares {
+    if not planned.is_packed[at] { continue }
     contents = contents_of(share, parts)
     if not contents.is_empty() {
       add_parcel(edit tx, turn, queue[at].order_id, queue[at].is_replacement, contents)
@@ -138,7 +140,7 @@ fn allocate(edit tx: Tx, turn: Turn) {
 }
 
 // How an order's own lines stand. Each map has a count for each part's id.
-pub data Prospect { is_due: Bool, set_aside: Map<Int, Int>, uncovered: Map<Int, Size> }
+pub data Prospect { is_due: Bool, set_aside: Map<Int, Int>, uncovered: Map<Int, Int> }
 
 // What an allocation that started now would work out, for those of these orders that are waiting
 // for any of their own lines.
@@ -153,8 +155,8 @@ pub fn prospects(edit tx: Tx, order_ids: Set<Int>) -> Map<Int, Prospect> {
     if order_ids.has(queue[at].order_id) and not queue[at].is_replacement {
       found[queue[at].order_id] = Prospect {
         is_due: outlook.is_due,
-        set_aside: by_id(planned.set_aside[at].map(units => units.total()), parts),
-        uncovered: by_id(outlook.uncovered, parts),
+        set_aside: by_id(parts, part => planned.set_aside(at, part)),
+        uncovered: by_id(parts, part => outlook.uncovered[part]),
       }
     }
   }
@@ -166,12 +168,17 @@ pub fn prospects(edit tx: Tx, order_ids: Set<Int>) -> Map<Int, Prospect> {
 pub fn set_aside(edit tx: Tx, parts: [Supply]) -> List<Int> {
   if not is_any_wanted(parts) { return List.filled(parts.size, 0) }
 
-  shares = plan.make(parts.map(part => part.pile()), read_queue(edit tx, parts)).set_aside
-  List.filled_by(parts.size, at => shares.sum(share => share[at].total()))
+  planned = plan.make(parts.map(part => part.pile()), read_queue(edit tx, parts))
+  var totals = List<Int>.filled(parts.size, 0)
+  for at in 0..planned.shares.size {
+    for part, edit total in totals { total += planned.set_aside(at, part) }
+  }
+
+  totals
 }
 
-fn by_id<T: Copy>(counts: [T], parts: [Supply]) -> Map<Int, T> {
-  Map.of_pairs(List.filled_by(parts.size, at => (parts[at].part_id, counts[at])))
+fn by_id(parts: [Supply], count_at: fn(Size) -> Int) -> Map<Int, Int> {
+  Map.of_pairs(List.filled_by(parts.size, at => (parts[at].part_id, count_at(at))))
 }
 
 // Returns a request for each order, or each order's replacements.
