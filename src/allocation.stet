@@ -30,7 +30,7 @@ pub spec fn completes(share: [Units], request: Request) -> Bool {
     and every part, units in share { units.good + units.blemished == request.wants[part] }
 }
 
-spec fn is_nothing(share: [Units]) -> Bool {
+pub spec fn is_nothing(share: [Units]) -> Bool {
   every units in share { units.good == 0 and units.blemished == 0 }
 }
 
@@ -38,7 +38,7 @@ pub spec fn good_given(shares: [Share], part: Int) -> Int {
   shares.sum(share => if share.get(part) is some(units) { units.good } else { 0 })
 }
 
-spec fn blemished_given(shares: [Share], part: Int) -> Int {
+pub spec fn blemished_given(shares: [Share], part: Int) -> Int {
   shares.sum(share => if share.get(part) is some(units) { units.blemished } else { 0 })
 }
 
@@ -55,7 +55,7 @@ spec fn left_for(request: Request, part: Int, pile: Pile, earlier: [Share], draw
   blemished + max(good - if draws or request.is_replacement { 0 } else { pile.reserve }, 0)
 }
 
-spec fn is_untouched(part: Int, earlier: [Share]) -> Bool {
+pub spec fn is_untouched(part: Int, earlier: [Share]) -> Bool {
   good_given(earlier, part) == 0 and blemished_given(earlier, part) == 0
 }
 
@@ -312,6 +312,11 @@ pub proof fn nobody_waits_for_good(stock: [Pile], queue: [Request], shares: [Sha
       <= pile.good + if queue[at].accepts_blemishes { pile.blemished } else { 0 }
   }
 
+  claim not queue[at].accepts_splits or every part, pile in stock {
+    shares[at][part].good + shares[at][part].blemished
+      == min(queue[at].wants[part], left_for(queue[at], part, pile, [], true))
+  }
+
   prove every part in 0..stock.size {
     may_draw(queue[at].order_id, part, stock, queue, shares[..at])
   } by {
@@ -376,6 +381,29 @@ pub proof fn nobody_is_passed_with_the_reserve(
   } by {
     untouched_is_open(queue[at].order_id, part, stock, queue, shares[..at])
   }
+}
+
+// Whatever of a part an order that's due would accept, no later order has any packed or set aside
+// while it lacks some. Only a replacement may.
+pub proof fn nobody_passes_a_due_order(
+  stock: [Pile],
+  queue: [Request],
+  shares: [Share],
+  at: Int,
+  later: Int,
+  part: Int,
+) {
+  require is_turn(stock, queue, shares), 0 <= at < later < shares.size, shares.size == queue.size
+  require shares == allocate(stock, queue), 0 <= part < stock.size
+  require queue[at].is_due, not queue[later].is_replacement
+  require shares[at][part].good + shares[at][part].blemished < queue[at].wants[part]
+  claim shares[later][part].good == 0
+  claim not queue[at].accepts_blemishes or shares[later][part].blemished == 0
+
+  given_grows(shares, at, later, part)
+  given_grows(shares, later, shares.size, part)
+  untouched_is_open(queue[at].order_id, part, stock, queue, shares[..at])
+  chance_was_kept(queue[later].order_id, part, stock, queue, shares, later)
 }
 
 // ## When there's enough for everyone

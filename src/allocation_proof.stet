@@ -126,3 +126,12 @@ proof fn chance_was_kept(
     chance_was_kept(order_id, part, stock, queue, shares, done - 1)
   }
 }
+
+proof fn given_grows(shares: [Share], at: Int, done: Int, part: Int) {
+  require 0 <= at < done <= shares.size, 0 <= part < shares[at].size
+  claim good_given(shares[..done], part) >= good_given(shares[..at], part) + shares[at][part].good
+  claim blemished_given(shares[..done], part)
+    >= blemished_given(shares[..at], part) + shares[at][part].blemished
+
+  if done > at + 1 { given_grows(shares, at, done - 1, part) }
+}

@@ -92,7 +92,8 @@ spec fn fills_orders(good: Int, supply: Supply) -> Bool {
 }
 
 // The pile holds back the reserve and no more. It's finished if the factory has sent it all, that's
-// all graded, and what went out has arrived with no report open.
+// all graded, and what went out has arrived with no report open. What's coming is what awaits
+// inspection, and the rest of what was ordered unless it's delayed.
 spec fn is_pile_of(pile: Pile, supply: Supply) -> Bool {
   at_risk = parts_at_risk(supply)
   pile.good == supply.good
@@ -102,6 +103,10 @@ spec fn is_pile_of(pile: Pile, supply: Supply) -> Bool {
     and pile.is_finished
       == (supply.graded_good >= supply.ordered
         and supply.uninspected + supply.on_the_way + supply.reports_open == 0)
+    and pile.coming == max(
+      supply.uninspected,
+      if supply.is_delayed { 0 } else { supply.ordered - supply.graded_good },
+    )
 }
 
 // Nothing more can happen to a finished part by itself, so an order that waited for its reserve to
