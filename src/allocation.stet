@@ -401,7 +401,6 @@ pub proof fn nobody_passes_a_due_order(
   claim not queue[at].accepts_blemishes or shares[later][part].blemished == 0
 
   given_grows(shares, at, later, part)
-  given_grows(shares, later, shares.size, part)
   untouched_is_open(queue[at].order_id, part, stock, queue, shares[..at])
   chance_was_kept(queue[later].order_id, part, stock, queue, shares, later)
 }
