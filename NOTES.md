@@ -54,7 +54,8 @@ parcels arrive. The other reading would keep the later order waiting for the due
   that isn't due has nothing set aside.
 - Each allocation works out afresh what's set aside. Those parts are still stock, so replacements, a
   grown reserve and a corrected grade can take them. An order and the overview show what an allocation
-  that started now would work out.
+  that started now would work out. If an allocation itself leaves an order no longer due, what was set
+  aside for that order is allocated at once.
 - Approved replacements go ahead of all waiting orders, in payment sequence among themselves. They
   follow the member's choice about blemishes, and go as parts turn up, whatever was said about splits.
 - A part is *finished* when, as an allocation starts, the factory owes none of it, none awaits

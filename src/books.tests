@@ -67,6 +67,7 @@ pub type Situation =
   | set_aside_held_up_another
   | set_aside_took_reserve
   | set_aside_a_blemish
+  | allocated_twice
   | repacked
   | moved_several_parcels
   | moved_a_replacement
@@ -439,22 +440,20 @@ fn Books.allocate(edit self) -> List<Parcel> {
   set_aside
 }
 
-// What an allocation that started now would set aside. The last one has to have left it nothing to
-// pack.
+// What an allocation that started now would set aside.
 fn Books.set_aside(self) -> List<Parcel> {
   var again = copy self
-  set_aside = again.allocate()
-  expect again.parcels == @parcels
-  set_aside
+  again.allocate()
 }
 
 // ## Checking
 
 // Call this after each write, once it's in the books. The server has to have allocated exactly what
-// the books do, and to have left every other parcel alone.
+// the books do until there's nothing more to pack, and to have left every other parcel alone.
 pub fn Books.settle(edit self) {
-  before = copy self
-  set_aside = @allocate()
+  var rounds = 0
+  while @allocate_and_check() { rounds += 1 }
+  if rounds > 1 { @seen.add(:allocated_twice) }
 
   listed = json.decode<Listed>(organizer().get("/parcels").body).items
   expect @parcels == listed.map(parcel => {
@@ -466,8 +465,15 @@ pub fn Books.settle(edit self) {
 
   @check_overview()
   @check_orders(organizer(), @orders)
+}
+
+// Returns whether anything was packed.
+fn Books.allocate_and_check(edit self) -> Bool {
+  before = copy self
+  set_aside = @allocate()
   @check_rules(before, set_aside)
   @seen.extend(@situations(before) + @situations_set_aside(before, set_aside))
+  @parcels.size > before.parcels.size
 }
 
 fn Books.situations_set_aside(self, before: Books, set_aside: [Parcel]) -> List<Situation> {

@@ -517,6 +517,22 @@ fn steps_to(situation: Situation) -> List<Step> {
     :set_aside_held_up_another => [:buy(wish(1, 1)), one, cases(1)]
     :set_aside_took_reserve => [:buy(wish(1, 1)), one, :set_debt(true, 1), cases(1, damaged: 1)]
     :set_aside_a_blemish => [:buy(wish(1, 1, blemishes: true)), one, cases(1, 1)]
+    // The second order isn't due, but is first by its replacement, and so is completed. That leaves
+    // the third no longer due, and the plate that was set aside for it is free for the fourth.
+    :allocated_twice => [
+      :buy(wish(3, splits: true)),
+      :buy(wish(2, 1, true, true)),
+      :buy(wish(0, 2)),
+      :buy(wish(0, 1)),
+      :receive(1, 0),
+      :grade(0, grades(0, 1), true),
+      replace,
+      :confirm_all,
+      :prefer(1, none, false, none),
+      :set_debt(true, 3),
+      :set_debt(false, 2),
+      :deliver(grades(2, damaged: 3), grades(1)),
+    ]
     :repacked => [:buy(wish(2, splits: true)), cases(1), cases(1), :prefer(0, none, false, none)]
     :moved_several_parcels => [:buy(wish(3, 1, true, true)), cases(1), cases(1, 1), :move(0, 2)]
     :moved_a_replacement => [one, cases(2), replace, :cancel(0), :move(0, 2)]

@@ -10,6 +10,14 @@ pub fn Plan.set_aside(self, at: Size, part: Size) -> Int {
   if @is_packed[at] { 0 } else { @shares[at][part].total() }
 }
 
+// Whether an order that refuses splits is completed though it isn't due, as it can be if it's first
+// by its replacement. A later order may then stop being due, which frees what's set aside for it.
+pub fn Plan.outruns_forecast(self, queue: [Request]) -> Bool {
+  any at, request in queue {
+    @is_packed[at] and not request.accepts_splits and not @outlooks[at].is_due
+  }
+}
+
 pub fn make(stock: [Pile], queue: [Request]) -> Plan {
   require every request in queue { request.wants.size == stock.size and not request.is_due }
   claim result.outlooks == forecast.forecast(stock, queue)

@@ -137,6 +137,8 @@ fn allocate(edit tx: Tx, turn: Turn) {
       add_parcel(edit tx, turn, queue[at].order_id, queue[at].is_replacement, contents)
     }
   }
+
+  if planned.outruns_forecast(queue) { allocate(edit tx, turn) }
 }
 
 // How an order's own lines stand. Each map has a count for each part's id.
