@@ -416,6 +416,23 @@ test "no order is left waiting for parts that are in stock" (
   _ = play(steps + rest + [:wind_up])
 }
 
+// The cases come first, and so few more parts are coming that only some of the orders are due.
+test "every rule holds while parts are set aside, and nobody is stranded" (
+  wishes: [Wish; 4],
+  first: Grades,
+  debts: [Few; 2],
+  rest: FewSteps,
+) {
+  set_time_limit(5m)
+  var steps: List<Step> = [:set_debt(false, debts[1])]
+  for wish in wishes {
+    steps.push(:buy(Wish { ..wish, cases: wish.cases / 3 + 1, plates: wish.plates / 2 }))
+  }
+
+  steps.extend([:deliver(first, none), :set_debt(true, debts[0])])
+  _ = play(steps + rest + [:wind_up])
+}
+
 // Every order wants a case, so that each correction has several parcels to choose from.
 test "every rule holds after a correction" (
   wishes: [Wish; 4],
