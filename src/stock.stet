@@ -124,9 +124,15 @@ fn is_any_wanted(parts: [Supply]) -> Bool {
   parts.any(part => part.waiting > 0 and part.good + part.blemished > 0)
 }
 
+// This ends, since each round but the last completes an order.
 fn allocate(edit tx: Tx, turn: Turn) {
+  while allocate_once(edit tx, turn) {}
+}
+
+// Returns whether another round might pack more.
+fn allocate_once(edit tx: Tx, turn: Turn) -> Bool {
   parts = supplies(edit tx)
-  if not is_any_wanted(parts) { return }
+  if not is_any_wanted(parts) { return false }
 
   queue = read_queue(edit tx, parts)
   planned = plan.make(parts.map(part => part.pile()), queue)
@@ -138,7 +144,7 @@ fn allocate(edit tx: Tx, turn: Turn) {
     }
   }
 
-  if planned.outruns_forecast(queue) { allocate(edit tx, turn) }
+  planned.outruns_forecast(queue)
 }
 
 // How an order's own lines stand. Each map has a count for each part's id.
