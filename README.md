@@ -2,9 +2,9 @@
 
 An HTTP service on Postgres that follows one keyboard group order from the factory to its members.
 Inspectors grade each installment. The service gives the parts to paid orders in payment sequence,
-and holds back replacements according to the damage so far. Regional volunteers record forwarding,
-and the organizer sees what the factory owes and when extras can be sold. NOTES.md has the exact
-rules.
+sets parts aside for early payers whose other parts are still coming, and holds back replacements
+according to the damage so far. Regional volunteers record forwarding, and the organizer sees what
+the factory owes and when extras can be sold. NOTES.md has the exact rules.
 
 ## Running it
 Build it with `stet build`, and give it an empty database on Postgres 14 or later. It creates its
@@ -69,12 +69,19 @@ so not counts that overflow. **None of them sees what a SQL statement does.** Co
 sorting the queue, turning it into requests and saving the answer are only tested, or checked by the
 database.
 
-**Proved,** for any stock and any queue (src/allocation.stet):
+**Proved,** for one allocation of any stock to any queue (src/allocation.stet, src/forecast.stet and
+src/plan.stet). Here a part counts as given whether it's packed or set aside.
 - Nobody is given a blemished part without having agreed to it.
 - An order is completed exactly when those ahead of it left enough outside the reserve, or in a
   reserve that it may draw on. So it's passed only if it can't be completed from those.
-- Nobody gets more than they're waiting for, or just some of it without having agreed to a split.
-  Those who agreed get all that's left for them.
+- Nobody gets more than they're waiting for, or a parcel with just some of it without having agreed
+  to a split. Those who agreed, and those who are due, get all that's left for them.
+- An order is due exactly if the forecast completes it, and `uncovered` is what it lacks at its turn
+  there. Only a due order that refuses splits and isn't completed has anything set aside.
+- While a due order lacks a part after its turn, nobody behind it is given one that it would accept,
+  except as a replacement.
+- If every part is finished, none is coming and there's nothing to pack, then nothing is set aside,
+  and no order waits that the stock could complete.
 - No part is given twice. Only a replacement takes from the reserve that the allocation is given, or
   the first order to get any of a finished part, as NOTES.md describes.
 - If every part is finished, the first order that the stock could complete is completed, unless one
@@ -92,7 +99,8 @@ database.
 **Proved,** for any counts (src/supply.stet and src/shortfall_proof.stet):
 - The reserve is the least whole number that covers the open reports, and the expected damage to the
   parts that are on the way or could be sent. The allocation is given all of it, and is told that a
-  part is finished exactly when none is owed, uninspected, on the way or in an open report.
+  part is finished exactly when none is owed, uninspected, on the way or in an open report. What's
+  coming is what awaits inspection, and what's owed unless the part is delayed.
 - No extras are offered unless no paid order is waiting and every part's reserve is covered. What's
   offered is then all that can go while leaving the reserve covered.
 - A release passes its check exactly if no paid order is waiting, the parts are in stock and every
@@ -121,23 +129,29 @@ the lock, and only for a release that's safe by that turn's latest count.
 
 **Only tested:** that the queue is in payment sequence with replacements first; that the saved
 parcels keep to that sequence and to the reserve; finding, deleting and repacking the parcels that are
-taken back or readdressed; that spare good parts go to the earliest payers; who may see and do what; and callers who
-act at the same time.
+taken back or readdressed; that spare good parts go to the earliest payers; that a write leaves
+nothing more to pack; showing what's due, set aside and uncovered; who may see and do what; and
+callers who act at the same time.
 - Generated histories (src/main.tests) have three members and two parts. After each write, every
-  parcel and the overview's stock, reserve, shortfall and extras have to match books that the test
-  keeps itself (src/books.tests). Each history ends by delivering the shortfall.
+  parcel, what each order has waiting, set aside and uncovered, whether it's due, and the overview's
+  figures have to match books that the test keeps itself (src/books.tests). Each history ends by
+  delivering the shortfall.
 - The histories also check that a new address moves no part and ends each unsent parcel's id, and that
   once a run is over no order waits that the stock could complete.
 - Two scenes are played with different addresses, orders or tracking, and strangers have to get the
-  same replies. Strangers can still tell how many orders there are from the ids, and roughly how much
-  others have paid for from their own wait.
+  same replies. Strangers can still tell how many orders there are from the ids, and how much those
+  ahead of them want of a part from their own wait and their `uncovered`.
 - Each write is sent with a token that's replaced while it's under way, and has to get 401.
-- src/upgrade.tests starts the server on an earlier build's stalled orders and doubled shipment.
-- test/full_size.py takes 300 members through two copies of the built server, and
-  test/largest_allocation.py allocates all 200 parts to 200 members with one grade.
+- src/upgrade.tests starts the server on an earlier build's stalled orders, parcels and doubled shipment.
+- test/full_size.py takes 300 members through two copies of the built server.
+  test/early_payers.py sets parts aside for 300, and reads an order in under half a second.
+  test/largest_allocation.py allocates all 200 parts to 300 members with one grade.
 
 All writes take turns, and each recounts the stock. On four cores, a grade that allocates
 to all 300 members took about 0.5 s. It took about 3 s for 2,000 members, and 6 to 10 s for 300 who each
 ordered all 200 parts, where a correction that changed every parcel took 14 s. With 900 such members a
-grade took 26 s. With 1,300 it exceeded a request's limit of 30 s, got 503 and saved nothing, so a run
-of that size has to be recorded as several smaller shipments.
+grade takes about as long as a request's limit of 30 s. Past that it gets 503 and saves nothing, so a
+run of that size has to be recorded as several smaller shipments.
+
+Reading a waiting order, or the overview, works out an allocation without taking a turn. That took
+0.03 s with 300 members who each wait for 10 parts, and 0.2 to 0.4 s if each waits for all 200.
