@@ -1,10 +1,10 @@
 # Notes
 
 ## Open question for the owner
-**Does a due order *lack* a part if all that it needs of it is set aside?** Here it doesn't, so a
-later order that's first by its replacement may still draw on that part's reserve. The set-aside parts
-stay in stock, but they then make up the reserve, so the due order's `set_aside` can fall until those
-parcels arrive. The other reading would keep the later order waiting for the due one's other parts.
+**May a parcel that was forwarded before undoing existed keep its id when that's undone?** Here it
+gets a new one. Earlier builds didn't record changes of address, so any such parcel may be labeled
+with an old one, and rule 11 outranks keeping the id. If you know that nobody has moved since their
+parcel was forwarded, they could all keep theirs.
 
 ## Rules that must always hold
 1. I never get a blemished part unless I agreed to it, and I can change my mind until it's posted.
@@ -23,6 +23,8 @@ parcels arrive. The other reading would keep the later order waiting for the due
 11. A parcel packed before I changed my address can't be recorded as forwarded afterward.
 12. While my order is due, a later payer is given a part that I'd accept only as a replacement, or if
     all that I need of that part is already packed or set aside for me.
+13. Only my region's volunteers and the organizer can undo my parcel's forwarding.
+14. A parcel that has arrived, or that I've reported on, never becomes unsent.
 
 ## Other rules
 - Each database holds one group order, and the organizer makes the accounts.
@@ -68,12 +70,24 @@ parcels arrive. The other reading would keep the later order waiting for the due
 - An order that's first by its replacement may also draw for the rest of what it's waiting for. But
   by rule 2 it may not if an earlier payer needs that reserve, and the finished parts' reserves would
   complete their order. And by rule 12 it may not if an earlier due order lacks that part.
+- A due order doesn't *lack* a part if all that it needs of it is set aside, so a later order that's
+  first by its replacement may still draw on that part's reserve. The set-aside parts stay in stock,
+  but they then make up the reserve, so the due order's `set_aside` can fall until those parcels arrive.
 - An open damage report adds its whole quantity to the reserve until it's decided.
 - A member may report damage at any time after a parcel is forwarded, even once it has arrived, for no
   more parts than it held.
 - An inspector sees every damage report, with its order's id, part, quantity and description, but not
   the order, its member or its address.
 - A parcel counts as on the way until someone records its arrival.
+- A forwarding can be undone at any time, a replacement's too, whoever recorded it. The parcel is then
+  unsent like any other, with the same id, `allocated_at` and lines.
+- But whatever happened to the order while the parcel was forwarded applies as soon as that's undone,
+  as it does to any unsent parcel. So the undo gets 204, and the parcel's id may then get 404:
+  - If the address has changed, even if it was changed back, that parcel is repacked (rule 11).
+  - If it has a blemish that the member now refuses, it's taken back (rule 1).
+  - If the member now refuses splits, the order's unsent parcels are made into one that completes it,
+    or else taken back (rule 5). Replacements stay.
+  - If the order is canceled, the parcel goes back in stock, unless it's a replacement (rule 4).
 - A member who stops accepting blemishes loses each unsent parcel that has one, and keeps their place.
   They wait for new stock, even if a later payer's unsent parcel has a good part.
 - A member who stops accepting splits has their unsent parcels made into one if those complete the
@@ -95,4 +109,4 @@ parcels arrive. The other reading would keep the later order waiting for the due
   than the factory owes and has waiting for inspection, the organizer has to order more.
 - An order's parts and region can't be changed, and nor can an account's role.
 - The limits are 200 parts, 20 orders for each account (counting canceled ones), and 1,000,000 for a
-  quantity.
+  quantity. A request may compute for 1 s without waiting.
