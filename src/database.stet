@@ -370,5 +370,28 @@ pub Migrations is db.Schema {
         """,
     ),
     db.step("add_delay", "alter table part add is_delayed boolean not null default false"),
+    // Earlier builds didn't record a change of address, so any parcel on its way may have had one.
+    db.step(
+      "add_old_address",
+      """
+        alter table parcel add has_old_address boolean not null default false;
+        update parcel set has_old_address = true where status = 'forwarded'
+        """,
+    ),
+    db_rules.on_update(
+      "a_new_address_marks_parcels",
+      "orders",
+      """
+        new.address = old.address or not exists (
+          select 1 from parcel
+          where parcel.order_id = new.id and status = 'forwarded' and not has_old_address)
+        """,
+    ),
+    // The mark stays, and once such a parcel is unsent it can only be deleted.
+    db_rules.on_update(
+      "an_old_address_is_not_used",
+      "parcel",
+      "not old.has_old_address or (new.has_old_address and old.status <> 'allocated')",
+    ),
   ]
 }

@@ -211,7 +211,24 @@ test "the database refuses a new address while a parcel with the old one could b
     expect refusal_of("update orders set address = '1 Key Street'") == "none"
 
     _ = forward(organizer(), parcel)
+    expect refusal_of("update orders set address = '2 Cap Road'")
+      .contains("a_new_address_marks_parcels")
+    expect refusal_of("update parcel set has_old_address = true") == "none"
     expect refusal_of("update orders set address = '2 Cap Road'") == "none"
+  })
+}
+
+test "the database keeps the mark that a new address leaves on a forwarded parcel" {
+  with_server(() => {
+    ann = add_member("ann")
+    _ = deliver(case, 1)
+    order = buy(ann, [(case, 1)])
+    _ = forward(organizer(), parcel_of(order))
+    expect ann.patch("/orders/{order}", `{"address":"2 Cap Road"}`).status() == 204
+
+    expect refusal_of("update parcel set has_old_address = false")
+      .contains("an_old_address_is_not_used")
+    expect confirm(ann, parcel_of(order)).status() == 204
   })
 }
 

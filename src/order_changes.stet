@@ -33,8 +33,14 @@ fn change_order(user: User, edit outer: Tx, id: Int, changes: Changes) {
     if not accepts_blemishes { stock.take_back_blemished(edit tx, turn, id) }
     if not accepts_splits { stock.keep_together(edit tx, turn, id) }
 
-    // A volunteer may have labeled its parcels already.
-    if address != order.address { stock.repack_all(edit tx, turn, id) }
+    // A volunteer may have labeled its parcels already, and a forwarded one may come back.
+    if address != order.address {
+      stock.repack_all(edit tx, turn, id)
+      tx.execute("""
+        update {turn.parcels()} set has_old_address = true
+        where order_id = {id} and status = 'forwarded'
+        """)
+    }
   })
 }
 
