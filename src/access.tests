@@ -9,13 +9,18 @@ import ./harness { add_member, add_volunteer, case, organizer, plate, with_serve
 with scenarios
 with Keys, keys.KeyChecks = harness.fake_keys()
 
-// The member has an unpaid order, a parcel that's waiting, and a forwarded one with a report.
+// The member has an unpaid order, a canceled one, a parcel whose forwarding was undone, and a
+// forwarded one with a report.
 fn set_up_member(name: Str) -> Customer {
   member = add_member(name)
   body = harness.order_body([(case, 20)], blemishes: true).replace("Key Street", name)
   orders = List.filled_by(3, _ => member.post("/orders", body).int_at("id"))
+  _ = member.post("/orders/{member.post("/orders", body).int_at("id")}/cancellation", "")
   _ = harness.deliver(case, 80)
   for order in orders[..2] { harness.pay(order) }
+
+  undone = harness.parcel_of(orders[1])
+  _ = (harness.forward(organizer(), undone), harness.undo(organizer(), undone))
 
   parcel = harness.parcel_of(orders[0])
   _ = harness.forward(organizer(), parcel)

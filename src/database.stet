@@ -393,5 +393,16 @@ pub Migrations is db.Schema {
       "parcel",
       "not old.has_old_address or (new.has_old_address and old.status <> 'allocated')",
     ),
+    // This replaces sent_parcels_stay_sent, now that a forwarding can be undone.
+    db_rules.on_update(
+      "arrived_or_reported_stays_sent",
+      "parcel",
+      """
+        (old.status <> 'arrived' or new.status = 'arrived') and (
+          new.status <> 'allocated'
+            or not exists (select 1 from damage_report where parcel_id = new.id))
+        """,
+    ),
+    db_rules.drop("sent_parcels_stay_sent"),
   ]
 }

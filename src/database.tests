@@ -158,7 +158,7 @@ test "the database refuses extras that would leave any part's reserve short" {
   })
 }
 
-test "the database keeps each order's place in the queue, and a sent parcel out of the stock" {
+test "the database keeps each order's place in the queue" {
   with_server(() => {
     ann = add_member("ann")
     _ = deliver(case, 1)
@@ -169,11 +169,34 @@ test "the database keeps each order's place in the queue, and a sent parcel out 
       expect refusal_of("update orders set paid_position = {position} where id = {waiting}")
         .contains("paid_position_is_final")
     }
+  })
+}
 
-    expect refusal_of("""
-      update parcel set status = 'allocated', forwarded_at = null, forwarded_by = null, tracking = null
-      """)
-      .contains("sent_parcels_stay_sent")
+fn unsend(parcel: Int) -> sql.Statement {
+  """
+    update parcel set status = 'allocated', forwarded_at = null, forwarded_by = null, tracking = null
+    where id = {parcel}
+    """
+}
+
+test "the database lets no parcel become unsent once it has arrived or has a report" {
+  decision = each(none, some(true), some(false))
+  with_server(() => {
+    ann = add_member("ann")
+    _ = deliver(case, 3)
+    parcels = List.filled_by(3, _ => parcel_of(buy(ann, [(case, 1)])))
+    for parcel in parcels { _ = forward(organizer(), parcel) }
+    _ = confirm(ann, parcels[0])
+    id = report(ann, parcels[1], case, 1).int_at("id")
+    if decision is some(is_approved) { _ = rule_on(organizer(), id, is_approved) }
+
+    for parcel in parcels[..2] {
+      expect refusal_of(unsend(parcel)).contains("arrived_or_reported_stays_sent")
+    }
+
+    expect refusal_of("update parcel set status = 'forwarded' where id = {parcels[0]}")
+      .contains("arrived_or_reported_stays_sent")
+    expect refusal_of(unsend(parcels[2])) == "none"
   })
 }
 
@@ -218,7 +241,7 @@ test "the database refuses a new address while a parcel with the old one could b
   })
 }
 
-test "the database keeps the mark that a new address leaves on a forwarded parcel" {
+test "the database lets no parcel with an old address be forwarded again" {
   with_server(() => {
     ann = add_member("ann")
     _ = deliver(case, 1)
@@ -228,7 +251,11 @@ test "the database keeps the mark that a new address leaves on a forwarded parce
 
     expect refusal_of("update parcel set has_old_address = false")
       .contains("an_old_address_is_not_used")
-    expect confirm(ann, parcel_of(order)).status() == 204
+    expect refusal_of(unsend(parcel_of(order))) == "none"
+    expect refusal_of("""
+      update parcel set status = 'forwarded', forwarded_at = now(), forwarded_by = 1, tracking = 'T'
+      """)
+      .contains("an_old_address_is_not_used")
   })
 }
 

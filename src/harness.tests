@@ -194,6 +194,10 @@ pub fn forward(volunteer: TestClient, parcel: Int) -> Reply {
   volunteer.post("/parcels/{parcel}/forwarding", `{"tracking":"RR123"}`)
 }
 
+pub fn undo(volunteer: TestClient, parcel: Int) -> Reply {
+  volunteer.delete("/parcels/{parcel}/forwarding")
+}
+
 pub fn confirm(member: TestClient, parcel: Int) -> Reply {
   member.post("/parcels/{parcel}/arrival", "")
 }

@@ -4,7 +4,7 @@ import tasks
 import server/scenarios { Reply, TestClient }
 import ./harness {
   add_member, add_volunteer, buy, case, conflict, deliver, forward, given, organizer, parcel_of,
-  place, plate, with_server,
+  place, plate, undo, with_server,
 }
 
 with scenarios
@@ -149,5 +149,39 @@ test "a member may cancel until they've paid" {
     expect cancel(ann, id).status() == 204
     expect conflict(cancel(ann, id)) == "canceled"
     expect conflict(organizer().post("/orders/{id}/payment", "")) == "canceled"
+  })
+}
+
+// ## Changes that are made while a parcel is forwarded
+
+test "a parcel that was packed for an old address is repacked when its forwarding is undone" {
+  moves_back = each(true, false)
+  with_server(() => {
+    (ann, bob) = (add_member("ann"), add_member("bob"))
+    harness.set_delayed(case, true)  // Or the first case would be set aside for Ann.
+    orders = [buy(ann, [(case, 2)]), buy(bob, [(case, 1), (plate, 1)], splits: true)]
+    _ = (deliver(case, 1), deliver(case, 1))
+    labeled = parcel_of(orders[1])
+    _ = forward(organizer(), labeled)
+
+    expect move_to(bob, orders[1], "2 Cap Road").status() == 204
+    if moves_back {
+      expect move_to(bob, orders[1], "1 Key Street").status() == 204
+    }
+
+    _ = deliver(plate, 1)
+    later = parcel_of(orders[1])
+
+    expect undo(organizer(), labeled).status() == 204
+    expect forward(organizer(), labeled).status() == 404
+    expect orders.map(id => given(id)) == ["", "plate 1+0 | case 1+0"]
+
+    // These two were packed for the address that Bob has now, so they keep their ids.
+    for id in [later, parcel_of(orders[1])] {
+      expect forward(organizer(), id).status() == 204
+      expect move_to(bob, orders[1], bob.get("/orders/{orders[1]}").text_at("address")).status()
+        == 204
+      expect undo(organizer(), id).status() == 204 and forward(organizer(), id).status() == 204
+    }
   })
 }

@@ -6,6 +6,7 @@ import json { Json }
 import sql { Row }
 import server/db { Page, Tx }
 import server/http
+import server/row
 import server/verbs { Verbs }
 import ./access { User }
 import ./api { Name, Paging }
@@ -15,6 +16,7 @@ pub fn add_routes(edit router: access.Router) {
   router.query("GET /parcels", list_parcels)
   router.query("GET /parcels/:id", show_parcel)
   router.change("POST /parcels/:id/forwarding", record_forwarding)
+  router.change("DELETE /parcels/:id/forwarding", undo_forwarding)
   router.change("POST /parcels/:id/arrival", record_arrival)
 }
 
@@ -89,6 +91,32 @@ fn record_forwarding(user: User, edit outer: Tx, id: Int, forwarding: Forwarding
   })
 }
 
+fn undo_forwarding(user: User, edit outer: Tx, id: Int) {
+  stock.change(edit outer, user, (tx, turn) => {
+    parcel = find(edit tx, user, id)
+    access.check_handles(edit tx, user, parcel.order_id)
+    match parcel.status {
+      :allocated => fail not_forwarded()
+      :arrived => fail already_arrived()
+      :forwarded => {}
+    }
+
+    if tx.one<Int>("select id from {turn.reports()} where parcel_id = {id} limit 1") is not none {
+      fail error.conflict("That parcel has a damage report.", code: "has_report")
+    }
+
+    has_old_address = row.required(tx.execute_one<Bool>("""
+      update {turn.parcels()}
+      set status = 'allocated', forwarded_at = null, forwarded_by = null, tracking = null
+      where id = {id} returning has_old_address
+      """))
+
+    if has_old_address {
+      stock.relabel(edit tx, turn, parcel.order_id, id, parcel.is_replacement)
+    }
+  })
+}
+
 // Its parts then need no reserve. Anyone who sees the parcel may say so, since some members never
 // will.
 fn record_arrival(user: User, edit outer: Tx, id: Int) {
@@ -96,11 +124,15 @@ fn record_arrival(user: User, edit outer: Tx, id: Int) {
     match find(edit tx, user, id).status {
       :allocated => fail not_forwarded()
       :forwarded => tx.must_change("update {turn.parcels()} set status = 'arrived' where id = {id}")
-      :arrived => fail error.conflict("That parcel has arrived.", code: "already_arrived")
+      :arrived => fail already_arrived()
     }
   })
 }
 
 pub fn not_forwarded() -> error.Error {
   error.conflict("That parcel hasn't been forwarded.", code: "not_forwarded")
+}
+
+fn already_arrived() -> error.Error {
+  error.conflict("That parcel has arrived.", code: "already_arrived")
 }

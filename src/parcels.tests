@@ -1,9 +1,9 @@
 import keys
 import tasks
-import server/scenarios
+import server/scenarios { TestClient, anonymous, wait }
 import ./harness {
   add_member, add_volunteer, asia, buy, case, confirm, conflict, deliver, forward, given, organizer,
-  parcel_of, with_server,
+  grade, parcel_of, report, rule_on, undo, with_server,
 }
 
 with scenarios
@@ -68,5 +68,161 @@ test "as parcels arrive safely, the reserve goes to the orders that are left" {
     }
 
     expect given(orders[3]) == "case 1+0"
+  })
+}
+
+// ## Undoing a forwarding
+
+data Sent { ann: TestClient, vera: TestClient, order: Int, shipment: Int, parcel: Int }
+
+// Ann pays for a case, this many come, and Vera forwards Ann's.
+fn send_a_case(come: Int = 1) -> Sent {
+  harness.set_ordered(case, 10)
+  (ann, vera) = (add_member("ann"), add_volunteer("vera"))
+  order = buy(ann, [(case, 1)])
+  shipment = deliver(case, come)
+  parcel = parcel_of(order)
+  expect forward(vera, parcel).status() == 204
+  Sent { ann, vera, order, shipment, parcel }
+}
+
+fn shown(parcel: Int) -> Text { organizer().get("/parcels/{parcel}").body }
+
+test "an undone parcel is as it was before, and can be forwarded again" {
+  with_server(() => {
+    harness.set_ordered(case, 10)
+    (vera, vic) = (add_volunteer("vera"), add_volunteer("vic"))
+    orders = ["ann", "bob"].map(name => buy(add_member(name), [(case, 1)]))
+    _ = deliver(case, 2)
+    (anns, bobs) = (parcel_of(orders[0]), parcel_of(orders[1]))
+    before = shown(anns)
+    others = (shown(bobs), organizer().get("/overview").body)
+    expect organizer().get("/overview").int_at("parts.0.on_the_way") == 2
+
+    expect vera.post("/parcels/{anns}/forwarding", `{"tracking":"T1"}`).status() == 204
+    expect (shown(bobs), organizer().get("/overview").body) == others
+    wait(1h)
+    expect undo(vera, anns).status() == 204 and shown(anns) == before
+    expect vera.get("/parcels?status=allocated").int_at("items.0.id") == anns
+    expect (shown(bobs), organizer().get("/overview").body) == others
+
+    expect vic.post("/parcels/{anns}/forwarding", `{"tracking":"T2"}`).status() == 204
+    again = vic.get("/parcels/{anns}")
+    expect again.text_at("tracking") == "T2"
+    expect organizer().get("/accounts").text_at("items.{again.int_at("forwarded_by") - 1}.name")
+      == "vic"
+    expect (shown(bobs), organizer().get("/overview").body) == others
+  })
+}
+
+test "only the region's volunteers and the organizer undo a forwarding" {
+  with_server(() => {
+    Sent { ann, vera, parcel, .. } = send_a_case()
+    before = shown(parcel)
+    expect undo(ann, parcel).status() == 403 and undo(anonymous(), parcel).status() == 401
+    for stranger in [add_member("bob"), add_member("ivy", "inspector"), add_volunteer("xi", asia)] {
+      expect undo(stranger, parcel).status() == 404
+    }
+
+    expect shown(parcel) == before
+    expect undo(add_volunteer("vic"), parcel).status() == 204
+    expect undo(ann, parcel).status() == 403
+    expect forward(vera, parcel).status() == 204 and undo(organizer(), parcel).status() == 204
+  })
+}
+
+test "whoever has a role and an order undoes its forwarding only if they could record it" {
+  (role, status) = each(("inspector", 403), ("asia", 403), ("europe", 204))
+  with_server(() => {
+    wu = match role {
+      "asia" => add_volunteer("wu", asia)
+      "europe" => add_volunteer("wu")
+      else => add_member("wu", role)
+    }
+
+    _ = deliver(case, 1)
+    id = parcel_of(buy(wu, [(case, 1)]))
+    _ = forward(organizer(), id)
+    expect undo(wu, id).status() == status and forward(wu, id).status() == status
+  })
+}
+
+test "a parcel that's unsent or has arrived has no forwarding to undo" {
+  with_server(() => {
+    harness.set_ordered(case, 10)
+    (ann, vera) = (add_member("ann"), add_volunteer("vera"))
+    order = buy(ann, [(case, 1)])
+    _ = deliver(case, 1)
+    id = parcel_of(order)
+    expect conflict(undo(vera, id)) == "not_forwarded"
+
+    expect forward(vera, id).status() == 204 and undo(vera, id).status() == 204
+    for reply in [undo(vera, id), confirm(ann, id), report(ann, id, case, 1)] {
+      expect conflict(reply) == "not_forwarded"
+    }
+
+    expect forward(vera, id).status() == 204 and confirm(ann, id).status() == 204
+    expect conflict(undo(vera, id)) == "already_arrived" and undo(vera, id + 1).status() == 404
+  })
+}
+
+test "a parcel with a report stays forwarded, even if the report is rejected" {
+  with_server(() => {
+    Sent { ann, vera, parcel, .. } = send_a_case()
+    before = shown(parcel)
+    id = report(ann, parcel, case, 1).int_at("id")
+    expect conflict(undo(vera, parcel)) == "has_report"
+
+    expect rule_on(organizer(), id, false).status() == 204
+    expect conflict(undo(vera, parcel)) == "has_report" and shown(parcel) == before
+
+    expect confirm(ann, parcel).status() == 204
+    expect conflict(undo(vera, parcel)) == "already_arrived"
+  })
+}
+
+test "a replacement's forwarding can be undone" {
+  with_server(() => {
+    Sent { ann, vera, order, parcel, .. } = send_a_case(come: 3)
+    _ = rule_on(organizer(), report(ann, parcel, case, 1).int_at("id"), true)
+    replacement = parcel_of(order)
+    expect forward(vera, replacement).status() == 204 and undo(vera, replacement).status() == 204
+
+    undone = ann.get("/parcels/{replacement}")
+    expect undone.text_at("status") == "allocated" and undone.json_at("is_replacement") == "true"
+    expect ann.get("/parcels").int_at("items.size") == 2
+    expect ann.get("/orders/{order}").int_at("lines.0.replacements_waiting") == 0
+    expect organizer().get("/overview").int_at("parts.0.in_stock.good") == 1
+    expect conflict(undo(vera, parcel)) == "has_report"
+  })
+}
+
+test "a corrected grade can take back a parcel whose forwarding was undone" {
+  with_server(() => {
+    Sent { ann, vera, order, shipment, parcel } = send_a_case()
+    expect conflict(grade(organizer(), shipment, case, 0, damaged: 1)) == "parts_gone"
+    expect undo(vera, parcel).status() == 204
+    expect grade(organizer(), shipment, case, 0, damaged: 1).status() == 204
+    expect ann.get("/parcels/{parcel}").status() == 404
+    expect ann.get("/orders/{order}").int_at("lines.0.waiting") == 1
+  })
+}
+
+test "a parcel arrives or is reported on before its forwarding is undone, or not at all" {
+  is_report = each(true, false)
+  with_server(() => {
+    Sent { ann, vera, parcel, .. } = send_a_case()
+    statuses = simulate(only: [], () => tasks.map_index(2, i => {
+      if i == 0 { return undo(vera, parcel).status() }
+      if is_report { report(ann, parcel, case, 1).status() } else { confirm(ann, parcel).status() }
+    }))
+
+    is_unsent = ann.get("/parcels/{parcel}").text_at("status") == "allocated"
+    expect statuses
+      == if is_unsent {
+        [204, 409]
+      } else {
+        [409, if is_report { 201 } else { 204 }]
+      }
   })
 }

@@ -286,17 +286,22 @@ pub fn keep_together(edit tx: Tx, turn: Turn, order_id: Int) {
 
 data Unsent is Row { id: Int, is_replacement: Bool }
 
-// Gives each of the order's unsent parcels a new id. Its parts never return to stock, where an
-// earlier payer would get them.
+// Gives each of the order's unsent parcels a new id.
 pub fn repack_all(edit tx: Tx, turn: Turn, order_id: Int) {
   parcels = tx.all<Unsent>("select id, is_replacement from {unsent(turn, order_id)} order by id")
   for parcel in parcels {
-    contents = tx.all<Content>(
-      "select part_id, good, blemished from {access.every_parcel_line()} where parcel_id = {parcel.id}"
-    )
-    tx.must_change("delete from {turn.parcels()} where id = {parcel.id}")
-    add_parcel(edit tx, turn, order_id, parcel.is_replacement, contents)
+    relabel(edit tx, turn, order_id, parcel.id, parcel.is_replacement)
   }
+}
+
+// Gives an unsent parcel a new id. Its parts never return to stock, where an earlier payer would
+// get them.
+pub fn relabel(edit tx: Tx, turn: Turn, order_id: Int, parcel_id: Int, is_replacement: Bool) {
+  contents = tx.all<Content>(
+    "select part_id, good, blemished from {access.every_parcel_line()} where parcel_id = {parcel_id}"
+  )
+  tx.must_change("delete from {turn.parcels()} where id = {parcel_id}")
+  add_parcel(edit tx, turn, order_id, is_replacement, contents)
 }
 
 data Packed is Row {

@@ -5,7 +5,7 @@ import server/db { Schema }
 import server/scenarios
 import server/test_db
 import ./database
-import ./harness { case, conflict, given, organizer, receive }
+import ./harness { case, conflict, given, forward, organizer, receive, undo }
 import ./main
 
 with scenarios
@@ -56,6 +56,36 @@ test "the allocation at startup sets parts aside, and takes no parcel back for t
     expect [1, 2, 3, 4].map(id => given(id)) == ["", "", "case 1+0", ""]
     expect [1, 2].map(id => harness.outlook(id)) == ["due, case aside 1", "due"]
     expect harness.parcel_of(3) == 1
+  })
+}
+
+// Each order has a parcel with a case.
+const two_parcels: Sql = """
+  insert into region (name) values ('Europe');
+  insert into part (name, ordered) values ('case', 10);
+  insert into orders
+    (member_id, region_id, address, accepts_blemishes, accepts_splits, paid_position)
+  select 1, 1, '1 Key Street', false, false, n from generate_series(1, 2) n;
+  insert into order_line select id, 1, 1 from orders;
+  with added as (insert into shipment (reference, is_inspected) values ('two', true) returning id)
+  insert into lot select id, 1, 2, 1, 2, 0, 0, 0 from added;
+  with added as (insert into parcel (order_id) values (1), (2) returning id, order_id)
+  insert into parcel_line select id, order_id, 1, 1, 0 from added
+  """
+
+const first_is_forwarded: Sql = """
+  update parcel set status = 'forwarded', forwarded_at = now(), forwarded_by = 1, tracking = 'T'
+  where id = 1
+  """
+
+test "a parcel that an earlier build forwarded may have an old address, so an undo repacks it" {
+  inserts: List<Sql> = [two_parcels, first_is_forwarded]
+  test_db.run(main.main, database.Migrations.steps[..32], inserts: inserts, () => {
+    expect undo(organizer(), 1).status() == 204 and forward(organizer(), 1).status() == 404
+    expect given(1) == "case 1+0"
+
+    expect forward(organizer(), 2).status() == 204 and undo(organizer(), 2).status() == 204
+    expect harness.parcel_of(2) == 2
   })
 }
 
