@@ -185,3 +185,103 @@ test "a parcel that was packed for an old address is repacked when its forwardin
     }
   })
 }
+
+test "an undone parcel is taken back if its member now refuses its blemish" {
+  with_server(() => {
+    ann = add_member("ann")
+    orders = List.filled_by(2, _ => buy(ann, [(case, 1)], blemishes: true))
+    _ = deliver(case, 0, blemished: 1)
+    parcel = parcel_of(orders[0])
+    _ = forward(organizer(), parcel)
+    expect set(ann, orders[0], "blemishes", false).status() == 204
+
+    expect undo(organizer(), parcel).status() == 204
+    expect forward(organizer(), parcel).status() == 404
+    expect orders.map(id => given(id)) == ["", "case 0+1"]
+    _ = deliver(case, 1)
+    expect given(orders[0]) == "case 1+0"
+  })
+}
+
+test "an undone parcel is taken back if it's a split that its member now refuses" {
+  with_server(() => {
+    ann = add_member("ann")
+    id = buy(ann, [(case, 1), (plate, 1)], splits: true)
+    _ = deliver(case, 1)
+    parcel = parcel_of(id)
+    _ = forward(organizer(), parcel)
+    expect set(ann, id, "splits", false).status() == 204
+
+    expect undo(organizer(), parcel).status() == 204
+    expect given(id) == "" and harness.outlook(id) == "due, case aside 1"
+  })
+}
+
+test "an undone parcel that completes the order is kept, or joined to the other unsent one" {
+  with_server(() => {
+    ann = add_member("ann")
+    id = buy(ann, [(case, 1), (plate, 1)], splits: true)
+    var parcels = List<Int>()
+    for part in [case, plate] {
+      _ = deliver(part, 1)
+      parcels.push(parcel_of(id))
+      _ = forward(organizer(), parcel_of(id))
+    }
+
+    expect set(ann, id, "splits", false).status() == 204
+    expect undo(organizer(), parcels[0]).status() == 204
+    expect ann.get("/parcels/{parcels[0]}").text_at("status") == "allocated"
+    expect undo(organizer(), parcels[1]).status() == 204 and given(id) == "case 1+0, plate 1+0"
+  })
+}
+
+test "a canceled order's undone parcel goes to the next in line, unless it's a replacement" {
+  with_server(() => {
+    ann = add_member("ann")
+    first = buy(ann, [(case, 2)], splits: true)
+    var parcels = List<Int>()
+    for _ in 0..2 {
+      _ = deliver(case, 1)
+      parcels.push(parcel_of(first))
+      _ = forward(organizer(), parcel_of(first))
+    }
+
+    _ = harness.rule_on(organizer(), harness.report(ann, parcels[0], case, 1).int_at("id"), true)
+    _ = deliver(case, 3)
+    replacement = parcel_of(first)
+    _ = forward(organizer(), replacement)
+    second = buy(ann, [(case, 2)])
+    expect cancel(organizer(), first).status() == 204 and given(second) == ""
+
+    expect undo(organizer(), parcels[1]).status() == 204
+    expect forward(organizer(), parcels[1]).status() == 404 and given(second) == "case 2+0"
+    expect undo(organizer(), replacement).status() == 204
+    expect forward(organizer(), replacement).status() == 204
+  })
+}
+
+test "whether a change comes just before an undo or just after, the old parcel can't be sent" {
+  (change, left) = each(
+    (`{"address":"2 Cap Road"}`, "case 0+1"),
+    (`{"accepts_blemishes":false}`, ""),
+    (`{"accepts_splits":false}`, ""),
+  )
+
+  with_server(() => {
+    ann = add_member("ann")
+    _ = deliver(case, 0, blemished: 1)
+    id = buy(ann, [(case, 2)], blemishes: true, splits: true)
+    parcel = parcel_of(id)
+    _ = forward(organizer(), parcel)
+    statuses = simulate(only: [], () => tasks.map_index(2, i => {
+      if i == 0 {
+        undo(organizer(), parcel).status()
+      } else {
+        ann.patch("/orders/{id}", change).status()
+      }
+    }))
+
+    expect statuses == [204, 204] and forward(organizer(), parcel).status() == 404
+    expect given(id) == left
+  })
+}

@@ -10,6 +10,7 @@ import server/row
 import server/verbs { Verbs }
 import ./access { User }
 import ./api { Name, Paging }
+import ./orders
 import ./stock
 
 pub fn add_routes(edit router: access.Router) {
@@ -114,6 +115,12 @@ fn undo_forwarding(user: User, edit outer: Tx, id: Int) {
     if has_old_address {
       stock.relabel(edit tx, turn, parcel.order_id, id, parcel.is_replacement)
     }
+
+    // While it was forwarded, it escaped any cancellation or change of mind.
+    order = orders.find(edit tx, user, parcel.order_id)
+    if order.canceled_at is not none { stock.take_back(edit tx, turn, order.id) }
+    if not order.accepts_blemishes { stock.take_back_blemished(edit tx, turn, order.id) }
+    if not order.accepts_splits { stock.keep_together(edit tx, turn, order.id) }
   })
 }
 
