@@ -77,8 +77,16 @@ pub type Situation =
   | correction_changed_grade
   | correction_refused
   | released
+  | undone
+  | undo_repacked
+  | undo_repacked_a_replacement
+  | undo_took_back_a_blemish
+  | undo_took_back_a_split
+  | undo_took_back_a_canceled_parcel
+  | undo_merged
 
 // `ordered` is from the factory, for each part. A parcel's id is 0 until the server has listed it.
+// `outdated` has the id of every parcel that was packed before its order's address last changed.
 pub data Books {
   ordered: Map<Int, Int> = Map.of_pairs([(case, 100), (plate, 100)]),
   delayed: Set<Int> = Set(),
@@ -88,6 +96,7 @@ pub data Books {
   sold: List<Line> = [],
   parcels: List<Parcel> = [],
   last_parcel: Int = 0,
+  outdated: Set<Int> = Set(),
   seen: Set<Situation> = Set(),
 }
 
@@ -250,12 +259,48 @@ pub fn Books.follow_choices(edit self, order: Order) {
 
 // Follows a change of address.
 pub fn Books.relabel(edit self, order: Order) {
+  @outdated.extend(
+    @parcels
+      .filter(parcel => parcel.order_id == order.id and parcel.id != 0)
+      .map(parcel => parcel.id)
+  )
   unsent = @parcels.filter(parcel => parcel.is_unsent_for(order))
   @parcels.retain(parcel => not parcel.is_unsent_for(order))
   for parcel in unsent { @pack(order, parcel.is_replacement, parcel.lines) }
 
   if unsent.size > 1 { @seen.add(:moved_several_parcels) }
   if unsent.any(parcel => parcel.is_replacement) { @seen.add(:moved_a_replacement) }
+}
+
+// Follows an undone forwarding.
+pub fn Books.unsend(edit self, order: Order, parcel: Parcel) {
+  for edit each in @parcels {
+    if each.id == parcel.id { each.status = "allocated" }
+  }
+
+  if @outdated.has(parcel.id) {
+    @parcels.retain(each => each.id != parcel.id)
+    @pack(order, parcel.is_replacement, parcel.lines)
+    @seen.add(if parcel.is_replacement { :undo_repacked_a_replacement } else { :undo_repacked })
+  }
+
+  (count, held) = (@parcels.size, @lines(_ => true).sum(line => line.good + line.blemished))
+  if order.is_canceled { @take_back(order) }
+  @follow_choices(order)
+
+  @seen.add(
+    if @parcels.size == count {
+      :undone
+    } else if @lines(_ => true).sum(line => line.good + line.blemished) == held {
+      :undo_merged
+    } else if order.is_canceled {
+      :undo_took_back_a_canceled_parcel
+    } else if order.wish.splits {
+      :undo_took_back_a_blemish
+    } else {
+      :undo_took_back_a_split
+    }
+  )
 }
 
 // Changes unsent parcels until the stock of a part isn't overdrawn, and returns whether that
@@ -666,6 +711,10 @@ fn Books.check_rules(self, before: Books, set_aside: [Parcel]) {
     }
 
     unsent = @parcels.filter(parcel => parcel.is_unsent_for(order))
+    expect unsent.all(parcel => not @outdated.has(parcel.id))
+    expect unsent.all(parcel => @reports.all(report => report.parcel != parcel.id))
+    expect not order.is_canceled or unsent.all(parcel => parcel.is_replacement)
+
     is_waiting = parts.any(part => @missing(order, part) > 0)
     if not order.wish.blemishes {
       expect unsent.all(parcel => parcel.lines.all(line => line.blemished == 0))

@@ -25,6 +25,7 @@ type Step =
   | grade(Pick, Grades, is_rest_missing: Bool)
   | deliver(cases: Grades?, plates: Grades?)
   | forward(Pick)
+  | undo(Pick)
   | confirm(Pick)
   | report(Pick, line: Pick, quantity: Few, is_approved: Bool?)
   | decide(Pick, is_approved: Bool)
@@ -76,6 +77,7 @@ fn History.perform(edit self, step: Step) {
       )
     }
     :forward(pick) => @forward(pick_from(@books.parcels, pick) else return)
+    :undo(pick) => @undo(pick_from(@books.parcels, pick) else return)
     :confirm(pick) => @confirm(pick_from(@books.parcels, pick) else return)
     :report(pick, line, quantity, decision) => {
       parcel = pick_from(@books.parcels, pick) else return
@@ -287,6 +289,22 @@ fn History.forward(edit self, parcel: Parcel) {
   @advance(parcel.id, "allocated", "forwarded")
 }
 
+fn History.undo(edit self, parcel: Parcel) {
+  reply = harness.undo(organizer(), parcel.id)
+  if parcel.status == "allocated" {
+    expect conflict(reply) == "not_forwarded"
+  } else if parcel.status == "arrived" {
+    expect conflict(reply) == "already_arrived"
+  } else if @books.reports.any(report => report.parcel == parcel.id) {
+    expect conflict(reply) == "has_report"
+  } else {
+    expect reply.status() == 204
+    @books.unsend(@order(parcel.order_id), parcel)
+  }
+
+  @books.settle()
+}
+
 fn History.confirm(edit self, parcel: Parcel) {
   if parcel.status == "allocated" { @forward(parcel) }
   expect harness.confirm(@member_of(parcel.order_id), parcel.id).status()
@@ -464,6 +482,27 @@ test "every rule holds after a new address" (
   _ = play(steps + rest)
 }
 
+// Parcels are forwarded, their orders change, and then each forwarding is undone.
+test "every rule holds after a forwarding is undone" (
+  wishes: [Wish; 2],
+  installments: [Grades; 3],
+  changes: [(Pick, Bool?, Bool?, Few?); 2],
+  canceled: Pick?,
+  rest: FewSteps,
+) {
+  set_time_limit(5m)
+  var steps: List<Step> = wishes.map(wish => Step.buy(wish))
+  steps.extend([:deliver(installments[0], installments[1]), :deliver(installments[2], none)])
+  for pick in 0..3 { steps.push(:forward(u8(pick))) }
+  for (pick, blemishes, splits, house) in changes {
+    steps.push(:prefer(pick, blemishes, splits, house))
+  }
+
+  if canceled is some(pick) { steps.push(:cancel(pick)) }
+  for pick in reverse 0..3 { steps.push(:undo(u8(pick))) }
+  _ = play(steps + rest)
+}
+
 test "every rule holds through a long history" (steps: [Step; 30]) {
   set_time_limit(5m)
   _ = play(steps)
@@ -576,6 +615,32 @@ fn steps_to(situation: Situation) -> List<Step> {
     ]
     :correction_refused => [one, cases(1), :forward(0), :grade(0, grades(0, 1), false)]
     :released => [one, cases(3, 1, 1), :release(true, 1, 1)]
+    :undone => [one, cases(1), :forward(0), :undo(0)]
+    :undo_repacked => [one, cases(1), :forward(0), :move(0, 2), :undo(0)]
+    :undo_repacked_a_replacement => [one, cases(2), replace, :forward(1), :move(0, 2), :undo(1)]
+    :undo_took_back_a_blemish => [
+      :buy(wish(2, 0, true, true)),
+      cases(1, 1),
+      :forward(0),
+      :prefer(0, false, none, none),
+      :undo(0),
+    ]
+    :undo_took_back_a_split => [
+      :buy(wish(2, splits: true)),
+      cases(1),
+      :forward(0),
+      :prefer(0, none, false, none),
+      :undo(0),
+    ]
+    :undo_took_back_a_canceled_parcel => [one, one, cases(1), :forward(0), :cancel(0), :undo(0)]
+    :undo_merged => [
+      :buy(wish(2, splits: true)),
+      cases(1),
+      :forward(0),
+      cases(1),
+      :prefer(0, none, false, 2),
+      :undo(0),
+    ]
   }
 }
 
