@@ -48,5 +48,16 @@ def run():
     [repacked] = call("GET", "/parcels?order_id=1")["items"]
     assert repacked["id"] != labeled["id"] and repacked["lines"] == labeled["lines"]
 
+    forwarding = f"/parcels/{repacked['id']}/forwarding"
+    call("POST", forwarding, {"tracking": "T1"})
+    call("DELETE", forwarding)
+    assert call("GET", "/parcels?order_id=1")["items"] == [repacked]
+
+    call("POST", forwarding, {"tracking": "T2"})
+    call("PATCH", "/orders/1", {"address": "3 Switch Lane"})
+    call("DELETE", forwarding)
+    [returned] = call("GET", "/parcels?order_id=1")["items"]
+    assert returned["id"] != repacked["id"] and returned["lines"] == labeled["lines"]
+
 
 serve(run)
