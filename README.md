@@ -53,6 +53,7 @@ don't hold back an organizer who uses someone else's.
 | `PUT /shipments/:id/grades/:part_id` | inspector | `good`, `blemished?`, `damaged?`, `missing?`, which add up to the quantity |
 | `GET /parcels`, `GET /parcels/:id` | its member or volunteers | Filter by `order_id`, or by `status` (allocated, forwarded or arrived) |
 | `POST /parcels/:id/forwarding` | its volunteers | `tracking`. Record it before posting the parcel, in case that has been taken back or its address has changed |
+| `DELETE /parcels/:id/forwarding` | its volunteers | Makes it unsent again, or gets 409 `not_forwarded`, `already_arrived` or `has_report`. If its order has changed meanwhile, it may be repacked or taken back, so list the order's parcels afterward |
 | `POST /parcels/:id/arrival` | its member or volunteers | |
 | `POST /parcels/:id/damage-reports` | only its member | `part_id`, `quantity`, `description` |
 | `GET /damage-reports` | its member or volunteers, or an inspector | Filter by `status` (open, approved or rejected) |
@@ -121,23 +122,27 @@ the lock, and only for a release that's safe by that turn's latest count.
 - No more parts are given out or released than were graded in fully inspected shipments.
 - Nobody gets more than they paid for plus their approved replacements.
 - No shipment is added with another's reference, whatever the case of A to Z or the spaces around it.
-- An address doesn't change while a parcel that was packed earlier is still unsent.
+- An address doesn't change while a parcel that was packed earlier is still unsent, and one that was
+  on its way at the time is never recorded as forwarded again.
 - A report is never decided by the account that placed its order.
 - When extras are released, no paid order or replacement is waiting, and every reserve is covered.
-- A release and a payment's place in the sequence never change. A forwarded parcel isn't deleted or
-  marked unsent, and its lines aren't added to or changed.
+- A release and a payment's place in the sequence never change. While a parcel is forwarded or has
+  arrived, it isn't deleted, and its lines aren't added to or changed.
+- A parcel that has arrived, or has a damage report, never becomes unsent.
 
 **Only tested:** that the queue is in payment sequence with replacements first; that the saved
 parcels keep to that sequence and to the reserve; finding, deleting and repacking the parcels that are
-taken back or readdressed; that spare good parts go to the earliest payers; that a write leaves
-nothing more to pack; showing what's due, set aside and uncovered; who may see and do what; and
-callers who act at the same time.
+taken back or readdressed, including after an undone forwarding; that spare good parts go to the
+earliest payers; that a write leaves nothing more to pack; showing what's due, set aside and
+uncovered; who may see and do what, such as undo a forwarding; and callers who act at the same time.
 - Generated histories (src/main.tests) have three members and two parts. After each write, every
   parcel, what each order has waiting, set aside and uncovered, whether it's due, and the overview's
   figures have to match books that the test keeps itself (src/books.tests). Each history ends by
   delivering the shortfall.
 - The histories also check that a new address moves no part and ends each unsent parcel's id, and that
-  once a run is over no order waits that the stock could complete.
+  once a run is over no order waits that the stock could complete. They undo forwardings after new
+  addresses, changes of mind and cancellations, and no canceled order may then have an unsent parcel
+  besides replacements.
 - Two scenes are played with different addresses, orders or tracking, and strangers have to get the
   same replies. Strangers can still tell how many orders there are from the ids, and how much those
   ahead of them want of a part from their own wait and their `uncovered`.
@@ -145,7 +150,8 @@ callers who act at the same time.
 - src/upgrade.tests starts the server on an earlier build's stalled orders, parcels and doubled shipment.
 - test/full_size.py takes 300 members through two copies of the built server.
   test/early_payers.py sets parts aside for 300, and reads an order in under half a second.
-  test/largest_allocation.py allocates all 200 parts to 300 members with one grade.
+  test/largest_allocation.py allocates all 200 parts to 300 members with one grade, and undoes
+  the forwarding of such a parcel.
 
 All writes take turns, and each recounts the stock. On four cores, a grade that allocates
 to all 300 members took about 0.5 s. It took about 3 s for 2,000 members, and 6 to 10 s for 300 who each
