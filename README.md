@@ -67,53 +67,61 @@ also has a `code`. To retry a write safely, send it with an `Idempotency-Key` he
 ## What's proved, and what's tested
 The proofs are about the counts and the queue that the code is given, and about calls that return,
 so not counts that overflow. **None of them sees what a SQL statement does.** Counting the parts,
-sorting the queue, turning it into requests and saving the answer are only tested, or checked by the
-database.
+putting the queue in payment sequence, handing both to the proved code and saving its answer are only
+tested, or checked by the database.
 
 **Proved,** for one allocation of any stock to any queue (src/allocation.stet, src/forecast.stet and
-src/plan.stet). Here a part counts as given whether it's packed or set aside.
+src/plan.stet). Here a part counts as given whether it's packed or set aside. NOTES.md explains *due*,
+*finished* and the *forecast*.
 - Nobody is given a blemished part without having agreed to it.
-- An order is completed exactly when those ahead of it left enough outside the reserve, or in a
-  reserve that it may draw on. So it's passed only if it can't be completed from those.
-- Nobody gets more than they're waiting for, or a parcel with just some of it without having agreed
-  to a split. Those who agreed, and those who are due, get all that's left for them.
+- No part is given twice, and nobody gets more than they're waiting for.
+- An order is completed exactly when those ahead of it left enough, counting a reserve only if it may
+  draw on that. So it's passed only if it can't be completed.
+- A member who refuses splits gets a parcel only if it has all that they're waiting for. Replacements
+  are the exception, and go as parts turn up.
+- An order that accepts splits, or is due, is given all that's left for it.
 - An order is due exactly if the forecast completes it, and `uncovered` is what it lacks at its turn
   there. Only a due order that refuses splits and isn't completed has anything set aside.
 - While a due order lacks a part after its turn, nobody behind it is given one that it would accept,
   except as a replacement.
-- If every part is finished, none is coming and there's nothing to pack, then nothing is set aside,
-  and no order waits that the stock could complete.
-- No part is given twice. Only a replacement takes from the reserve that the allocation is given, or
-  the first order to get any of a finished part, as NOTES.md describes.
-- If every part is finished, the first order that the stock could complete is completed, unless one
-  ahead of it has just been given something.
-- Nobody is refused reserves that would complete their order, only for later orders to get them.
+- A part's reserve goes only to replacements, or to the first order to get any of it once it's finished.
+- Later orders never get reserves that would have completed an earlier one, except as replacements.
+- Once every part is finished, the first order that the stock could complete is completed, unless one
+  ahead of it has just been given something. If nothing is coming and there's nothing to pack, then
+  nothing is set aside, and no order waits that the stock could complete.
 - While a blemished part is left, a member who accepts those takes no good one that's needed by the
   reserve, or by a later member who refuses blemishes.
 
-**Proved,** for any unsent parcels that a corrected grade leaves short (src/correction.stet):
-- Nobody loses a parcel while one behind it keeps any of the corrected part that they'd accept, and
-  nobody is switched to a blemish that they refuse.
-- The first parcel that's lost is one that those ahead of it left too few for. That no more are lost
-  behind it than need be is only tested.
+**Proved,** for choosing which unsent parcels bear the loss when a grade is corrected
+(src/correction.stet):
+- Nobody is switched to a blemish that they refuse.
+- Nobody loses a parcel while one behind it keeps any of the corrected part that they'd accept.
+- The first parcel is lost only if the unsent parcels have too few of that part left for it. That
+  count leaves out the stock, and the parts that the correction moves to the other grade. That no
+  more parcels are lost behind it than these rules require is only tested.
+
+**It isn't proved that a correction takes back only the parts that are gone, and today it can take
+more.** A lost parcel goes back in stock whole, and the reserve or another order may then get its
+parts. That can happen even when a blemished part is regraded as good. REVIEWS.md has examples.
 
 **Proved,** for any counts (src/supply.stet and src/shortfall_proof.stet):
 - The reserve is the least whole number that covers the open reports, and the expected damage to the
-  parts that are on the way or could be sent. The allocation is given all of it, and is told that a
-  part is finished exactly when none is owed, uninspected, on the way or in an open report. What's
+  parts that are on the way or could be sent. The stock may hold fewer than that.
+- A part is finished exactly when none is owed, uninspected, on the way or in an open report.
+- The factory owes what was ordered, less what was graded good or is still to be inspected. What's
   coming is what awaits inspection, and what's owed unless the part is delayed.
-- No extras are offered unless no paid order is waiting and every part's reserve is covered. What's
+- Extras are offered only when no paid order is waiting and every part's reserve is covered. What's
   offered is then all that can go while leaving the reserve covered.
 - A release passes its check exactly if no paid order is waiting, the parts are in stock and every
-  reserve is still covered afterward.
+  reserve is still covered afterward. An order isn't waiting once it's packed, but it can be again
+  after the release, as when its member stops accepting blemishes.
 - The shortfall is the fewest good parts that cover every paid order and the reserve, at today's
   damage rate. If that many of each part come, all good, and nothing else changes, the allocation
   completes every order and replacement and leaves the reserve covered. That supposes that the counts
   agree with the queue, and that no report was approved for a part that was never in stock.
-- The factory owes what was ordered, less what was graded good or is still to be inspected.
 
-**Proved,** for every route (src/main.stet): one function saves a release, at most once in a turn at
-the lock, and only for a release that's safe by that turn's latest count.
+**Proved,** for every route (src/main.stet): a write releases extras at most once, and only if the
+release passes that check on the stock as that same write last counted it.
 
 **Checked by the database before each commit,** whichever route made it (src/database.stet):
 - No unsent parcel has a blemish that its member refuses.
