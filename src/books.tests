@@ -74,7 +74,11 @@ pub type Situation =
   | correction_took_back
   | correction_took_replacement
   | correction_left_replacement
+  | correction_split
+  | correction_moved_a_part
+  | correction_used_stock
   | correction_changed_grade
+  | correction_spared_a_later_parcel
   | correction_refused
   | released
   | undone
@@ -126,6 +130,8 @@ fn Books.stocked_lots(self, part: Int) -> List<Lot> {
 
 pub fn Books.graded_good(self, part: Int) -> Int { @stocked_lots(part).sum(lot => lot.good) }
 
+fn Books.graded_blemished(self, part: Int) -> Int { @stocked_lots(part).sum(lot => lot.blemished) }
+
 fn Books.uninspected(self, part: Int) -> Int {
   @lots.filter(lot => lot.part == part and not @is_inspected(lot.shipment)).sum(lot => lot.quantity)
 }
@@ -143,7 +149,7 @@ pub fn Books.good(self, part: Int) -> Int {
 }
 
 pub fn Books.blemished(self, part: Int) -> Int {
-  @stocked_lots(part).sum(lot => lot.blemished) - blemished_in(@lines(_ => true) + @sold, part)
+  @graded_blemished(part) - blemished_in(@lines(_ => true) + @sold, part)
 }
 
 // The paid orders, in the sequence of their payments.
@@ -303,30 +309,99 @@ pub fn Books.unsend(edit self, order: Order, parcel: Parcel) {
   )
 }
 
-// Changes unsent parcels until the stock of a part isn't overdrawn, and returns whether that
-// worked. Their parts go in a heap, less those that are gone, and are handed back one at a time.
-pub fn Books.make_up(edit self, part: Int) -> Bool {
-  packed = @lines(parcel => parcel.status == "allocated")
-  var heap = Line {
-    part_id: part,
-    good: good_in(packed, part) + min(@good(part), 0),
-    blemished: blemished_in(packed, part) + min(@blemished(part), 0),
+// ## Correcting a grade
+
+// Each paid order with `true` for its replacements, and then each with `false` for its own lines.
+fn Books.turns(self) -> List<(Order, Bool)> {
+  [true, false].flat_map(is_replacement => @queue().map(order => (order, is_replacement)))
+}
+
+fn Books.unsent_at(self, order: Order, is_replacement: Bool) -> List<Parcel> {
+  @parcels.filter(parcel => parcel.is_unsent_for(order) and parcel.is_replacement == is_replacement)
+}
+
+fn line_of(lines: [Line], part: Int) -> Line {
+  Line { part_id: part, good: good_in(lines, part), blemished: blemished_in(lines, part) }
+}
+
+// Moves one part that the order accepts into `line`, if `from` has more than those that have to
+// `stay`.
+fn move_one(edit from: Line, edit line: Line, order: Order, stay: [Line] = []) -> Bool {
+  if from.good > good_in(stay, line.part_id) {
+    from.good -= 1
+    line.good += 1
+  } else if order.wish.blemishes and from.blemished > blemished_in(stay, line.part_id) {
+    from.blemished -= 1
+    line.blemished += 1
+  } else {
+    return false
   }
 
-  if heap.good < 0 or heap.blemished < 0 { return false }
+  true
+}
 
-  (queue, before) = (@queue(), copy @parcels)
-  for is_replacement in [true, false] {
-    for order in queue {
-      for parcel in before {
-        if parcel.is_unsent_for(order) and parcel.is_replacement == is_replacement {
-          @hand_back(edit heap, order, parcel)
+// The reserve, and what's set aside for those who paid before this order.
+fn Books.held_back_from(self, order: Order, part: Int) -> List<Line> {
+  earlier = @queue()[..(order.paid_position else panic("it has a parcel")) - 1].map(each => each.id)
+  @set_aside().filter(parcel => earlier.has(parcel.order_id)).flat_map(parcel => parcel.lines)
+    + [Line { part_id: part, good: @reserve(part), blemished: 0 }]
+}
+
+// Follows a grade that the lots already have, and returns whether it's allowed. `before` is the
+// books without it. Parts are taken from the unsent parcels, and then made up, one at a time.
+pub fn Books.make_up(edit self, before: Books, part: Int) -> Bool {
+  unsent = @turns().flat_map(((order, is_replacement)) => {
+    @unsent_at(order, is_replacement).map(parcel => (order, parcel))
+  })
+
+  var lines = unsent.map(((_, parcel)) => line_of(parcel.lines, part))
+  for _ in 0..-@good(part) {
+    lines[lines.find_last_where(line => line.good > 0) else return false].good -= 1
+  }
+
+  for _ in 0..-@blemished(part) {
+    lines[lines.find_last_where(line => line.blemished > 0) else return false].blemished -= 1
+  }
+
+  more_good = @good(part) - before.good(part)
+  more_blemished = @blemished(part) - before.blemished(part)
+  var moved = Line {
+    part_id: part,
+    good: max(min(more_good, -more_blemished), 0),
+    blemished: max(min(more_blemished, -more_good), 0),
+  }
+
+  var stock = Line {
+    part_id: part,
+    good: max(@good(part), 0) - moved.good,
+    blemished: max(@blemished(part), 0) - moved.blemished,
+  }
+
+  count = @parcels.size
+  for at, (order, parcel) in unsent {
+    var line = copy lines[at], others = copy lines
+    for _ in line.good + line.blemished..all_in(parcel.lines, part) {
+      stay: List<Line> = if parcel.is_replacement { [] } else { before.held_back_from(order, part) }
+      if move_one(edit moved, edit line, order) {
+        @seen.add(:correction_moved_a_part)
+      } else if move_one(edit stock, edit line, order, stay) {
+        @seen.add(:correction_used_stock)
+      } else {
+        for later in reverse at + 1..others.size {
+          if move_one(edit others[later], edit line, order) { break }
         }
       }
     }
+
+    if @repack_with(order, parcel, line) {
+      if others != lines { @seen.add(:correction_changed_grade) }
+      lines = others
+    } else if others != lines {
+      @seen.add(:correction_spared_a_later_parcel)
+    }
   }
 
-  if @parcels.size < before.size
+  if @parcels.size < count
       and @parcels.any(parcel => parcel.is_replacement and parcel.status == "allocated") {
     @seen.add(:correction_left_replacement)
   }
@@ -334,34 +409,25 @@ pub fn Books.make_up(edit self, part: Int) -> Bool {
   @good(part) >= 0 and @blemished(part) >= 0
 }
 
-fn Books.hand_back(edit self, edit heap: Line, order: Order, parcel: Parcel) {
-  held = parcel.lines.first_where(line => line.part_id == heap.part_id) else return
-  var line = Line { ..held, good: 0, blemished: 0 }
-  for _ in 0..held.good + held.blemished {
-    has_blemished = order.wish.blemishes and heap.blemished > 0
-    if heap.good > 0 and (line.good < held.good or not has_blemished) {
-      line.good += 1
-      heap.good -= 1
-    } else if has_blemished {
-      line.blemished += 1
-      heap.blemished -= 1
+// Leaves a parcel with this line for the part. Returns false if it goes back in stock instead.
+fn Books.repack_with(edit self, order: Order, parcel: Parcel, line: Line) -> Bool {
+  if line == line_of(parcel.lines, line.part_id) { return true }
+
+  @parcels.retain(each => each.id != parcel.id)
+  if line.good + line.blemished < all_in(parcel.lines, line.part_id) {
+    if not parcel.is_replacement and not order.wish.splits {
+      @seen.add(:correction_took_back)
+      return false
     }
+
+    @seen.add(if parcel.is_replacement { :correction_took_replacement } else { :correction_split })
   }
 
-  if line == held { return }
-  @parcels.retain(each => each.id != parcel.id)
-  if line.good + line.blemished == held.good + held.blemished {
-    @seen.add(:correction_changed_grade)
-    @pack(order, parcel.is_replacement, parcel.lines.map(each => if each == held {
-      line
-    } else {
-      each
-    }))
-  } else {
-    @seen.add(
-      if parcel.is_replacement { :correction_took_replacement } else { :correction_took_back }
-    )
-  }
+  @pack(order, parcel.is_replacement, parts.map(part => {
+    if part == line.part_id { line } else { line_of(parcel.lines, part) }
+  }))
+
+  true
 }
 
 // ## Allocating
@@ -655,21 +721,37 @@ fn Order.usable(self, part: Int, parcels: [Parcel]) -> Int {
   if @wish.blemishes { all_in(lines, part) } else { good_in(lines, part) }
 }
 
-// The harm that a correction must never do, whatever `make_up` says. Whoever has lost some of the
-// part since `before` has nobody behind them with an unsent one that they'd accept.
+// The harm that a correction must never do, whatever `make_up` says. `before` is the books just
+// before it.
 pub fn Books.check_correction(self, before: Books, part: Int) {
-  queue = [true, false].flat_map(is_replacement => @queue().map(order => (order, is_replacement)))
-  for at, (order, is_replacement) in queue {
-    if @missing(order, part, is_replacement) == before.missing(order, part, is_replacement) {
-      continue
-    }
+  turns = @turns()
+  var taken = 0, taken_from_accepters = 0
+  for at, (order, is_replacement) in turns {
+    lost = Map.of(parts, each => {
+      (each, @missing(order, each, is_replacement) - before.missing(order, each, is_replacement))
+    })
 
-    behind = @parcels.filter(parcel => queue[at + 1..].any(((later, as_replacement)) => {
-      parcel.is_unsent_for(later) and parcel.is_replacement == as_replacement
-    }))
+    // Other parts go only with a parcel that's left short, and whose member refuses splits.
+    may_split = is_replacement or order.wish.splits
+    if may_split or lost[part] == 0 { expect lost.all((each, count) => each == part or count == 0) }
+    if lost[part] == 0 { continue }
 
-    expect order.usable(part, behind) == 0
+    // Nobody behind them has an unsent part that they'd accept, unless that couldn't have helped.
+    behind = turns[at + 1..].flat_map(((later, as_replacement)) => @unsent_at(later, as_replacement))
+    expect order.usable(part, behind) < if may_split { 1 } else { lost[part] }
+
+    short = if may_split { lost[part] } else { 1 }
+    taken += short
+    if order.wish.blemishes { taken_from_accepters += short }
   }
+
+  // Members are left short of no more than has gone from a grade. For those who accept both grades,
+  // a part that only changed grade hasn't gone.
+  fewer_good = before.graded_good(part) - @graded_good(part)
+  fewer_blemished = before.graded_blemished(part) - @graded_blemished(part)
+  expect taken <= max(fewer_good - before.good(part), 0)
+    + max(fewer_blemished - before.blemished(part), 0)
+  expect taken_from_accepters <= max(fewer_good + fewer_blemished, 0)
 }
 
 // The harm that must never happen, whatever `allocate` says. `before` is the books just before

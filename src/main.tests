@@ -252,7 +252,7 @@ fn History.grade(edit self, graded: Lot) {
     if lot.shipment == shipment and lot.part == part { lot = graded }
   }
 
-  if after.make_up(part) {
+  if after.make_up(@books, part) {
     expect reply.status() == 204
     after.check_correction(@books, part)
     @books = after
@@ -465,6 +465,30 @@ test "every rule holds after a correction" (
   _ = play(steps + rest)
 }
 
+// The second installment leaves stock, a reserve and parts that are set aside, beside the parcels
+// that the first one's corrections leave short.
+test "every rule holds when a parcel is made up" (
+  wishes: [Wish; 4],
+  installments: [Grades; 3],
+  reported: Pick?,
+  corrections: [Grades; 2],
+) {
+  set_time_limit(5m)
+  var steps: List<Step> = wishes.map(wish => Step.buy(Wish {
+    ..wish,
+    cases: wish.cases / 3 + 1,
+    plates: wish.plates / 2,
+    blemishes: wish.blemishes or wish.member != :ann,
+  }))
+
+  first = Grades { ..installments[0], good: installments[0].good / 2, damaged: 0 }
+  steps.push(:deliver(first, installments[1]))
+  if reported is some(pick) { steps.push(:report(pick, 0, 1, true)) }
+  steps.push(:deliver(installments[2], none))
+  for corrected in corrections { steps.push(:grade(0, corrected, true)) }
+  _ = play(steps)
+}
+
 // The parts come in two installments, so that an order may have several parcels when it moves.
 test "every rule holds after a new address" (
   wishes: [Wish; 3],
@@ -606,6 +630,32 @@ fn steps_to(situation: Situation) -> List<Step> {
       cases(3),
       :report(1, 0, 1, true),
       :grade(0, grades(2, 1), false),
+    ]
+    :correction_split => [
+      :buy(wish(3, 1, splits: true)),
+      :deliver(grades(2), grades(0)),
+      :grade(0, grades(2), false),
+    ]
+    :correction_moved_a_part => [
+      :buy(wish(2, blemishes: true)),
+      cases(1, 1, 1),
+      cases(1),
+      :grade(0, grades(2), false),
+    ]
+    :correction_used_stock => [
+      :buy(wish(2, blemishes: true)),
+      cases(1, 1),
+      cases(3),
+      :grade(0, grades(1), true),
+    ]
+    :correction_spared_a_later_parcel => [
+      :buy(wish(3, blemishes: true)),
+      cases(3),
+      one,
+      :prefer(1, true, none, none),
+      :receive(1, 0),
+      :grade(1, grades(0, 1), true),
+      :grade(0, grades(1), true),
     ]
     :correction_changed_grade => [
       :buy(wish(1, blemishes: true)),
