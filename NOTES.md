@@ -25,6 +25,8 @@ parcel was forwarded, they could all keep theirs.
     all that I need of that part is already packed or set aside for me.
 13. Only my region's volunteers and the organizer can undo my parcel's forwarding.
 14. A parcel that has arrived, or that I've reported on, never becomes unsent.
+15. A correction takes only the parts that are gone, unless that leaves my parcel short and I refuse
+    splits.
 
 ## Other rules
 - Each database holds one group order, and the organizer makes the accounts.
@@ -96,11 +98,20 @@ parcel was forwarded, they could all keep theirs.
   and grades. It moves no part to or from anyone else. Sending the same address again repacks nothing.
   Choices that are changed in the same request act as they do alone.
 - Canceling an order puts its unsent parcels back in stock. Its replacements are still owed.
-- Grading a lot again corrects it. If the stock can't cover the correction, unsent parcels are taken
-  back from the latest payers first, and replacements last. If that isn't enough, it's refused.
-- A correction only takes back the parts that are gone, and doesn't win back the reserve.
-- If a correction costs a member who accepts blemishes a part, and a later unsent parcel has the other
-  grade, theirs is repacked with that, and the later one bears the loss.
+- Grading a lot again corrects it. A grade's stock bears its loss first, and then the unsent parcels,
+  from the latest payers first and replacements last. If that isn't enough, it's refused.
+- Going down the queue, a parcel that a correction leaves short is *made up*, in a grade that its
+  member accepts, from these in turn:
+  - Parts that the correction moves to the other grade, even if the reserve or an earlier payer wants
+    them. They aren't being given anew, so rules 2, 6 and 12 don't reach them.
+  - Stock, except what was the reserve, or set aside for an earlier payer, just before the correction.
+    A replacement may take those too. Rules 2, 6 and 12 go by that same moment, so a correction
+    doesn't win back the reserve, or what was set aside.
+  - Later unsent parcels, from the end of the queue.
+- If it's still short, a replacement, or a parcel whose member accepts splits, keeps what's left and
+  all its other parts, and is deleted if it's empty. Any other goes back in stock whole. It then takes
+  nothing from later parcels, and what goes back with it makes none of them up.
+- A parcel that a correction changes gets a new id, and the rest keep theirs.
 - A parcel that's taken back or repacked is deleted, so its id gets 404.
 - A shortage of any one part holds back the extras of all parts. Unpaid orders hold back nothing.
 - Released extras never return to stock, even if someone pays afterward.

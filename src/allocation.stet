@@ -6,6 +6,19 @@ pub data Units { good: Size, blemished: Size }
 
 pub fn Units.total(self) -> Int { @good + @blemished }
 
+pub fn Units.plus(self, other: Units) -> Units {
+  Units { good: @good + other.good, blemished: @blemished + other.blemished }
+}
+
+// How many more of each grade there are than `other` has, if any.
+pub fn Units.less(self, other: Units) -> Units {
+  Units { good: max(@good - other.good, 0), blemished: max(@blemished - other.blemished, 0) }
+}
+
+pub fn Units.at_most(self, other: Units) -> Units {
+  Units { good: min(@good, other.good), blemished: min(@blemished, other.blemished) }
+}
+
 // The stock of one part. `reserve` good ones are held back for replacements, if there are that
 // many. If the part is finished, the first order to be given any of it may draw on them too.
 // Only the forecast counts those that are `coming`.

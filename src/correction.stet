@@ -1,94 +1,59 @@
 // Decides which unsent parcels bear the loss when a corrected grade leaves too few of a part.
 import ./allocation { Units }
 
-// What one unsent parcel has of the part.
-pub data Holding { units: Units, accepts_blemishes: Bool }
+// What the unsent parcels can be made up from, once the stock and then the parcels have borne each
+// grade's loss. `moved` are the parts that only changed grade.
+pub data Pool { packed: Units, moved: Units, stock: Units }
 
-// What's left once the `earlier` parcels have had theirs.
-spec fn good_left(pool: Units, earlier: [Units]) -> Int {
-  pool.good - earlier.sum(units => units.good)
-}
+// A lot's grades change from `before` to `after`, while the stock and the unsent parcels have these
+// many. Returns none if too many have been forwarded or released.
+pub fn pool_after(before: Units, after: Units, stock: Units, packed: Units) -> Pool? {
+  (lost, gained) = (before.less(after), after.less(before))
+  overdrawn = lost.less(stock)
+  if overdrawn.good > packed.good or overdrawn.blemished > packed.blemished { return none }
 
-spec fn blemished_left(pool: Units, earlier: [Units]) -> Int {
-  pool.blemished - earlier.sum(units => units.blemished)
-}
-
-spec fn usable(holding: Holding, good: Int, blemished: Int) -> Int {
-  good + if holding.accepts_blemishes { blemished } else { 0 }
-}
-
-spec fn is_lost(holding: Holding, kept: Units) -> Bool {
-  kept.good + kept.blemished != holding.units.good + holding.units.blemished
-}
-
-// `pool` is what these parcels have between them, less the loss. Goes down the queue, and returns
-// what each parcel has afterward, which is nothing if it has to be taken back.
-pub fn divide(pool: Units, queue: [Holding]) -> List<Units> {
-  claim result.size == queue.size
-  claim good_left(pool, result) >= 0 and blemished_left(pool, result) >= 0
-
-  // A parcel keeps its quantity or loses it all, and gets no blemish that its member refuses.
-  claim every at, holding in queue {
-    (not is_lost(holding, result[at]) or result[at] == Units { good: 0, blemished: 0 })
-      and (holding.accepts_blemishes or result[at].blemished == 0)
+  Pool {
+    packed: packed.less(overdrawn),
+    moved: gained.at_most(Units { good: lost.blemished, blemished: lost.good }),
+    stock: stock.less(lost),
   }
+}
 
-  // Nobody loses a parcel while one behind it keeps a part that they'd accept.
-  claim every at, holding in queue {
-    not is_lost(holding, result[at]) or every later in at + 1..queue.size {
-      usable(holding, result[later].good, result[later].blemished) == 0
-    }
-  }
+// What one unsent parcel has of the part. `held_back` is how much it has to leave in stock.
+pub data Holding { units: Units, accepts_blemishes: Bool, accepts_splits: Bool, held_back: Units }
+  where accepts_blemishes or units.blemished == 0
 
-  // Up to the first that's lost, a parcel is lost only if too few are left for it, and changes
-  // grade only if too few of its own are.
-  claim every at, holding in queue {
-    (any ahead in 0..at { is_lost(queue[ahead], result[ahead]) })
-      or is_served(
-        holding,
-        result[at],
-        good_left(pool, result[..at]),
-        blemished_left(pool, result[..at]),
-      )
-  }
-
+// Goes down the queue, and returns what each parcel has afterward. That's nothing if it's left
+// short and can't be split.
+pub fn divide(pool: Pool, queue: [Holding]) -> List<Units> {
   var left = pool, kept = List<Units>()
-  for at, holding in queue {
-    invariant kept.size == at
-    invariant left.good <= good_left(pool, kept) and left.blemished <= blemished_left(pool, kept)
-    invariant every ahead in 0..at {
-      not is_lost(queue[ahead], kept[ahead]) or usable(queue[ahead], left.good, left.blemished) == 0
+  for holding in queue {
+    own = holding.units.at_most(left.packed)
+    left.packed = left.packed.less(own)
+
+    moved = holding.top_up(own, left.moved)
+    left.moved = left.moved.less(moved)
+
+    from_stock = holding.top_up(own.plus(moved), left.stock.less(holding.held_back))
+    left.stock = left.stock.less(from_stock)
+
+    so_far = own.plus(moved).plus(from_stock)
+    from_later = holding.top_up(so_far, left.packed)
+    if holding.accepts_splits or so_far.total() + from_later.total() == holding.units.total() {
+      left.packed = left.packed.less(from_later)
+      kept.push(so_far.plus(from_later))
+    } else {
+      // What it has goes back in stock, and not to the parcels behind it. They keep their own.
+      kept.push(Units { good: 0, blemished: 0 })
     }
-
-    invariant (any ahead in 0..at { is_lost(queue[ahead], kept[ahead]) })
-      or (left.good == good_left(pool, kept) and left.blemished == blemished_left(pool, kept))
-
-    offer = Units {
-      good: left.good,
-      blemished: if holding.accepts_blemishes { left.blemished } else { 0 },
-    }
-
-    units = refill(holding.units, offer)
-    kept.push(units else Units { good: 0, blemished: 0 })
-
-    // What a lost parcel could have used goes back in stock, and not to the parcels behind it.
-    used = units else offer
-    left.good -= used.good
-    left.blemished -= used.blemished
   }
 
   kept
 }
 
-spec fn is_served(holding: Holding, kept: Units, good: Int, blemished: Int) -> Bool {
-  held = holding.units
-  is_lost(holding, kept) == (usable(holding, good, blemished) < held.good + held.blemished)
-    and (kept == held or held.good > good or held.blemished > usable(holding, 0, blemished))
-}
-
-// As many parts as `held` from those on offer, with as few of another grade as will do.
-fn refill(held: Units, offer: Units) -> Units? {
-  if offer.total() < held.total() { return none }
-  good = max(min(held.good, offer.good), held.total() - offer.blemished)
-  Units { good, blemished: held.total() - good }
+// As many of those on offer as the parcel still lacks, in the grades that its member accepts.
+fn Holding.top_up(self, so_far: Units, offer: Units) -> Units {
+  short = @units.total() - so_far.total()
+  good = min(short, offer.good)
+  Units { good, blemished: if @accepts_blemishes { min(short - good, offer.blemished) } else { 0 } }
 }

@@ -9,6 +9,7 @@ import server/http { Created }
 import server/row
 import server/verbs { Verbs }
 import ./access { Inspector }
+import ./allocation { Units }
 import ./api { Added, Count, Lines, Name, Paging }
 import ./catalog
 import ./stock
@@ -128,13 +129,9 @@ fn grade_lot(inspector: Inspector, edit outer: Tx, id: Int, part_id: Int, grades
 
     // A correction may remove parts that have been allocated.
     if error.found(tx.find<Shipment>(access.shipments(), id)).is_inspected {
-      stock.free_up(
-        edit tx,
-        turn,
-        part_id,
-        good: lot.good - grades.good,
-        blemished: lot.blemished - grades.blemished,
-      )
+      before = Units { good: lot.good, blemished: lot.blemished }
+      after = Units { good: grades.good, blemished: grades.blemished }
+      stock.regrade(edit tx, turn, part_id, before, after)
     }
 
     tx.must_change("""

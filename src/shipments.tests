@@ -116,8 +116,9 @@ test "a corrected grade takes parts back from the latest payers" {
     expect orders.map(order => given(order)) == ["case 1+0", "", "", "case 0+1"]
     expect parcel_of(orders[0]) == first
 
+    // The last payer's case has only changed grade, so it stays theirs.
     expect grade(organizer(), id, case, 3).status() == 204
-    expect orders.map(order => given(order)) == ["case 1+0", "case 1+0", "case 1+0", ""]
+    expect orders.map(order => given(order)) == ["case 1+0", "case 1+0", "", "case 1+0"]
   })
 }
 

@@ -309,19 +309,22 @@ data Packed is Row {
   order_id: Int,
   is_replacement: Bool,
   accepts_blemishes: Bool,
+  accepts_splits: Bool,
   good: Size,
   blemished: Size,
 }
 
 fn Packed.units(self) -> Units { Units { good: @good, blemished: @blemished } }
 
-// Takes parts back from unsent parcels, until the stock has at least this many. The loss falls on
-// the end of the queue. Fails with 409 if too many have gone.
-pub fn free_up(edit tx: Tx, turn: Turn, part_id: Int, good: Int, blemished: Int) {
+// Call this just before a lot that's in stock has its grades changed from `before` to `after`. It
+// takes the parts that are gone from the unsent parcels, and makes those up as far as it can. Fails
+// with 409 if too many have been forwarded or released.
+pub fn regrade(edit tx: Tx, turn: Turn, part_id: Int, before: Units, after: Units) {
   parts = supplies(edit tx)
-  part = parts.first_where(each => each.part_id == part_id) else panic("a lot refers to a part")
+  part = parts.find_where(each => each.part_id == part_id) else panic("a lot refers to a part")
   parcels = tx.all<Packed>("""
-    select parcel_id, parcel.order_id, is_replacement, accepts_blemishes, good, blemished
+    select parcel_id, parcel.order_id, is_replacement, accepts_blemishes, accepts_splits, good,
+      blemished
     from {access.every_parcel_line()}
     join {access.every_parcel()} on parcel.id = parcel_id
     join {access.every_order()} on orders.id = parcel.order_id
@@ -329,23 +332,34 @@ pub fn free_up(edit tx: Tx, turn: Turn, part_id: Int, good: Int, blemished: Int)
     order by is_replacement desc, paid_position, parcel_id
     """)
 
-  good_left = parcels.sum(parcel => parcel.good) - max(good - part.good, 0)
-  blemished_left = parcels.sum(parcel => parcel.blemished) - max(blemished - part.blemished, 0)
-  if good_left < 0 or blemished_left < 0 {
-    fail error.conflict("Those parts have been forwarded or released.", code: "parts_gone")
+  in_stock = Units { good: parts[part].good, blemished: parts[part].blemished }
+  packed = Units {
+    good: parcels.sum(parcel => parcel.good),
+    blemished: parcels.sum(parcel => parcel.blemished),
   }
 
+  pool = correction.pool_after(before, after, in_stock, packed)
+    else fail error.conflict("Those parts have been forwarded or released.", code: "parts_gone")
+  if pool.packed == packed { return }
+
+  held_back = held_back_by_order(edit tx, parts, part)
   queue = parcels.map(parcel => Holding {
     units: parcel.units(),
     accepts_blemishes: parcel.accepts_blemishes,
+    accepts_splits: parcel.accepts_splits or parcel.is_replacement,
+    held_back: if parcel.is_replacement {
+      Units { good: 0, blemished: 0 }
+    } else {
+      held_back[parcel.order_id]
+    },
   })
 
   var taken = List<Int>()
-  for at, kept in correction.divide(Units { good: good_left, blemished: blemished_left }, queue) {
+  for at, kept in correction.divide(pool, queue) {
     parcel = parcels[at]
     if kept == parcel.units() { continue }
     taken.push(parcel.parcel_id)
-    if kept.total() > 0 {
+    if kept.total() > 0 or queue[at].accepts_splits {
       repack(edit tx, turn, parcel, Content { part_id, good: kept.good, blemished: kept.blemished })
     }
   }
@@ -353,12 +367,38 @@ pub fn free_up(edit tx: Tx, turn: Turn, part_id: Int, good: Int, blemished: Int)
   tx.execute("delete from {turn.parcels()} where id = any({taken})")
 }
 
-// Adds a copy of a parcel, with other grades of one part.
+// For each paid order, how much of the stock of the part at this position is the reserve, or is set
+// aside for earlier payers.
+fn held_back_by_order(edit tx: Tx, parts: [Supply], part: Size) -> Map<Int, Units> {
+  queue = read_queue(edit tx, parts)
+  planned = plan.make(parts.map(each => each.pile()), queue)
+  var set_aside_for = Map<Int, Units>()
+  for at, share in planned.shares {
+    if not planned.is_packed[at] { set_aside_for[queue[at].order_id] = share[part] }
+  }
+
+  paid = tx.all<Int>(
+    "select id from {access.every_order()} where paid_position is not null order by paid_position"
+  )
+
+  var held_back = Map<Int, Units>(), so_far = Units { good: parts[part].reserve(), blemished: 0 }
+  for order_id in paid {
+    held_back[order_id] = so_far
+    if set_aside_for.get(order_id) is some(units) { so_far = so_far.plus(units) }
+  }
+
+  held_back
+}
+
+// Adds a copy of a parcel with other counts of one part, unless that would be empty.
 fn repack(edit tx: Tx, turn: Turn, parcel: Packed, changed: Content) {
-  others = tx.all<Content>("""
+  var contents = tx.all<Content>("""
     select part_id, good, blemished from {access.every_parcel_line()}
     where parcel_id = {parcel.parcel_id} and part_id <> {changed.part_id}
     """)
 
-  add_parcel(edit tx, turn, parcel.order_id, parcel.is_replacement, others + [changed])
+  if changed.good + changed.blemished > 0 { contents.push(changed) }
+  if not contents.is_empty() {
+    add_parcel(edit tx, turn, parcel.order_id, parcel.is_replacement, contents)
+  }
 }
