@@ -188,8 +188,20 @@ fn Books.owed(self, order: Order, part: Int) -> Int {
 
 fn Books.waiting(self, part: Int) -> Int { @orders.sum(order => @owed(order, part)) }
 
+// How many of a part in this parcel aren't in an approved report.
+fn Books.not_written_off(self, parcel: Parcel, part: Int) -> Int {
+  all_in(parcel.lines, part) - @reported(part, :approved, report => report.parcel == parcel.id)
+}
+
+// The parcels that haven't arrived, apart from those that approved reports cover wholly.
+pub fn Books.awaited(self) -> List<Parcel> {
+  @parcels.filter(parcel => {
+    parcel.status != "arrived" and parts.any(part => @not_written_off(parcel, part) > 0)
+  })
+}
+
 fn Books.on_the_way(self, part: Int) -> Int {
-  all_in(@lines(parcel => parcel.status != "arrived"), part)
+  @awaited().sum(parcel => @not_written_off(parcel, part))
 }
 
 fn Books.spares_for(self, part: Int, at_risk: Int) -> Int {
@@ -711,7 +723,7 @@ fn Books.shelf(self) -> List<Line> {
 pub fn Books.is_over(self) -> Bool {
   parts.all(part => @graded_good(part) >= @ordered[part])
     and @lots.all(lot => lot.is_graded)
-    and @parcels.all(parcel => parcel.status == "arrived")
+    and @awaited().is_empty()
     and @reports.all(report => report.decision != :open)
 }
 

@@ -29,6 +29,7 @@ type Step =
   | confirm(Pick)
   | report(Pick, line: Pick, quantity: Few, is_approved: Bool?)
   | decide(Pick, is_approved: Bool)
+  | lose(Pick)  // All that's in the parcel is reported, and that's approved.
   | release(is_case: Bool, good: Few, blemished: Few)
   | set_debt(is_case: Bool, Few)  // The factory is to make just this many more.
   | delay(is_case: Bool, is_delayed: Bool)
@@ -88,6 +89,14 @@ fn History.perform(edit self, step: Step) {
     :decide(pick, is_approved) => {
       @decide(pick_from(@books.reports, pick) else return, is_approved)
     }
+    :lose(pick) => {
+      parcel = pick_from(@books.parcels, pick) else return
+      @forward(parcel)
+      sent = Parcel { ..parcel, status: "forwarded" }
+      for line in parcel.lines {
+        @decide(@report(sent, line.part_id, line.good + line.blemished) else continue, true)
+      }
+    }
     :release(is_case, good, blemished) => {
       if good + blemished > 0 {
         @release(Line { part_id: part_for(is_case), good, blemished })
@@ -104,12 +113,12 @@ fn History.perform(edit self, step: Step) {
   }
 }
 
-// Ends the run with the parts that it has, and sees every parcel home.
+// Ends the run with the parts that it has, and sees every parcel home that wasn't lost.
 fn History.wind_up(edit self) {
   while @books.lots.first_where(lot => not lot.is_graded) is some(lot) { @remove(lot.shipment) }
   for part in parts { @set_ordered(part, @books.graded_good(part)) }
   for report in @books.reports.filter(report => report.decision == :open) { @decide(report, true) }
-  while @books.parcels.any(parcel => parcel.status != "arrived") { @perform(:confirm_all) }
+  while @books.awaited().first() is some(parcel) { @confirm(parcel) }
   expect @books.is_over()
 }
 
@@ -431,6 +440,20 @@ test "no order is left waiting for parts that are in stock" (
   var steps: List<Step> = wishes.map(wish => Step.buy(wish))
   lots = installment.map(lot => Grades { ..lot, damaged: max(lot.damaged, 1) })
   steps.extend([:set_debt(true, 1), :set_debt(false, 1), :deliver(lots[0], lots[1])])
+  _ = play(steps + rest + [:wind_up])
+}
+
+// A parcel is lost, and its replacement may be too. Then a last order is paid for.
+test "no order is left waiting for a parcel that's lost" (
+  wishes: [Wish; 3],
+  installments: [Grades; 4],
+  lost: [Pick; 2],
+  rest: FewSteps,
+) {
+  set_time_limit(5m)
+  var steps: List<Step> = [:buy(wishes[0]), :buy(wishes[1])]
+  steps.extend([:deliver(installments[0], installments[1]), :lose(lost[0])])
+  steps.extend([:deliver(installments[2], installments[3]), :lose(lost[1]), :buy(wishes[2])])
   _ = play(steps + rest + [:wind_up])
 }
 
