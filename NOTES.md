@@ -17,8 +17,9 @@ parcel was forwarded, they could all keep theirs.
    finished part or has it set aside.
 7. Only I, my region's volunteers and the organizer see my order and my address.
 8. Once my token is replaced, the old one saves nothing, even by a request that had already begun.
-9. Once all that the factory owes has come and been graded, every parcel has arrived and every report
-   is decided, no paid order waits that the stock could complete. So setting aside strands nobody.
+9. Once all that the factory owes has come and been graded, every report is decided, and every parcel
+   has arrived or is wholly covered by approved reports, no paid order waits that the stock could
+   complete. So setting aside strands nobody.
 10. Nobody decides a report on an order of their own, not even an organizer. They may file and see it.
 11. A parcel packed before I changed my address can't be recorded as forwarded afterward.
 12. While my order is due, a later payer is given a part that I'd accept only as a replacement, or if
@@ -34,8 +35,8 @@ parcel was forwarded, they could all keep theirs.
   money, and a payment can't be backdated.
 - A part's reserve is its damage rate times the parts at risk, rounded up, and it's kept in good parts.
   The rate is the parts graded damaged, plus the members' approved reports, over all the parts graded.
-  A blemish isn't damage. At risk are the parts that are allocated and haven't arrived safely, and
-  those in stock that paid orders wait for and would accept.
+  A blemish isn't damage. At risk are the parts that are on the way, and those in stock that paid
+  orders wait for and would accept.
 - A member who accepts blemishes gets a blemished part only when the good ones are gone, or are needed
   by the reserve and by paid members who refuse blemishes. Spare good parts go to the earliest payers.
 - The factory owes a remake of a blemished part, even if a member took it.
@@ -80,7 +81,8 @@ parcel was forwarded, they could all keep theirs.
   more parts than it held.
 - An inspector sees every damage report, with its order's id, part, quantity and description, but not
   the order, its member or its address.
-- A parcel counts as on the way until someone records its arrival.
+- An allocated part is *on the way* until someone records its parcel's arrival, or a report on it is
+  approved. That approval changes neither the parcel's status nor its other parts.
 - A forwarding can be undone at any time, a replacement's too, whoever recorded it. The parcel is then
   unsent like any other, with the same id, `allocated_at` and lines.
 - But whatever happened to the order while the parcel was forwarded applies as soon as that's undone,

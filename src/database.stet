@@ -404,5 +404,35 @@ pub Migrations is db.Schema {
         """,
     ),
     db_rules.drop("sent_parcels_stay_sent"),
+    // This replaces extras_leave_the_reserve, which took parts in an approved report to be at risk.
+    db_rules.on_insert(
+      "extras_keep_the_reserve",
+      "extras_release",
+      """
+        not exists (
+          select 1 from (
+            select part_id, good as spare, good + blemished + damaged as graded, damaged,
+              0 as at_risk
+            from lot where (select is_inspected from shipment where shipment.id = lot.shipment_id)
+            union all
+            select part_id, -good, 0, 0, (good + blemished) * (
+              select count(*) from parcel
+              where parcel.id = parcel_line.parcel_id and status <> 'arrived')
+            from parcel_line
+            union all
+            select part_id, -good, 0, 0, 0 from extras_release
+            union all
+            select part_id, -quantity, 0, 0, 0 from damage_report where status = 'open'
+            union all
+            select part_id, 0, 0, quantity, -quantity * (
+              select count(*) from parcel
+              where parcel.id = damage_report.parcel_id and parcel.status <> 'arrived')
+            from damage_report where status = 'approved'
+          ) entry
+          group by entry.part_id
+          having sum(entry.spare) * sum(entry.graded) < sum(entry.damaged) * sum(entry.at_risk))
+        """,
+    ),
+    db_rules.drop("extras_leave_the_reserve"),
   ]
 }

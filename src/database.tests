@@ -140,18 +140,18 @@ test "the database refuses extras that would leave any part's reserve short" {
     // Three cases are on the way, and a tenth of that rounds up to one.
     parcel = parcel_of(buy(ann, [(case, 3)]))
     _ = forward(organizer(), parcel)
-    expect refusal_of(new_release(case, 5)).contains("extras_leave_the_reserve")
+    expect refusal_of(new_release(case, 5)).contains("extras_keep_the_reserve")
     expect refusal_of(new_release(case, 1, blemished: 1)) == "none"
 
     // An open report holds back all three, which leaves exactly enough.
     id = report(ann, parcel, case, 3).int_at("id")
-    expect refusal_of(new_release(case, 1)).contains("extras_leave_the_reserve")
+    expect refusal_of(new_release(case, 1)).contains("extras_keep_the_reserve")
 
-    // Once they're replaced, one case is left, and six on the way at four in ten need three.
+    // Once they're replaced, one case is left, and three on the way at four in ten need two.
     _ = rule_on(organizer(), id, true)
-    expect refusal_of(new_release(plate, 1)).contains("extras_leave_the_reserve")
+    expect refusal_of(new_release(plate, 1)).contains("extras_keep_the_reserve")
     _ = confirm(ann, parcel)
-    expect refusal_of(new_release(plate, 1)).contains("extras_leave_the_reserve")
+    expect refusal_of(new_release(plate, 1)).contains("extras_keep_the_reserve")
     _ = forward(organizer(), parcel + 1)
     _ = confirm(ann, parcel + 1)
     expect refusal_of(new_release(case, 1)) == "none"

@@ -77,7 +77,7 @@ pub fn supplies(edit tx: Tx) -> List<Supply> {
       group by part_id
     ), given as materialized (
       select part_id, sum(good) as good, sum(blemished) as blemished,
-        sum(good + blemished) filter (where status <> 'arrived') as on_the_way
+        sum(good + blemished) filter (where status <> 'arrived') as not_arrived
       from {access.every_parcel_line()} join {access.every_parcel()} on parcel.id = parcel_id
       group by part_id
     ), wanted as materialized (
@@ -92,7 +92,10 @@ pub fn supplies(edit tx: Tx) -> List<Supply> {
     ), reported as materialized (
       select part_id,
         sum(quantity) filter (where status = 'open') as open,
-        sum(quantity) filter (where status = 'approved') as approved
+        sum(quantity) filter (where status = 'approved') as approved,
+        sum(quantity) filter (where status = 'approved' and (
+          select parcel.status <> 'arrived' from {access.every_parcel()}
+          where parcel.id = damage_report.parcel_id)) as written_off
       from {access.every_report()}
       group by part_id
     )
@@ -107,7 +110,7 @@ pub fn supplies(edit tx: Tx) -> List<Supply> {
         - coalesce(released.blemished, 0))::bigint as blemished,
       coalesce(wanted.quantity, 0)::bigint as waiting,
       coalesce(wanted.good, 0)::bigint as waiting_for_good,
-      coalesce(given.on_the_way, 0)::bigint as on_the_way,
+      (coalesce(given.not_arrived, 0) - coalesce(reported.written_off, 0))::bigint as on_the_way,
       coalesce(reported.open, 0)::bigint as reports_open,
       coalesce(reported.approved, 0)::bigint as reports_approved
     from {access.parts()}

@@ -25,7 +25,7 @@ pub data Supply is Row {
   waiting: Size,
   waiting_for_good: Size,
 
-  // Allocated, and not yet known to have arrived safely.
+  // Allocated, not yet known to have arrived, and not in an approved report.
   on_the_way: Size,
 
   // The parts in members' damage reports.
@@ -92,7 +92,7 @@ spec fn fills_orders(good: Int, supply: Supply) -> Bool {
 }
 
 // The pile holds back the reserve and no more. It's finished if the factory has sent it all, that's
-// all graded, and what went out has arrived with no report open. What's coming is what awaits
+// all graded, and none is on the way or in an open report. What's coming is what awaits
 // inspection, and the rest of what was ordered unless it's delayed.
 spec fn is_pile_of(pile: Pile, supply: Supply) -> Bool {
   at_risk = parts_at_risk(supply)
