@@ -194,6 +194,10 @@ pub fn forward(volunteer: TestClient, parcel: Int) -> Reply {
   volunteer.post("/parcels/{parcel}/forwarding", `{"tracking":"RR123"}`)
 }
 
+pub fn retrack(volunteer: TestClient, parcel: Int, tracking: Str) -> Reply {
+  volunteer.put("/parcels/{parcel}/forwarding", json.object().put("tracking", tracking).finish())
+}
+
 pub fn undo(volunteer: TestClient, parcel: Int) -> Reply {
   volunteer.delete("/parcels/{parcel}/forwarding")
 }

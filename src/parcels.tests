@@ -3,7 +3,7 @@ import tasks
 import server/scenarios { TestClient, anonymous, wait }
 import ./harness {
   add_member, add_volunteer, asia, buy, case, confirm, conflict, deliver, forward, given, organizer,
-  grade, parcel_of, report, rule_on, undo, with_server,
+  grade, parcel_of, report, retrack, rule_on, undo, with_server,
 }
 
 with scenarios
@@ -224,5 +224,59 @@ test "a parcel arrives or is reported on before its forwarding is undone, or not
       } else {
         [409, if is_report { 201 } else { 204 }]
       }
+  })
+}
+
+// ## Fixing the tracking
+
+test "fixing the tracking changes nothing else, whatever has happened to the order" {
+  with_server(() => {
+    harness.set_ordered(case, 10)
+    (ann, bob) = (add_member("ann"), add_member("bob"))
+    (vera, vic) = (add_volunteer("vera"), add_volunteer("vic"))
+    orders = [ann, bob].map(member => buy(member, [(case, 1)], blemishes: true))
+    _ = deliver(case, 0, blemished: 1)
+    id = parcel_of(orders[0])
+    expect conflict(retrack(vera, id, "T1")) == "not_forwarded"
+
+    expect vera.post("/parcels/{id}/forwarding", `{"tracking":"T1"}`).status() == 204
+    changes = `{"accepts_blemishes":false,"address":"2 Cap Road"}`
+    expect ann.patch("/orders/{orders[0]}", changes).status() == 204
+    before = shown(id)
+    wait(1h)
+    expect retrack(vic, id, "T2").status() == 204
+    expect shown(id) == before.replace(`"T1"`, `"T2"`) and given(orders[1]) == ""
+
+    expect confirm(ann, id).status() == 204 and report(ann, id, case, 1).status() == 201
+    arrived = shown(id)
+    expect retrack(organizer(), id, "T3").status() == 204
+    expect shown(id) == arrived.replace(`"T2"`, `"T3"`)
+  })
+}
+
+test "tracking is fixed only by those who could record it, and is checked in the same way" {
+  with_server(() => {
+    Sent { ann, vera, parcel, .. } = send_a_case()
+    before = shown(parcel)
+    for tracking in ["", "x".repeat(101)] { expect retrack(vera, parcel, tracking).status() == 400 }
+    expect retrack(ann, parcel, "T2").status() == 403
+    expect retrack(anonymous(), parcel, "T2").status() == 401
+    for stranger in [add_member("bob"), add_member("ivy", "inspector"), add_volunteer("xi", asia)] {
+      expect retrack(stranger, parcel, "T2").status() == 404
+    }
+
+    expect shown(parcel) == before
+  })
+}
+
+test "a fix that races an undo leaves the parcel unsent, with no tracking" {
+  with_server(() => {
+    Sent { vera, parcel, .. } = send_a_case()
+    statuses = simulate(only: [], () => tasks.map_index(2, i => {
+      if i == 0 { undo(vera, parcel).status() } else { retrack(organizer(), parcel, "T2").status() }
+    }))
+
+    expect statuses[0] == 204 and statuses[1] is 204 | 409
+    expect shown(parcel).contains(`"allocated"`) and not shown(parcel).contains("tracking")
   })
 }
