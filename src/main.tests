@@ -25,6 +25,7 @@ type Step =
   | grade(Pick, Grades, is_rest_missing: Bool)
   | deliver(cases: Grades?, plates: Grades?)
   | forward(Pick)
+  | retrack(Pick)
   | undo(Pick)
   | confirm(Pick)
   | report(Pick, line: Pick, quantity: Few, is_approved: Bool?)
@@ -78,6 +79,7 @@ fn History.perform(edit self, step: Step) {
       )
     }
     :forward(pick) => @forward(pick_from(@books.parcels, pick) else return)
+    :retrack(pick) => @retrack(pick_from(@books.parcels, pick) else return)
     :undo(pick) => @undo(pick_from(@books.parcels, pick) else return)
     :confirm(pick) => @confirm(pick_from(@books.parcels, pick) else return)
     :report(pick, line, quantity, decision) => {
@@ -296,6 +298,21 @@ fn History.forward(edit self, parcel: Parcel) {
   expect harness.forward(organizer(), parcel.id).status()
     == if parcel.status == "allocated" { 204 } else { 409 }
   @advance(parcel.id, "allocated", "forwarded")
+}
+
+// The books don't change, so no part may move.
+fn History.retrack(edit self, parcel: Parcel) {
+  before = organizer().get("/parcels/{parcel.id}")
+  reply = harness.retrack(organizer(), parcel.id, "fixed")
+  if parcel.status == "allocated" {
+    expect conflict(reply) == "not_forwarded"
+  } else {
+    expect reply.status() == 204
+    expect organizer().get("/parcels/{parcel.id}").body
+      == before.body.replace(before.text_at("tracking"), "fixed")
+  }
+
+  @books.settle()
 }
 
 fn History.undo(edit self, parcel: Parcel) {
@@ -529,7 +546,7 @@ test "every rule holds after a new address" (
   _ = play(steps + rest)
 }
 
-// Parcels are forwarded, their orders change, and then each forwarding is undone.
+// Parcels are forwarded, their orders change, and then each has its tracking fixed and is undone.
 test "every rule holds after a forwarding is undone" (
   wishes: [Wish; 2],
   installments: [Grades; 3],
@@ -546,7 +563,7 @@ test "every rule holds after a forwarding is undone" (
   }
 
   if canceled is some(pick) { steps.push(:cancel(pick)) }
-  for pick in reverse 0..3 { steps.push(:undo(u8(pick))) }
+  for pick in reverse 0..3 { steps.extend([:retrack(u8(pick)), :undo(u8(pick))]) }
   _ = play(steps + rest)
 }
 
