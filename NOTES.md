@@ -24,10 +24,11 @@ parcel was forwarded, they could all keep theirs.
 11. A parcel packed before I changed my address can't be recorded as forwarded afterward.
 12. While my order is due, a later payer is given a part that I'd accept only as a replacement, or if
     all that I need of that part is already packed or set aside for me.
-13. Only my region's volunteers and the organizer can undo my parcel's forwarding.
+13. Only my region's volunteers and the organizer can undo my parcel's forwarding, or fix its tracking.
 14. A parcel that has arrived, or that I've reported on, never becomes unsent.
 15. A correction takes only the parts that are gone, unless that leaves my parcel short and I refuse
     splits.
+16. Fixing my tracking number moves no part.
 
 ## Other rules
 - Each database holds one group order, and the organizer makes the accounts.

@@ -53,7 +53,8 @@ don't hold back an organizer who uses someone else's.
 | `PUT /shipments/:id/grades/:part_id` | inspector | `good`, `blemished?`, `damaged?`, `missing?`, which add up to the quantity |
 | `GET /parcels`, `GET /parcels/:id` | its member or volunteers | Filter by `order_id`, or by `status` (allocated, forwarded or arrived) |
 | `POST /parcels/:id/forwarding` | its volunteers | `tracking`. Record it before posting the parcel, in case that has been taken back or its address has changed |
-| `DELETE /parcels/:id/forwarding` | its volunteers | Makes it unsent again, or gets 409 `not_forwarded`, `already_arrived` or `has_report`. If its order has changed meanwhile, it may be repacked or taken back, so list the order's parcels afterward |
+| `PUT /parcels/:id/forwarding` | its volunteers | `tracking`. Fixes that and nothing else, even after an arrival. An unsent parcel gets 409 `not_forwarded` |
+| `DELETE /parcels/:id/forwarding` | its volunteers | **Undo only when the box is in hand,** since its parts may go to someone else. Makes it unsent again, or gets 409 `not_forwarded`, `already_arrived` or `has_report`. If its order has changed meanwhile, it may be repacked or taken back, so list the order's parcels afterward |
 | `POST /parcels/:id/arrival` | its member or volunteers | |
 | `POST /parcels/:id/damage-reports` | only its member | `part_id`, `quantity`, `description` |
 | `GET /damage-reports` | its member or volunteers, or an inspector | Filter by `status` (open, approved or rejected) |

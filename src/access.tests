@@ -23,7 +23,7 @@ fn set_up_member(name: Str) -> Customer {
   _ = (harness.forward(organizer(), undone), harness.undo(organizer(), undone))
 
   parcel = harness.parcel_of(orders[0])
-  _ = harness.forward(organizer(), parcel)
+  _ = (harness.forward(organizer(), parcel), harness.retrack(organizer(), parcel, "RR124"))
   _ = member.post(
     "/parcels/{parcel}/damage-reports",
     `{"part_id":1,"quantity":1,"description":"NAME"}`.replace("NAME", name),

@@ -59,6 +59,7 @@ const writes: List<(Text, Text, Text)> = [
   ("DELETE", "/shipments/1", "null"),
   ("PUT", "/shipments/1/grades/1", `{"good":1}`),
   ("POST", "/parcels/1/forwarding", `{"tracking":"RR123"}`),
+  ("PUT", "/parcels/1/forwarding", `{"tracking":"RR123"}`),
   ("DELETE", "/parcels/1/forwarding", "null"),
   ("POST", "/parcels/1/arrival", "null"),
   ("POST", "/parcels/1/damage-reports", `{"part_id":1,"quantity":1,"description":"bent"}`),

@@ -17,6 +17,7 @@ pub fn add_routes(edit router: access.Router) {
   router.query("GET /parcels", list_parcels)
   router.query("GET /parcels/:id", show_parcel)
   router.change("POST /parcels/:id/forwarding", record_forwarding)
+  router.change("PUT /parcels/:id/forwarding", fix_tracking)
   router.change("DELETE /parcels/:id/forwarding", undo_forwarding)
   router.change("POST /parcels/:id/arrival", record_arrival)
 }
@@ -89,6 +90,15 @@ fn record_forwarding(user: User, edit outer: Tx, id: Int, forwarding: Forwarding
         tracking = {forwarding.tracking}
       where id = {id}
       """)
+  })
+}
+
+fn fix_tracking(user: User, edit outer: Tx, id: Int, forwarding: Forwarding) {
+  stock.change(edit outer, user, (tx, turn) => {
+    parcel = find(edit tx, user, id)
+    access.check_handles(edit tx, user, parcel.order_id)
+    if parcel.status == :allocated { fail not_forwarded() }
+    tx.must_change("update {turn.parcels()} set tracking = {forwarding.tracking} where id = {id}")
   })
 }
 
