@@ -67,6 +67,19 @@ test "a reference is the same in any case, and with spaces at either end" {
   })
 }
 
+test "a pasted reference is the same with a line break, a tab or a wide space" {
+  with_server(() => {
+    expect record("Box 7").status() == 201
+    for same in ["Box 7\n", "Box 7\r\n", "Box 7\u{a0}", "Box 7\u{3000}", "\tbox 7"] {
+      expect conflict(record(same)) == "already_recorded"
+    }
+
+    expect organizer().get("/shipments/{record("Box 8\n").int_at("id")}").text_at("reference")
+      == "Box 8\n"
+    expect conflict(record("Box 8")) == "already_recorded" and record("Box7").status() == 201
+  })
+}
+
 // Only the case of A to Z is ignored, and only spaces, so the rest of these all differ.
 const spellings: List<Text> = ["az", "AZ", "aZ", "a z", "a  z", "é", "É", "k", "\u{212a}", "%", ""]
 const paddings: List<Text> = ["", " ", "  ", "\t", "\u{a0}"]
