@@ -268,3 +268,20 @@ test "the database refuses a shipment whose reference is another's, typed differ
       == "none"
   })
 }
+
+fn new_shipment(reference: Text) -> sql.Statement {
+  "insert into shipment (reference, is_inspected) values ({reference}, true)"
+}
+
+test "the database refuses a twin with any white space around it, and with nothing else" {
+  with_server(() => {
+    _ = receive(organizer(), "box", [(case, 1)])
+    for space in harness.white_space() {
+      expect refusal_of(new_shipment("{space}box{space}")).contains("a_box_is_recorded_once")
+    }
+
+    for other in harness.nearly_white_space() {
+      expect refusal_of(new_shipment("{other}box{other}")) == "none"
+    }
+  })
+}

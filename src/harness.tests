@@ -225,3 +225,20 @@ pub fn release(client: TestClient, part_id: Int, good: Int, blemished: Int = 0) 
     json.object().put("part_id", part_id).put("good", good).put("blemished", blemished).finish(),
   )
 }
+
+// Every character that Unicode counts as white space.
+pub fn white_space() -> List<Char> {
+  var found = List<Char>()
+  for code in 0..=0x10ffff {
+    if Char.of(u32(code)) is some(char) and char.is_space() { found.push(char) }
+  }
+
+  found
+}
+
+// The characters next to those, and some that are invisible too.
+pub fn nearly_white_space() -> Set<Char> {
+  neighbors = white_space().flat_map(space => [Int(space) - 1, Int(space) + 1])
+  codes = neighbors + [0x180e, 0x2060, 0xfeff]
+  Set.of(codes.filter_map(code => Char.of(u32(code))).filter(char => not char.is_space()))
+}

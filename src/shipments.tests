@@ -1,5 +1,6 @@
 import keys
 import tasks
+import unicode
 import server/scenarios { Reply }
 import ./harness {
   add_member, add_volunteer, buy, deliver, forward, given, parcel_of, case, conflict, grade,
@@ -80,11 +81,12 @@ test "a pasted reference is the same with a line break, a tab or a wide space" {
   })
 }
 
-// Only the case of A to Z is ignored, and only spaces, so the rest of these all differ.
+// Only the case of A to Z is ignored, and only white space at either end, so the rest of these all
+// differ.
 const spellings: List<Text> = ["az", "AZ", "aZ", "a z", "a  z", "é", "É", "k", "\u{212a}", "%", ""]
-const paddings: List<Text> = ["", " ", "  ", "\t", "\u{a0}"]
+const paddings: List<Text> = ["", " ", "  ", "\t", "\u{a0}", "\r\n", "\u{200b}"]
 
-fn box_of(reference: Str) -> Text { reference.trim_chars(" ").lower_ascii() }
+fn box_of(reference: Str) -> Text { unicode.trim(reference).lower_ascii() }
 
 test "a reference is refused exactly if it names a box that's recorded" (
   typed: [(u8, u8, u8); 24],
@@ -104,6 +106,17 @@ test "a reference is refused exactly if it names a box that's recorded" (
         expect organizer().get("/shipments/{reply.int_at("id")}").text_at("reference") == reference
       }
     }
+  })
+}
+
+test "every white space is ignored at either end, and its neighbors aren't" {
+  with_server(() => {
+    expect record("box").status() == 201
+    for space in harness.white_space() {
+      expect conflict(record("{space}box{space}")) == "already_recorded"
+    }
+
+    for other in harness.nearly_white_space() { expect record("{other}box{other}").status() == 201 }
   })
 }
 
