@@ -42,9 +42,9 @@ parcel was forwarded, they could all keep theirs.
   by the reserve and by paid members who refuse blemishes. Spare good parts go to the earliest payers.
 - The factory owes a remake of a blemished part, even if a member took it.
 - An order that accepts splits may take parts that would complete a later one.
-- Two references name the same shipment if they differ only in the case of A to Z, or in spaces at
-  either end, and the second is refused. Each is shown as it was typed. A pair that's already
-  recorded is kept.
+- Two references name the same shipment if they differ only in the case of A to Z, or in what Unicode
+  counts as white space at either end, and the second is refused. Each is shown as it was typed. A
+  pair that's already recorded is kept.
 - A shipment's parts join the stock together, when its last lot is graded.
 - Parts are allocated as soon as any change allows it, and when the service starts. An allocated
   parcel isn't taken back for an earlier order, to set its parts aside, or because the reserve has

@@ -48,7 +48,7 @@ don't hold back an organizer who uses someone else's.
 | `PATCH /orders/:id` | only its member | `address?`, `accepts_blemishes?`, `accepts_splits?`. A new address gives its unsent parcels new ids |
 | `POST /orders/:id/payment` | organizer | Puts it at the back of the queue |
 | `POST /orders/:id/cancellation` | organizer, or its member until it's paid | |
-| `GET`, `POST /shipments` | inspector | The factory's `reference`, and `lines` of `part_id` and `quantity`. A reference that's recorded gets 409, whatever the case of A to Z or the spaces around it |
+| `GET`, `POST /shipments` | inspector | The factory's `reference`, and `lines` of `part_id` and `quantity`. A reference that's recorded gets 409, whatever the case of A to Z or the white space at either end. Any other difference makes another shipment |
 | `GET`, `DELETE /shipments/:id` | inspector | It can be deleted until it's all graded |
 | `PUT /shipments/:id/grades/:part_id` | inspector | `good`, `blemished?`, `damaged?`, `missing?`, which add up to the quantity |
 | `GET /parcels`, `GET /parcels/:id` | its member or volunteers | Filter by `order_id`, or by `status` (allocated, forwarded or arrived) |
@@ -130,7 +130,8 @@ release passes that check on the stock as that same write last counted it.
   that brings it up to as many parts as were ordered.
 - No more parts are given out or released than were graded in fully inspected shipments.
 - Nobody gets more than they paid for plus their approved replacements.
-- No shipment is added with another's reference, whatever the case of A to Z or the spaces around it.
+- No shipment is added with another's reference, whatever the case of A to Z or the white space at
+  either end.
 - An address doesn't change while a parcel that was packed earlier is still unsent, and one that was
   on its way at the time is never recorded as forwarded again.
 - A report is never decided by the account that placed its order.

@@ -434,5 +434,23 @@ pub Migrations is db.Schema {
         """,
     ),
     db_rules.drop("extras_leave_the_reserve"),
+    // This replaces a_box_is_recorded_once, and ignores all of Unicode's White_Space characters.
+    db_rules.on_insert(
+      "a_pasted_box_is_recorded_once",
+      "shipment",
+      """
+        not exists (
+          select 1 from shipment other, (
+            select string_agg(chr(code), '') as white_space
+            from unnest(array[
+              9, 10, 11, 12, 13, 32, 133, 160, 5760, 8192, 8193, 8194, 8195, 8196, 8197, 8198, 8199,
+              8200, 8201, 8202, 8232, 8233, 8239, 8287, 12288]) code
+          ) ignored
+          where other.id <> new.id
+            and lower(btrim(other.reference, ignored.white_space) collate "C")
+              = lower(btrim(new.reference, ignored.white_space) collate "C"))
+        """,
+    ),
+    db_rules.drop("a_box_is_recorded_once"),
   ]
 }

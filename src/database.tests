@@ -263,7 +263,7 @@ test "the database refuses a shipment whose reference is another's, typed differ
   with_server(() => {
     _ = receive(organizer(), "First", [(case, 1)])
     expect refusal_of("insert into shipment (reference, is_inspected) values (' fIRST ', true)")
-      .contains("a_box_is_recorded_once")
+      .contains("a_pasted_box_is_recorded_once")
     expect refusal_of("insert into shipment (reference, is_inspected) values ('First 2', true)")
       == "none"
   })
@@ -277,7 +277,7 @@ test "the database refuses a twin with any white space around it, and with nothi
   with_server(() => {
     _ = receive(organizer(), "box", [(case, 1)])
     for space in harness.white_space() {
-      expect refusal_of(new_shipment("{space}box{space}")).contains("a_box_is_recorded_once")
+      expect refusal_of(new_shipment("{space}box{space}")).contains("a_pasted_box_is_recorded_once")
     }
 
     for other in harness.nearly_white_space() {

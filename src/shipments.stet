@@ -62,11 +62,17 @@ fn show_shipment(_: Inspector, edit tx: Tx, id: Int) -> ShipmentView {
 // `reference` is the factory's name for it, so two people can't both record the same shipment.
 data NewShipment is Json { reference: Name, lines: Lines }
 
-// Ignores spaces at either end, and the case of A to Z, which is all that the collation "C" lowers.
+// Unicode's White_Space characters.
+const white_space: Str = "\t\n\u{b}\u{c}\r \u{85}\u{a0}\u{1680}\u{2000}\u{2001}\u{2002}\u{2003}\u{2004}\u{2005}\u{2006}\u{2007}\u{2008}\u{2009}\u{200a}\u{2028}\u{2029}\u{202f}\u{205f}\u{3000}"
+
+// Ignores white space at either end, and the case of A to Z, which is all that the collation "C"
+// lowers.
 fn is_recorded(edit tx: Tx, reference: Str) -> Bool {
   twin = tx.one<Int>("""
     select id from {access.shipments()}
-    where lower(btrim(reference) collate "C") = lower(btrim({reference}) collate "C") limit 1
+    where lower(btrim(reference, {white_space}) collate "C")
+      = lower(btrim({reference}, {white_space}) collate "C")
+    limit 1
     """)
 
   twin is not none

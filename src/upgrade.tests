@@ -106,3 +106,20 @@ test "a shipment that an earlier build recorded twice is kept, and isn't recorde
     expect conflict(receive(organizer(), "First", [(case, 4)])) == "already_recorded"
   })
 }
+
+const pasted_shipment: Sql = """
+  insert into part (name, ordered) values ('case', 4);
+  with added as (
+    insert into shipment (reference) values ('Box 7'), ('Box 7' || chr(10)) returning id)
+  insert into lot select id, 1, 4, null, 0, 0, 0, 0 from added
+  """
+
+test "so is one that it recorded again with a line break" {
+  test_db.run(main.main, database.Migrations.steps[..41], inserts: [pasted_shipment], () => {
+    listed = organizer().get("/shipments")
+    expect [0, 1].map(at => listed.text_at("items.{at}.reference")) == ["Box 7", "Box 7\n"]
+    expect harness.grade(organizer(), 2, case, 4).status() == 204
+    expect organizer().delete("/shipments/1").status() == 204
+    expect conflict(receive(organizer(), "Box 7", [(case, 4)])) == "already_recorded"
+  })
+}
