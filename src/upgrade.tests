@@ -89,6 +89,48 @@ test "a parcel that an earlier build forwarded may have an old address, so an un
   })
 }
 
+// Ann and Bob have unsent parcels, and Cy's was forwarded. One good case is left in stock.
+const three_parcels: Sql = """
+  insert into region (name) values ('Europe');
+  insert into part (name, ordered) values ('case', 10), ('plate', 10);
+  insert into orders
+    (member_id, region_id, address, accepts_blemishes, accepts_splits, paid_position)
+  select 1, 1, '1 Key Street', true, false, n from generate_series(1, 3) n;
+  insert into order_line values (1, 1, 2), (1, 2, 1), (2, 1, 1), (3, 1, 1);
+  with added as (insert into shipment (reference, is_inspected) values ('all', true) returning id)
+  insert into lot select id, 1, 5, 1, 4, 1, 0, 0 from added
+  union all select id, 2, 1, 1, 1, 0, 0, 0 from added;
+  with added as (insert into parcel (order_id) values (1), (2), (3))
+  insert into parcel_line values (1, 1, 1, 1, 1), (1, 1, 2, 1, 0), (2, 2, 1, 1, 0), (3, 3, 1, 1, 0)
+  """
+
+const third_is_forwarded: Sql = """
+  update parcel set status = 'forwarded', forwarded_at = now(), forwarded_by = 1, tracking = 'T'
+  where id = 3
+  """
+
+test "an earlier build's unsent parcels are repacked, once" {
+  inserts: List<Sql> = [three_parcels, third_is_forwarded]
+  test_db.run(main.main, database.Migrations.steps[..each(32, 41)], inserts: inserts, () => {
+    for id in [1, 2] {
+      expect organizer().get("/parcels/{id}").status() == 404
+      expect forward(organizer(), id).status() == 404
+    }
+
+    expect [1, 2, 3].map(id => given(id)) == ["case 1+1, plate 1+0", "case 1+0", "case 1+0"]
+    expect harness.parcel_of(3) == 3
+    overview = organizer().get("/overview")
+    expect ["in_stock.good", "in_stock.blemished", "on_the_way", "waiting"].map(
+      field => overview.int_at("parts.0.{field}")
+    ) == [1, 0, 4, 0]
+
+    listed = organizer().get("/parcels").body
+    scenarios.kill()
+    scenarios.start([])
+    expect organizer().get("/parcels").body == listed
+  })
+}
+
 const doubled_shipment: Sql = """
   insert into part (name, ordered) values ('case', 4);
   with added as (insert into shipment (reference) values ('First'), ('first ') returning id)
