@@ -131,6 +131,66 @@ test "an earlier build's unsent parcels are repacked, once" {
   })
 }
 
+// An order has a parcel for each mix of grades, as its own and as a replacement. They were packed
+// long ago, and the parcel that the replacements are for has arrived.
+const parcels_of_each_kind: Sql = """
+  insert into region (name) values ('Europe');
+  insert into part (name, ordered) values ('case', 100);
+  insert into orders
+    (member_id, region_id, address, accepts_blemishes, accepts_splits, paid_position)
+  values (1, 1, '1 Key Street', true, true, 1);
+  insert into order_line values (1, 1, 8);
+  with added as (insert into shipment (reference, is_inspected) values ('all', true) returning id)
+  insert into lot select id, 1, 12, 1, 8, 4, 0, 0 from added;
+  insert into parcel (order_id, is_replacement, allocated_at)
+  select 1, n > 4, '2020-01-01' from generate_series(1, 7) n;
+  insert into parcel_line values (1, 1, 1, 4, 0);
+  update parcel set status = 'arrived', forwarded_at = now(), forwarded_by = 1, tracking = 'T'
+  where id = 1;
+  insert into damage_report (order_id, parcel_id, part_id, quantity, description, status)
+  values (1, 1, 1, 4, 'cracked', 'approved');
+  insert into parcel_line
+  select id, 1, 1, sign(id % 3), sign(2 - id % 3) from parcel where id > 1
+  """
+
+const all_are_forwarded: Sql = """
+  update parcel set status = 'forwarded', forwarded_at = now(), forwarded_by = 1, tracking = 'T'
+  where id > 1
+  """
+
+// The database may have been through any of these builds, and that build may have forwarded them.
+test "no parcel that may have an old label is recorded as forwarded after an upgrade" {
+  (steps, is_forwarded) = (database.Migrations.steps[..each(32, 35, 36, 41)], each(false, true))
+  var inserts: List<Sql> = [parcels_of_each_kind]
+  if is_forwarded { inserts.push(all_are_forwarded) }
+  test_db.run(main.main, steps, inserts: inserts, () => {
+    for id in 2..=7 {
+      expect undo(organizer(), id).status() == if is_forwarded { 204 } else { 404 }
+      expect forward(organizer(), id).status() == 404
+    }
+
+    mixes = "case 1+0 | case 0+1 | case 1+1"
+    expect given(1) == "case 4+0 | {mixes} | {mixes}"
+    listed = organizer().get("/parcels?status=allocated")
+    for at in 0..6 {
+      expect listed.json_at("items.{at}.is_replacement") == "{at >= 3}"
+      expect forward(organizer(), listed.int_at("items.{at}.id")).status() == 204
+    }
+  })
+}
+
+const packed_since_repacking_began: Sql = """
+  update parcel
+  set allocated_at = (select ran from st_step where name = 'a_new_address_repacks') + interval '1 s'
+  """
+
+test "a forwarded parcel whose label can be trusted still keeps its id when it's undone" {
+  inserts: List<Sql> = [two_parcels, packed_since_repacking_began, first_is_forwarded]
+  test_db.run(main.main, database.Migrations.steps[..41], inserts: inserts, () => {
+    expect undo(organizer(), 1).status() == 204 and harness.parcel_of(1) == 1
+  })
+}
+
 const doubled_shipment: Sql = """
   insert into part (name, ordered) values ('case', 4);
   with added as (insert into shipment (reference) values ('First'), ('first ') returning id)
