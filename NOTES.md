@@ -1,11 +1,5 @@
 # Notes
 
-## Open question for the owner
-**May a parcel that was forwarded before undoing existed keep its id when that's undone?** Here it
-gets a new one. Earlier builds didn't record changes of address, so any such parcel may be labeled
-with an old one, and rule 11 outranks keeping the id. If you know that nobody has moved since their
-parcel was forwarded, they could all keep theirs.
-
 ## Rules that must always hold
 1. I never get a blemished part unless I agreed to it, and I can change my mind until it's posted.
 2. Someone who paid after me is served first only if my order can't be completed. Parts that are set
@@ -21,7 +15,8 @@ parcel was forwarded, they could all keep theirs.
    has arrived or is wholly covered by approved reports, no paid order waits that the stock could
    complete. So setting aside strands nobody.
 10. Nobody decides a report on an order of their own, not even an organizer. They may file and see it.
-11. A parcel packed before I changed my address can't be recorded as forwarded afterward.
+11. A parcel packed before I changed my address can't be recorded as forwarded afterward, whichever
+    version packed it.
 12. While my order is due, a later payer is given a part that I'd accept only as a replacement, or if
     all that I need of that part is already packed or set aside for me.
 13. Only my region's volunteers and the organizer can undo my parcel's forwarding, or fix its tracking.
@@ -93,6 +88,10 @@ parcel was forwarded, they could all keep theirs.
   - If the member now refuses splits, the order's unsent parcels are made into one that completes it,
     or else taken back (rule 5). Replacements stay.
   - If the order is canceled, the parcel goes back in stock, unless it's a replacement (rule 4).
+- Old data can't tell who moved. So a parcel also gets a new id when it's undone if it was forwarded
+  before undoing existed, or packed by a version that didn't repack for a new address.
+- The first start on an earlier version's database repacks every unsent parcel once, with the same
+  parts and grades.
 - A member who stops accepting blemishes loses each unsent parcel that has one, and keeps their place.
   They wait for new stock, even if a later payer's unsent parcel has a good part.
 - A member who stops accepting splits has their unsent parcels made into one if those complete the

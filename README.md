@@ -27,6 +27,10 @@ Then, as the organizer, order a case, record its payment, and grade a shipment t
     api /parcels     # The order has a parcel with one good case.
     api /overview    # The factory owes 5, the reserve is 1, and 5 good cases are extras.
 
+**After an upgrade to this version, volunteers have to list their parcels again,** and check each
+label against its order's address. Its first start gives every unsent parcel a new id, because an
+earlier version may have packed it for an old address.
+
 ## Routes
 Every route but `GET /healthz` needs a bearer token. The organizer may do whatever an inspector or a
 volunteer may, and any account may place orders. A `?` marks a field that can be left out.

@@ -452,5 +452,35 @@ pub Migrations is db.Schema {
         """,
     ),
     db_rules.drop("a_box_is_recorded_once"),
+    // Builds from before a_new_address_repacks kept a parcel when its member moved, and no row says
+    // who did. This takes a turn, in case an earlier build is still serving.
+    db.step(
+      "repack_unsent_parcels",
+      """
+        select id from group_order for update;
+        with unsent as materialized (
+          select id, nextval('parcel_id_seq') as new_id, order_id, is_replacement
+          from (select * from parcel where status = 'allocated' order by id) in_sequence
+        ), added as (
+          insert into parcel (id, order_id, is_replacement)
+          select new_id, order_id, is_replacement from unsent
+        ), filled as (
+          insert into parcel_line (parcel_id, order_id, part_id, good, blemished)
+          select new_id, line.order_id, part_id, good, blemished
+          from unsent join parcel_line line on line.parcel_id = unsent.id
+        )
+        delete from parcel where id in (select id from unsent)
+        """,
+    ),
+    // Such a parcel may also have been forwarded since add_old_address, and could be undone. st_step
+    // is the library's record of these steps.
+    db.step(
+      "mark_parcels_packed_before_repacking",
+      """
+        update parcel set has_old_address = true
+        where status = 'forwarded'
+          and allocated_at <= (select ran from st_step where name = 'a_new_address_repacks')
+        """,
+    ),
   ]
 }

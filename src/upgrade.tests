@@ -55,7 +55,7 @@ test "the allocation at startup sets parts aside, and takes no parcel back for t
   with_old_rows(passed_order, () => {
     expect [1, 2, 3, 4].map(id => given(id)) == ["", "", "case 1+0", ""]
     expect [1, 2].map(id => harness.outlook(id)) == ["due, case aside 1", "due"]
-    expect harness.parcel_of(3) == 1
+    expect harness.parcel_of(3) == 2  // The upgrade repacks it, and nothing else does.
   })
 }
 
@@ -84,8 +84,9 @@ test "a parcel that an earlier build forwarded may have an old address, so an un
     expect undo(organizer(), 1).status() == 204 and forward(organizer(), 1).status() == 404
     expect given(1) == "case 1+0"
 
-    expect forward(organizer(), 2).status() == 204 and undo(organizer(), 2).status() == 204
-    expect harness.parcel_of(2) == 2
+    id = harness.parcel_of(2)
+    expect forward(organizer(), id).status() == 204 and undo(organizer(), id).status() == 204
+    expect harness.parcel_of(2) == id
   })
 }
 
