@@ -112,6 +112,15 @@ test "a parcel isn't made up from what's set aside for an earlier payer" {
   })
 }
 
+test "what's set aside counts as it was just before the correction" {
+  with_ten_of_each(() => {
+    ann = buy(add_member("ann"), [(case, 1), (plate, 1)], blemishes: true)
+    bob = buy(add_member("bob"), [(case, 1)], blemishes: true)
+    regrade_cases(deliver(case, 2, blemished: 1), `{"good":0,"blemished":1,"missing":2}`)
+    expect outlook(ann) == "due" and given(bob) == "case 0+1"
+  })
+}
+
 test "a parcel isn't made up from the reserve" {
   with_ten_of_each(() => {
     bob = buy(add_member("bob"), [(case, 1)], blemishes: true)

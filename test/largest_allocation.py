@@ -49,7 +49,8 @@ def run():
     assert repacked["id"] != labeled["id"] and repacked["lines"] == labeled["lines"]
 
     forwarding = f"/parcels/{repacked['id']}/forwarding"
-    call("POST", forwarding, {"tracking": "T1"})
+    call("POST", forwarding, {"tracking": "T0"})
+    call("PUT", forwarding, {"tracking": "T1"})
     call("DELETE", forwarding)
     assert call("GET", "/parcels?order_id=1")["items"] == [repacked]
 
@@ -58,6 +59,13 @@ def run():
     call("DELETE", forwarding)
     [returned] = call("GET", "/parcels?order_id=1")["items"]
     assert returned["id"] != repacked["id"] and returned["lines"] == labeled["lines"]
+
+    # One part goes from every parcel but the first, and each keeps all its others.
+    psql("update orders set accepts_splits = true")
+    call("PUT", f"/shipments/{shipment}/grades/2", {"good": 3, "damaged": 997})
+    corrected = sorted(every("/parcels"), key=lambda parcel: parcel["order_id"])
+    assert corrected[0] == returned and corrected[1]["lines"][1]["good"] == 1
+    assert [len(parcel["lines"]) for parcel in corrected] == [PARTS] * 2 + [PARTS - 1] * (MEMBERS - 2)
 
 
 serve(run)
