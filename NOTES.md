@@ -1,5 +1,14 @@
 # Notes
 
+## Open questions for the owner
+**May a parcel that goes back in stock anyway take parts from later parcels?** Here it doesn't. Ann
+accepts blemishes but not splits, and 2 of her 3 good cases are gone. Bob, who paid later, keeps his one
+blemished case, since it couldn't fill her parcel and rule 15 says that it isn't taken.
+
+**Should a correction make up a parcel from stock that an earlier payer needs only now?** Here it
+does, since what's set aside counts as it was just before. Ann's good case is set aside, Bob's is packed,
+and both accept blemishes. If both cases are gone, Bob gets the one spare blemished case.
+
 ## Rules that must always hold
 1. I never get a blemished part unless I agreed to it, and I can change my mind until it's posted.
 2. Someone who paid after me is served first only if my order can't be completed. Parts that are set
@@ -22,13 +31,13 @@
 13. Only my region's volunteers and the organizer can undo my parcel's forwarding, or fix its tracking.
 14. A parcel that has arrived, or that I've reported on, never becomes unsent.
 15. A correction takes only the parts that are gone, unless that leaves my parcel short and I refuse
-    splits.
+    splits. Rules 2, 6 and 12 apply to making my parcel up only as it says below.
 16. Fixing my tracking number moves no part.
 
 ## Other rules
 - Each database holds one group order, and the organizer makes the accounts.
 - The payment sequence is the one in which the organizer records the payments. The service handles no
-  money, and a payment can't be backdated.
+  money, and a payment can't be backdated. Neither a payment nor a cancellation can be undone.
 - A part's reserve is its damage rate times the parts at risk, rounded up, and it's kept in good parts.
   The rate is the parts graded damaged, plus the members' approved reports, over all the parts graded.
   A blemish isn't damage. At risk are the parts that are on the way, and those in stock that paid
@@ -74,7 +83,7 @@
   but they then make up the reserve, so the due order's `set_aside` can fall until those parcels arrive.
 - An open damage report adds its whole quantity to the reserve until it's decided.
 - A member may report damage at any time after a parcel is forwarded, even once it has arrived, for no
-  more parts than it held.
+  more parts than it held. That includes a canceled order's parcel, and parts whose report was rejected.
 - An inspector sees every damage report, with its order's id, part, quantity and description, but not
   the order, its member or its address.
 - An allocated part is *on the way* until someone records its parcel's arrival, or a report on it is

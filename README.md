@@ -29,7 +29,8 @@ Then, as the organizer, order a case, record its payment, and grade a shipment t
 
 **After an upgrade to this version, volunteers have to list their parcels again,** and check each
 label against its order's address. Its first start gives every unsent parcel a new id, because an
-earlier version may have packed it for an old address.
+earlier version may have packed it for an old address. Stop the earlier version first, since that start
+took about 12 s for 300 parcels of 200 parts, and gives up if it keeps holding up another copy.
 
 ## Routes
 Every route but `GET /healthz` needs a bearer token. The organizer may do whatever an inspector or a
@@ -97,17 +98,22 @@ src/plan.stet). Here a part counts as given whether it's packed or set aside. NO
 - While a blemished part is left, a member who accepts those takes no good one that's needed by the
   reserve, or by a later member who refuses blemishes.
 
-**Proved,** for choosing which unsent parcels bear the loss when a grade is corrected
+**Proved,** for dividing one part among the unsent parcels when its grade is corrected
 (src/correction.stet):
-- Nobody is switched to a blemish that they refuse.
-- Nobody loses a parcel while one behind it keeps any of the corrected part that they'd accept.
-- The first parcel is lost only if the unsent parcels have too few of that part left for it. That
-  count leaves out the stock, and the parts that the correction moves to the other grade. That no
-  more parcels are lost behind it than these rules require is only tested.
+- A correction is refused exactly if a grade loses more than the stock and the unsent parcels have.
+- No part is given twice, no parcel grows, and nobody is switched to a blemish that they refuse.
+- Parcels are left short of no more parts than the grades lost, less what their stock bore. Members who
+  accept blemishes are left short of no more than are gone altogether. A parcel that can't be split
+  keeps all of the part or none, and counts as short of one.
+- Behind a short parcel that can be split, no parcel keeps a part that its member would accept. Behind
+  one that goes back in stock, they keep fewer of those than it held.
+- The stock that's held back from the first parcel that the loss reaches goes to no parcel.
+- Up to the first that's left short, a parcel is whole if there was enough for it, and it changes only
+  if the parcels have too few of its own grades.
 
-**It isn't proved that a correction takes back only the parts that are gone, and today it can take
-more.** A lost parcel goes back in stock whole, and the reserve or another order may then get its
-parts. That can happen even when a blemished part is regraded as good. REVIEWS.md has examples.
+It's only tested that what's held back is the reserve and what's set aside for earlier payers, that
+each later parcel keeps to its own such count, that the three sources are used in turn, and that a
+parcel keeps its other parts.
 
 **Proved,** for any counts (src/supply.stet and src/shortfall_proof.stet):
 - The reserve is the least whole number that covers the open reports, and the expected damage to the
@@ -144,28 +150,31 @@ release passes that check on the stock as that same write last counted it.
   arrived, it isn't deleted, and its lines aren't added to or changed.
 - A parcel that has arrived, or has a damage report, never becomes unsent.
 
-**Only tested:** that the queue is in payment sequence with replacements first; that the saved
-parcels keep to that sequence and to the reserve; finding, deleting and repacking the parcels that are
-taken back or readdressed, including after an undone forwarding; that spare good parts go to the
-earliest payers; that a write leaves nothing more to pack; showing what's due, set aside and
-uncovered; who may see and do what, such as undo a forwarding; and callers who act at the same time.
+**Only tested:** that the queue is in payment sequence with replacements first; that the saved parcels
+keep to that sequence and to the reserve; finding, deleting and repacking the parcels that are taken
+back or readdressed, including after an undone forwarding; that spare good parts go to the earliest
+payers; that a write leaves nothing more to pack; showing what's due, set aside and uncovered; that
+parts in an approved report aren't on the way; that fixing the tracking changes nothing else;
+repacking after an upgrade; who may see and do what, such as undo a forwarding; and callers who act at
+the same time.
 - Generated histories (src/main.tests) have three members and two parts. After each write, every
   parcel, what each order has waiting, set aside and uncovered, whether it's due, and the overview's
   figures have to match books that the test keeps itself (src/books.tests). Each history ends by
   delivering the shortfall.
 - The histories also check that a new address moves no part and ends each unsent parcel's id, and that
-  once a run is over no order waits that the stock could complete. They undo forwardings after new
-  addresses, changes of mind and cancellations, and no canceled order may then have an unsent parcel
-  besides replacements.
+  once a run is over no order waits that the stock could complete, even if a parcel was lost. They fix
+  the tracking and undo forwardings after new addresses, changes of mind and cancellations, and no
+  canceled order may then have an unsent parcel besides replacements.
 - Two scenes are played with different addresses, orders or tracking, and strangers have to get the
   same replies. Strangers can still tell how many orders there are from the ids, and how much those
   ahead of them want of a part from their own wait and their `uncovered`.
 - Each write is sent with a token that's replaced while it's under way, and has to get 401.
-- src/upgrade.tests starts the server on an earlier build's stalled orders, parcels and doubled shipment.
+- src/upgrade.tests starts the server on an earlier build's stalled orders, parcels and doubled
+  shipments. It tries the old id of each kind of parcel, from each of four earlier schemas.
 - test/full_size.py takes 300 members through two copies of the built server.
   test/early_payers.py sets parts aside for 300, and reads an order in under half a second.
-  test/largest_allocation.py allocates all 200 parts to 300 members with one grade, and undoes
-  the forwarding of such a parcel.
+  test/largest_allocation.py allocates all 200 parts to 300 members with one grade, undoes
+  the forwarding of such a parcel, and corrects a grade that changes nearly all of them.
 
 All writes take turns, and each recounts the stock. On four cores, a grade that allocates
 to all 300 members took about 0.5 s. It took about 3 s for 2,000 members, and 6 to 10 s for 300 who each

@@ -1,4 +1,6 @@
 # Reviews
+The bugs that these two reviews report have been fixed, and the owner has settled their questions.
+NOTES.md has the rules as they are today.
 
 ## 2027-01-09, second review, at a731956
 One small new bug was found. The first review's bug, below, is still there and matters more. All of
