@@ -749,7 +749,8 @@ pub fn Books.check_correction(self, before: Books, part: Int) {
     if lost[part] == 0 { continue }
 
     // Nobody behind them has an unsent part that they'd accept, unless that couldn't have helped.
-    behind = turns[at + 1..].flat_map(((later, as_replacement)) => @unsent_at(later, as_replacement))
+    behind =
+      turns[at + 1..].flat_map(((later, as_replacement)) => @unsent_at(later, as_replacement))
     expect order.usable(part, behind) < if may_split { 1 } else { lost[part] }
 
     short = if may_split { lost[part] } else { 1 }
@@ -761,8 +762,8 @@ pub fn Books.check_correction(self, before: Books, part: Int) {
   // a part that only changed grade hasn't gone.
   fewer_good = before.graded_good(part) - @graded_good(part)
   fewer_blemished = before.graded_blemished(part) - @graded_blemished(part)
-  expect taken <= max(fewer_good - before.good(part), 0)
-    + max(fewer_blemished - before.blemished(part), 0)
+  expect taken
+    <= max(fewer_good - before.good(part), 0) + max(fewer_blemished - before.blemished(part), 0)
   expect taken_from_accepters <= max(fewer_good + fewer_blemished, 0)
 }
 

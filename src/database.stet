@@ -472,8 +472,8 @@ pub Migrations is db.Schema {
         delete from parcel where id in (select id from unsent)
         """,
     ),
-    // Such a parcel may also have been forwarded since add_old_address, and could be undone. st_step
-    // is the library's record of these steps.
+    // Such a parcel may also have been forwarded since add_old_address, and could be undone.
+    // st_step is the library's record of these steps.
     db.step(
       "mark_parcels_packed_before_repacking",
       """
