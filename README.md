@@ -6,6 +6,11 @@ sets parts aside for early payers whose other parts are still coming, and holds 
 according to the damage so far. Regional volunteers record forwarding, and the organizer sees what
 the factory owes and when extras can be sold. NOTES.md has the exact rules.
 
+Each database holds one group order, and the organizer makes the accounts. The service handles no
+money, so the payment sequence is the one in which the organizer records the payments. A shipment's
+parts join the stock together, when its last lot is graded, and grading a lot again corrects it. A
+parcel that's taken back or repacked is deleted, so its id gets 404.
+
 ## Running it
 Build it with `stet build`, and give it an empty database on Postgres 14 or later. It creates its
 own tables, and listens on 127.0.0.1:8080 unless HOST and PORT say otherwise. Several copies can
