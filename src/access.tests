@@ -15,7 +15,7 @@ fn set_up_member(name: Str) -> Customer {
   member = add_member(name)
   body = harness.order_body([(case, 20)], blemishes: true).replace("Key Street", name)
   orders = List.filled_by(3, _ => member.post("/orders", body).int_at("id"))
-  _ = member.post("/orders/{member.post("/orders", body).int_at("id")}/cancellation", "")
+  _ = harness.cancel(member, member.post("/orders", body).int_at("id"))
   _ = harness.deliver(case, 80)
   for order in orders[..2] { harness.pay(order) }
 

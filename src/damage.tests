@@ -1,8 +1,8 @@
 import keys
 import server/scenarios
 import ./harness {
-  add_member, add_volunteer, buy, case, confirm, conflict, rule_on, deliver, forward, given,
-  organizer, parcel_of, plate, report, with_server,
+  add_member, add_volunteer, buy, cancel, case, confirm, conflict, deliver, figure, forward, given,
+  organizer, parcel_of, plate, report, rule_on, send_home, with_server, write_off,
 }
 
 with scenarios
@@ -34,7 +34,7 @@ test "a replacement that has to wait goes first, and isn't blemished unless that
     (early, late) = (buy(ann, [(case, 1), (plate, 1)]), buy(ann, [(case, 1)]))
     _ = deliver(case, 1)
     _ = forward(organizer(), parcel_of(late))
-    _ = rule_on(organizer(), report(ann, parcel_of(late), case, 1).int_at("id"), true)
+    write_off(ann, parcel_of(late), case, 1)
 
     _ = deliver(plate, 1)
     _ = deliver(case, 0, blemished: 1)
@@ -44,12 +44,10 @@ test "a replacement that has to wait goes first, and isn't blemished unless that
 
     // It's still owed for a part that was sent, whatever becomes of the order.
     expect ann.patch("/orders/{late}", `{"accepts_splits":false}`).status() == 204
-    expect organizer().post("/orders/{late}/cancellation", "").status() == 204
+    expect cancel(organizer(), late).status() == 204
     expect given(late) == "case 1+0 | case 1+0"
   })
 }
-
-fn counted(path: Str) -> Int { organizer().get("/overview").int_at("parts.{path}") }
 
 test "a parcel that was lost and replaced doesn't hold up the last order" {
   with_server(() => {
@@ -60,16 +58,15 @@ test "a parcel that was lost and replaced doesn't hold up the last order" {
     lost = parcel_of(order)
     _ = forward(organizer(), lost)
     id = report(ann, lost, case, 1).int_at("id")
-    expect counted("0.on_the_way") == 1
+    expect figure(case, "on_the_way") == 1
 
-    expect rule_on(organizer(), id, true).status() == 204 and counted("0.on_the_way") == 1
-    _ = forward(organizer(), parcel_of(order))
-    expect confirm(ann, parcel_of(order)).status() == 204
-    expect counted("0.on_the_way") == 0 and counted("0.reserve") == 0
+    expect rule_on(organizer(), id, true).status() == 204 and figure(case, "on_the_way") == 1
+    send_home(ann, parcel_of(order))
+    expect figure(case, "on_the_way") == 0 and figure(case, "reserve") == 0
     expect ann.get("/parcels/{lost}").text_at("status") == "forwarded"
 
     expect given(buy(add_member("bob"), [(case, 1)])) == "case 1+0"
-    expect confirm(ann, lost).status() == 204 and counted("0.on_the_way") == 1
+    expect confirm(ann, lost).status() == 204 and figure(case, "on_the_way") == 1
   })
 }
 
@@ -81,14 +78,14 @@ test "the rest of a parcel is still on the way, and extras wait only for its res
     parcel = parcel_of(order)
     _ = forward(organizer(), parcel)
     _ = rule_on(organizer(), report(ann, parcel, case, 1).int_at("id"), false)
-    _ = rule_on(organizer(), report(ann, parcel, case, 2).int_at("id"), true)
-    _ = forward(organizer(), parcel_of(order))
-    _ = confirm(ann, parcel_of(order))
-    expect counted("0.on_the_way") == 2 and counted("1.on_the_way") == 1
-    expect counted("0.reserve") == 1 and counted("0.shortfall") == 1
+    write_off(ann, parcel, case, 2)
+    send_home(ann, parcel_of(order))
+    expect figure(case, "on_the_way") == 2 and figure(plate, "on_the_way") == 1
+    expect figure(case, "reserve") == 1 and figure(case, "shortfall") == 1
 
     _ = deliver(case, 2)
-    expect counted("0.extras.good") == 1 and harness.release(organizer(), case, 1).status() == 201
+    expect figure(case, "extras.good") == 1
+      and harness.release(organizer(), case, 1).status() == 201
   })
 }
 

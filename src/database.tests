@@ -4,8 +4,8 @@ import server/db { Db }
 import server/scenarios
 import server/test_db
 import ./harness {
-  add_member, buy, case, confirm, deliver, forward, grade, organizer, parcel_of, place, plate,
-  receive, report, rule_on, with_server,
+  add_member, buy, cancel, case, confirm, deliver, forward, grade, organizer, parcel_of, place,
+  plate, receive, report, rule_on, send_home, with_server, write_off,
 }
 
 with scenarios
@@ -74,7 +74,7 @@ test "the database refuses a split that wasn't agreed" {
     _ = deliver(case, 2)
     whole = buy(ann, [(case, 1), (plate, 1)])
     expect refusal_of(new_parcel(whole, case, 1)).contains("splits_are_agreed")
-    _ = organizer().post("/orders/{whole}/cancellation", "")
+    _ = cancel(organizer(), whole)
 
     // The member agreed, and takes that back with part of the order packed, or with all of it.
     split = buy(ann, [(case, 1), (plate, 1)], splits: true)
@@ -107,7 +107,7 @@ test "the database refuses extras while any paid order or replacement is waiting
     ann = add_member("ann")
     _ = deliver(case, 9)
     _ = place(ann, [(plate, 1)])
-    _ = organizer().post("/orders/{buy(ann, [(plate, 1)])}/cancellation", "")
+    _ = cancel(organizer(), buy(ann, [(plate, 1)]))
     expect refusal_of(new_release(case, 1)) == "none"
 
     order = buy(ann, [(plate, 2)], splits: true)
@@ -117,7 +117,7 @@ test "the database refuses extras while any paid order or replacement is waiting
     expect refusal_of(new_release(case, 1)) == "none"
 
     _ = forward(organizer(), parcel_of(order))
-    _ = rule_on(organizer(), report(ann, parcel_of(order), plate, 1).int_at("id"), true)
+    write_off(ann, parcel_of(order), plate, 1)
     expect refusal_of(new_release(case, 1)).contains("extras_wait_for_orders")
 
     expect refusal_of("update extras_release set good = 0").contains("releases_are_final")
@@ -152,8 +152,7 @@ test "the database refuses extras that would leave any part's reserve short" {
     expect refusal_of(new_release(plate, 1)).contains("extras_keep_the_reserve")
     _ = confirm(ann, parcel)
     expect refusal_of(new_release(plate, 1)).contains("extras_keep_the_reserve")
-    _ = forward(organizer(), parcel + 1)
-    _ = confirm(ann, parcel + 1)
+    send_home(ann, parcel + 1)
     expect refusal_of(new_release(case, 1)) == "none"
   })
 }

@@ -1,8 +1,8 @@
 import keys
 import server/scenarios
 import ./harness {
-  add_member, buy, case, deliver, forward, organizer, outlook, parcel_of, place, plate, receive,
-  report, rule_on, set_delayed, set_ordered, with_server,
+  add_member, buy, cancel, case, deliver, forward, organizer, outlook, parcel_of, place, plate,
+  receive, set_delayed, set_ordered, with_server, write_off,
 }
 
 with scenarios
@@ -55,13 +55,13 @@ test "only an order that's paid and waiting for its own lines shows is_due" {
     (served, waiting, canceled) =
       (buy(ann, [(case, 1)]), buy(ann, [(case, 1)]), buy(ann, [(case, 9)]))
     unpaid = place(ann, [(case, 9)])
-    _ = organizer().post("/orders/{canceled}/cancellation", "")
+    _ = cancel(organizer(), canceled)
     _ = deliver(case, 1)
     expect outlook(waiting) == "due"
 
     // A replacement goes first in the forecast too.
     _ = forward(organizer(), parcel_of(served))
-    _ = rule_on(organizer(), report(ann, parcel_of(served), case, 1).int_at("id"), true)
+    write_off(ann, parcel_of(served), case, 1)
     expect outlook(waiting) == "case short 1"
     for id in [served, canceled, unpaid] {
       expect not ann.get("/orders/{id}").contains("is_due") and outlook(id) == ""

@@ -34,6 +34,15 @@ pub fn with_server(scene: fn()) {
   })
 }
 
+// A scene in which this many of each part are ordered from the factory.
+pub fn with_run(cases: Int, plates: Int, scene: fn()) {
+  with_server(() => {
+    set_ordered(case, cases)
+    set_ordered(plate, plates)
+    scene()
+  })
+}
+
 pub fn part(name: Str, ordered: Int) -> Text {
   json.object().put("name", name).put("ordered", ordered).finish()
 }
@@ -112,6 +121,10 @@ pub fn pay(order: Int) {
   expect organizer().post("/orders/{order}/payment", "").status() == 204
 }
 
+pub fn cancel(client: TestClient, order: Int) -> Reply {
+  client.post("/orders/{order}/cancellation", "")
+}
+
 pub fn receive(inspector: TestClient, reference: Str, lines: [(Int, Int)]) -> Reply {
   inspector.post(
     "/shipments",
@@ -126,8 +139,13 @@ pub fn grade(
   good: Int,
   blemished: Int = 0,
   damaged: Int = 0,
+  missing: Int = 0,
 ) -> Reply {
-  body = json.object().put("good", good).put("blemished", blemished).put("damaged", damaged)
+  body = json.object()
+    .put("good", good)
+    .put("blemished", blemished)
+    .put("damaged", damaged)
+    .put("missing", missing)
   inspector.put("/shipments/{shipment}/grades/{part_id}", body.finish())
 }
 
@@ -184,6 +202,11 @@ pub fn outlook(order: Int) -> Text {
   facts.join(", ")
 }
 
+// One of a part's figures in the overview, such as "reserve" or "in_stock.good".
+pub fn figure(part_id: Int, field: Str) -> Int {
+  organizer().get("/overview").int_at("parts.{part_id - 1}.{field}")
+}
+
 // The id of an order's latest parcel.
 pub fn parcel_of(order: Int) -> Int {
   listed = organizer().get("/parcels?order_id={order}")
@@ -206,6 +229,12 @@ pub fn confirm(member: TestClient, parcel: Int) -> Reply {
   member.post("/parcels/{parcel}/arrival", "")
 }
 
+// Forwards a parcel, and has this client record its arrival.
+pub fn send_home(client: TestClient, parcel: Int) {
+  expect forward(organizer(), parcel).status() == 204
+  expect confirm(client, parcel).status() == 204
+}
+
 pub fn report(member: TestClient, parcel: Int, part_id: Int, quantity: Int) -> Reply {
   body =
     json.object().put("part_id", part_id).put("quantity", quantity).put("description", "cracked")
@@ -217,6 +246,12 @@ pub fn rule_on(inspector: TestClient, report_id: Int, is_approved: Bool) -> Repl
     "/damage-reports/{report_id}/decision",
     json.object().put("is_approved", is_approved).finish(),
   )
+}
+
+// The member reports these parts, and the organizer approves that.
+pub fn write_off(member: TestClient, parcel: Int, part_id: Int, quantity: Int) {
+  id = report(member, parcel, part_id, quantity).int_at("id")
+  expect rule_on(organizer(), id, true).status() == 204
 }
 
 pub fn release(client: TestClient, part_id: Int, good: Int, blemished: Int = 0) -> Reply {

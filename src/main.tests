@@ -207,8 +207,7 @@ fn History.holdings(self) -> List<List<Line>> {
 
 fn History.cancel(edit self, order: Order) {
   client = if order.paid_position is none { @member_of(order.id) } else { organizer() }
-  expect client.post("/orders/{order.id}/cancellation", "").status()
-    == if order.is_canceled { 409 } else { 204 }
+  expect harness.cancel(client, order.id).status() == if order.is_canceled { 409 } else { 204 }
   @order(order.id).is_canceled = true
   @books.take_back(order)
   @books.settle()
@@ -251,12 +250,8 @@ fn History.remove(edit self, shipment: Int) {
 // Gives a lot the grades that `graded` has, for the first time or as a correction.
 fn History.grade(edit self, graded: Lot) {
   Lot { shipment, part, quantity, good, blemished, damaged, .. } = graded
-  body = json.object()
-    .put("good", good)
-    .put("blemished", blemished)
-    .put("damaged", damaged)
-    .put("missing", quantity - good - blemished - damaged)
-  reply = organizer().put("/shipments/{shipment}/grades/{part}", body.finish())
+  missing = quantity - good - blemished - damaged
+  reply = harness.grade(organizer(), shipment, part, good, blemished, damaged, missing)
 
   var after = copy @books
   for edit lot in after.lots {
@@ -400,8 +395,7 @@ fn play(steps: [Step]) -> Set<Situation> {
     for step in steps { history.perform(step) }
     for at, member in Member.all { history.books.check_lists(member, history.members[at]) }
 
-    overview = organizer().get("/overview")
-    history.deliver([0, 1].map(at => (overview.int_at("parts.{at}.shortfall"), 0, 0)))
+    history.deliver(parts.map(part => (harness.figure(part, "shortfall"), 0, 0)))
     expect history.books.is_all_covered()
     seen = history.books.seen
   })

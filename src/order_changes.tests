@@ -3,8 +3,8 @@ import keys
 import tasks
 import server/scenarios { Reply, TestClient }
 import ./harness {
-  add_member, add_volunteer, buy, case, conflict, deliver, forward, given, organizer, parcel_of,
-  place, plate, undo, with_server,
+  add_member, add_volunteer, buy, cancel, case, conflict, deliver, forward, given, organizer,
+  parcel_of, place, plate, undo, with_server, write_off,
 }
 
 with scenarios
@@ -16,10 +16,6 @@ fn set(member: TestClient, order: Int, field: Str, value: Bool) -> Reply {
 
 fn move_to(member: TestClient, order: Int, address: Str) -> Reply {
   member.patch("/orders/{order}", json.object().put("address", address).finish())
-}
-
-fn cancel(client: TestClient, order: Int) -> Reply {
-  client.post("/orders/{order}/cancellation", "")
 }
 
 test "only the member can agree to blemishes, and is served as soon as they do" {
@@ -246,7 +242,7 @@ test "a canceled order's undone parcel goes to the next in line, unless it's a r
       _ = forward(organizer(), parcel_of(first))
     }
 
-    _ = harness.rule_on(organizer(), harness.report(ann, parcels[0], case, 1).int_at("id"), true)
+    write_off(ann, parcels[0], case, 1)
     _ = deliver(case, 3)
     replacement = parcel_of(first)
     _ = forward(organizer(), replacement)

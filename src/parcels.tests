@@ -2,8 +2,8 @@ import keys
 import tasks
 import server/scenarios { TestClient, anonymous, wait }
 import ./harness {
-  add_member, add_volunteer, asia, buy, case, confirm, conflict, deliver, forward, given, organizer,
-  grade, parcel_of, report, retrack, rule_on, undo, with_server,
+  add_member, add_volunteer, asia, buy, case, confirm, conflict, deliver, figure, forward, given,
+  grade, organizer, parcel_of, report, retrack, rule_on, send_home, undo, with_server, write_off,
 }
 
 with scenarios
@@ -57,14 +57,13 @@ test "when two volunteers forward a parcel at once, one is refused" {
 test "as parcels arrive safely, the reserve goes to the orders that are left" {
   with_server(() => {
     ann = add_member("ann")
-    expect organizer().put("/parts/{case}", harness.part("case", 4)).status() == 204
+    harness.set_ordered(case, 4)
     orders = List.filled_by(4, _ => buy(ann, [(case, 1)]))
     _ = deliver(case, 4, damaged: 1)
 
     for order in orders[..3] {
       expect given(orders[3]) == ""
-      expect forward(organizer(), parcel_of(order)).status() == 204
-      expect confirm(ann, parcel_of(order)).status() == 204
+      send_home(ann, parcel_of(order))
     }
 
     expect given(orders[3]) == "case 1+0"
@@ -97,7 +96,7 @@ test "an undone parcel is as it was before, and can be forwarded again" {
     (anns, bobs) = (parcel_of(orders[0]), parcel_of(orders[1]))
     before = shown(anns)
     others = (shown(bobs), organizer().get("/overview").body)
-    expect organizer().get("/overview").int_at("parts.0.on_the_way") == 2
+    expect figure(case, "on_the_way") == 2
 
     expect vera.post("/parcels/{anns}/forwarding", `{"tracking":"T1"}`).status() == 204
     expect (shown(bobs), organizer().get("/overview").body) == others
@@ -184,7 +183,7 @@ test "a parcel with a report stays forwarded, even if the report is rejected" {
 test "a replacement's forwarding can be undone" {
   with_server(() => {
     Sent { ann, vera, order, parcel, .. } = send_a_case(come: 3)
-    _ = rule_on(organizer(), report(ann, parcel, case, 1).int_at("id"), true)
+    write_off(ann, parcel, case, 1)
     replacement = parcel_of(order)
     expect forward(vera, replacement).status() == 204 and undo(vera, replacement).status() == 204
 
@@ -192,7 +191,7 @@ test "a replacement's forwarding can be undone" {
     expect undone.text_at("status") == "allocated" and undone.json_at("is_replacement") == "true"
     expect ann.get("/parcels").int_at("items.size") == 2
     expect ann.get("/orders/{order}").int_at("lines.0.replacements_waiting") == 0
-    expect organizer().get("/overview").int_at("parts.0.in_stock.good") == 1
+    expect figure(case, "in_stock.good") == 1
     expect conflict(undo(vera, parcel)) == "has_report"
   })
 }

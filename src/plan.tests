@@ -2,8 +2,8 @@ import keys
 import tasks
 import server/scenarios
 import ./harness {
-  add_member, buy, case, confirm, deliver, forward, given, grade, organizer, outlook, parcel_of,
-  plate, receive, report, rule_on, set_delayed, set_ordered, with_server,
+  add_member, buy, cancel, case, deliver, figure, forward, given, grade, organizer, outlook,
+  parcel_of, plate, receive, report, rule_on, send_home, set_delayed, set_ordered, with_run,
 }
 
 with scenarios
@@ -12,20 +12,8 @@ with Keys, keys.KeyChecks = harness.fake_keys()
 const kit = [(case, 1), (plate, 1)]
 const one_case = [(case, 1)]
 
-fn with_run(cases: Int, plates: Int, scene: fn()) {
-  with_server(() => {
-    set_ordered(case, cases)
-    set_ordered(plate, plates)
-    scene()
-  })
-}
-
 fn parcels(orders: [Int]) -> List<Text> { orders.map(id => given(id)) }
 fn outlooks(orders: [Int]) -> List<Text> { orders.map(id => outlook(id)) }
-
-fn total(part_id: Int, field: Str) -> Int {
-  organizer().get("/overview").int_at("parts.{part_id - 1}.{field}")
-}
 
 test "an early payer's case waits for their plate" {
   with_run(10, 10, () => {
@@ -41,14 +29,14 @@ test "an early payer's case waits for their plate" {
     shown = ann.get("/orders/{orders[0]}")
     expect ["waiting", "set_aside", "uncovered"].map(field => shown.int_at("lines.0.{field}"))
       == [1, 1, 0]
-    expect total(case, "in_stock.good") == 1 and total(case, "set_aside") == 1
+    expect figure(case, "in_stock.good") == 1 and figure(case, "set_aside") == 1
 
     _ = deliver(case, 1)
     expect parcels(orders) == ["", "case 1+0", ""]
     _ = deliver(plate, 1)
     expect parcels(orders) == ["case 1+0, plate 1+0", "case 1+0", ""]
     expect not ann.get("/orders/{orders[0]}").contains("is_due")
-    expect total(case, "set_aside") == 0 and total(plate, "set_aside") == 0
+    expect figure(case, "set_aside") == 0 and figure(plate, "set_aside") == 0
   })
 }
 
@@ -68,7 +56,7 @@ test "an order that isn't due is passed, and takes no parcel back once it is" {
     set_ordered(plate, 2)
     expect outlook(orders[1]) == "due" and parcel_of(orders[2]) == parcel
 
-    expect organizer().post("/orders/{orders[0]}/cancellation", "").status() == 204
+    expect cancel(organizer(), orders[0]).status() == 204
     expect outlooks(orders) == ["", "due, case aside 1", ""]
   })
 }
@@ -81,7 +69,7 @@ test "a delayed part doesn't hold up the others" {
 
     set_delayed(plate, true)
     expect outlook(orders[0]) == "plate short 1" and parcels(orders) == ["", "case 1+0"]
-    expect total(plate, "factory_owes") == 10
+    expect figure(plate, "factory_owes") == 10
 
     set_ordered(plate, 10)
     expect organizer().get("/parts").json_at("items.1.is_delayed") == "true"
@@ -97,7 +85,7 @@ test "a finished part's reserve can be set aside" {
   with_run(1, 10, () => {
     orders = [buy(add_member("ann"), kit), buy(add_member("bob"), one_case)]
     _ = deliver(case, 1, damaged: 1)
-    expect total(case, "reserve") == 1 and parcels(orders) == ["", ""]
+    expect figure(case, "reserve") == 1 and parcels(orders) == ["", ""]
     expect outlooks(orders) == ["due, case aside 1", "case short 1"]
 
     _ = deliver(plate, 1)
@@ -114,9 +102,9 @@ test "an order that waits for the reserve keeps what's set aside, and isn't stra
 
     _ = deliver(plate, 2, damaged: 1)
     expect parcels(orders) == ["case 1+0, plate 1+0", "", ""]
-    expect total(plate, "reserve") == 1 and outlook(orders[1]) == "due, case aside 1"
+    expect figure(plate, "reserve") == 1 and outlook(orders[1]) == "due, case aside 1"
 
-    _ = (forward(organizer(), parcel_of(orders[0])), confirm(ann, parcel_of(orders[0])))
+    send_home(ann, parcel_of(orders[0]))
     expect parcels(orders[1..]) == ["case 1+0, plate 1+0", ""]
   })
 }
@@ -131,7 +119,7 @@ test "what's set aside follows the members' choices" {
     ]
     _ = deliver(case, 1, blemished: 1)
     expect outlooks(orders) == ["due, case aside 1", "due, case aside 1", "due"]
-    expect parcels(orders) == ["", "", ""] and total(case, "set_aside") == 2
+    expect parcels(orders) == ["", "", ""] and figure(case, "set_aside") == 2
 
     _ = bob.patch("/orders/{orders[1]}", `{"accepts_blemishes":false}`)
     expect outlook(orders[1]) == "due" and parcels(orders) == ["", "", "case 0+1"]
@@ -154,7 +142,7 @@ test "a grown reserve and a replacement take what's set aside" {
     expect outlook(orders[0]) == "due, case aside 1"
 
     id = report(bob, parcel_of(orders[1]), case, 1).int_at("id")
-    expect total(case, "reserve") == 1 and outlook(orders[0]) == "due"
+    expect figure(case, "reserve") == 1 and outlook(orders[0]) == "due"
 
     _ = rule_on(organizer(), id, true)
     expect parcels(orders) == ["", "case 1+0 | case 1+0"] and outlook(orders[0]) == "due"

@@ -16,7 +16,7 @@ test "a shipment is inspected once each of its lots is graded" {
     id = receive(ivy, "one", [(case, 10), (plate, 5)]).int_at("id")
     expect grade(ivy, id, case, 7, 2, 1).status() == 204
     expect ivy.get("/shipments/{id}").json_at("is_inspected") == "false"
-    expect ivy.put("/shipments/{id}/grades/{plate}", `{"good":4,"missing":1}`).status() == 204
+    expect grade(ivy, id, plate, 4, missing: 1).status() == 204
 
     shown = ivy.get("/shipments")
     expect shown.json_at("items.0.is_inspected") == "true"
@@ -39,6 +39,16 @@ test "grades account for the whole lot, and only inspectors give them" {
       expect receive(other, "two", [(case, 1)]).status() == 403
       expect other.delete("/shipments/{id}").status() == 403
     }
+  })
+}
+
+test "a grade that's left out is 0" {
+  with_server(() => {
+    id = receive(organizer(), "one", [(case, 10)]).int_at("id")
+    expect organizer().put("/shipments/{id}/grades/{case}", `{"good":10}`).status() == 204
+    shown = organizer().get("/shipments/{id}")
+    expect ["good", "blemished", "damaged", "missing"].map(field => shown.int_at("lines.0.{field}"))
+      == [10, 0, 0, 0]
   })
 }
 
@@ -158,13 +168,8 @@ test "a correction costs the later payer their part, whichever grade each of the
     (lost, left) = if is_good_lost { ("1+0", "0+1") } else { ("0+1", "1+0") }
     expect orders.map(order => given(order)) == ["case {lost}, plate 1+0", "case {left}, plate 1+0"]
 
-    body = if is_good_lost {
-      `{"good":0,"blemished":1,"missing":1}`
-    } else {
-      `{"good":1,"missing":1}`
-    }
-
-    expect organizer().put("/shipments/{id}/grades/{case}", body).status() == 204
+    (good, blemished) = if is_good_lost { (0, 1) } else { (1, 0) }
+    expect grade(organizer(), id, case, good, blemished, missing: 1).status() == 204
     expect orders.map(order => given(order)) == ["case {left}, plate 1+0", ""]
   })
 }

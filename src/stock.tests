@@ -2,8 +2,8 @@ import keys
 import tasks
 import server/scenarios
 import ./harness {
-  add_member, buy, case, confirm, deliver, forward, given, grade, organizer, parcel_of, pay, place,
-  plate, receive, report, rule_on, with_server,
+  add_member, buy, case, confirm, deliver, figure, forward, given, grade, organizer, parcel_of, pay,
+  place, plate, receive, report, rule_on, send_home, with_server, write_off,
 }
 
 with scenarios
@@ -80,7 +80,7 @@ test "blemished parts that nobody will take hold no good ones back" {
 
     // One in five is damaged, and only the good ones can be sent, so those need one spare.
     _ = deliver(case, 3, blemished: 9, damaged: 3)
-    expect organizer().get("/overview").int_at("parts.0.reserve") == 1
+    expect figure(case, "reserve") == 1
     expect orders[..3].map(id => given(id)) == ["case 1+0", "case 1+0", ""]
   })
 }
@@ -138,12 +138,6 @@ fn two_large_orders(ordered: Int) -> List<Int> {
   orders
 }
 
-// Forwards an order's latest parcel, and records its arrival.
-fn send(order: Int) {
-  expect forward(organizer(), parcel_of(order)).status() == 204
-  expect confirm(organizer(), parcel_of(order)).status() == 204
-}
-
 test "once the parts are finished, the last orders are served one after the other" {
   with_server(() => {
     orders = two_large_orders(ordered: 91)
@@ -171,9 +165,8 @@ test "a finished part's reserve goes to the earlier payer, before a small order 
     _ = deliver(case, 91, damaged: 2)
     expect orders.map(id => given(id)) == ["case 90+0", ""]
 
-    overview = organizer().get("/overview")
-    expect overview.int_at("parts.0.in_stock.good") == 1 and overview.int_at("parts.0.reserve") == 2
-    send(orders[0])
+    expect figure(case, "in_stock.good") == 1 and figure(case, "reserve") == 2
+    send_home(organizer(), parcel_of(orders[0]))
     expect given(orders[1]) == "case 1+0"
   })
 }
@@ -188,7 +181,7 @@ test "a finished part's reserve is used after the blemished parts that the order
 
     _ = deliver(case, 4, blemished: 1, damaged: 5)
     expect orders.map(id => given(id)) == ["case 3+1", ""]
-    send(orders[0])
+    send_home(organizer(), parcel_of(orders[0]))
     expect given(orders[1]) == "case 1+0"
   })
 }
@@ -199,9 +192,9 @@ test "after the first order to get a finished part, the others keep to the reser
     orders = List.filled_by(10, n => buy(add_member("member {n}"), [(case, 1)]))
     _ = deliver(case, 10, damaged: 10)
     expect orders.filter(id => given(id) != "") == orders[..5]
-    expect organizer().get("/overview").int_at("parts.0.in_stock.good") == 5
+    expect figure(case, "in_stock.good") == 5
 
-    for order in orders[..5] { send(order) }
+    for order in orders[..5] { send_home(organizer(), parcel_of(order)) }
     expect orders.filter(id => given(id) != "") == orders[..7]
   })
 }
@@ -213,12 +206,12 @@ test "a replacement doesn't let its order take the finished parts that an earlie
     harness.set_delayed(case, true)  // Or the first case would be set aside for Ann.
     orders = [buy(ann, [(case, 2)]), buy(bob, [(case, 3)], splits: true)]
     _ = deliver(case, 1)
-    send(orders[1])
-    _ = rule_on(organizer(), report(bob, parcel_of(orders[1]), case, 1).int_at("id"), true)
+    send_home(organizer(), parcel_of(orders[1]))
+    write_off(bob, parcel_of(orders[1]), case, 1)
 
     _ = deliver(case, 3, damaged: 4)
     expect orders.map(id => given(id)) == ["", "case 1+0 | case 1+0"]
-    send(orders[1])
+    send_home(organizer(), parcel_of(orders[1]))
     expect orders.map(id => given(id)) == ["case 2+0", "case 1+0 | case 1+0"]
   })
 }

@@ -5,7 +5,7 @@ import server/db { Schema }
 import server/scenarios
 import server/test_db
 import ./database
-import ./harness { case, conflict, given, forward, organizer, receive, undo }
+import ./harness { case, conflict, figure, forward, given, organizer, receive, undo }
 import ./main
 
 with scenarios
@@ -120,9 +120,8 @@ test "an earlier build's unsent parcels are repacked, once" {
 
     expect [1, 2, 3].map(id => given(id)) == ["case 1+1, plate 1+0", "case 1+0", "case 1+0"]
     expect harness.parcel_of(3) == 3
-    overview = organizer().get("/overview")
     expect ["in_stock.good", "in_stock.blemished", "on_the_way", "waiting"].map(
-      field => overview.int_at("parts.0.{field}")
+      field => figure(case, field)
     ) == [1, 0, 4, 0]
 
     listed = organizer().get("/parcels").body
