@@ -1,8 +1,8 @@
 import keys
 import server/scenarios
 import ./harness {
-  add_member, buy, case, deliver, figure, forward, given, grade, organizer, outlook, parcel_of,
-  plate, receive, with_run, write_off,
+  add_member, buy, case, conflict, deliver, figure, forward, given, grade, organizer, outlook,
+  parcel_of, plate, receive, with_run, with_server, write_off,
 }
 
 with scenarios
@@ -20,6 +20,50 @@ fn is_deleted(parcel: Int) -> Bool { organizer().get("/parcels/{parcel}").status
 
 fn waiting(order: Int, line: Int = 0) -> Int {
   organizer().get("/orders/{order}").int_at("lines.{line}.waiting")
+}
+
+test "a corrected grade takes parts back from the latest payers" {
+  with_server(() => {
+    ann = add_member("ann")
+    orders = [false, false, false, true].map(blemishes => buy(ann, [(case, 1)], blemishes))
+    id = deliver(case, 3)
+    first = parcel_of(orders[0])
+
+    expect grade(organizer(), id, case, 1, 2).status() == 204
+    expect orders.map(order => given(order)) == ["case 1+0", "", "", "case 0+1"]
+    expect parcel_of(orders[0]) == first
+
+    // The last payer's case has only changed grade, so it stays theirs.
+    expect grade(organizer(), id, case, 3).status() == 204
+    expect orders.map(order => given(order)) == ["case 1+0", "case 1+0", "", "case 1+0"]
+  })
+}
+
+test "a correction costs the later payer their part, whichever grade each of them held" {
+  is_good_lost = each(true, false)
+  with_server(() => {
+    ann = add_member("ann")
+    orders = [true, is_good_lost].map(blemishes => buy(ann, [(case, 1), (plate, 1)], blemishes))
+    _ = deliver(plate, 2)
+    id = deliver(case, 1, blemished: 1)
+    (lost, left) = if is_good_lost { ("1+0", "0+1") } else { ("0+1", "1+0") }
+    expect orders.map(order => given(order)) == ["case {lost}, plate 1+0", "case {left}, plate 1+0"]
+
+    (good, blemished) = if is_good_lost { (0, 1) } else { (1, 0) }
+    expect grade(organizer(), id, case, good, blemished, missing: 1).status() == 204
+    expect orders.map(order => given(order)) == ["case {left}, plate 1+0", ""]
+  })
+}
+
+test "a correction can't take back what has gone" {
+  with_server(() => {
+    ann = add_member("ann")
+    orders = List.filled_by(2, _ => buy(ann, [(case, 1)]))
+    id = deliver(case, 2)
+    _ = forward(organizer(), parcel_of(orders[1]))
+    expect conflict(grade(organizer(), id, case, 0, 2)) == "parts_gone"
+    expect orders.map(order => given(order)) == ["case 1+0", "case 1+0"]
+  })
 }
 
 test "a case that turns out to be good stays with its member, and so does her plate" {
@@ -49,7 +93,7 @@ test "a correction gives none of a member's other parts to an earlier payer" {
   })
 }
 
-test "nor does an earlier payer get the part that changed grade" {
+test "an earlier payer doesn't get the part that changed grade" {
   with_run(10, 10, () => {
     ann = buy(add_member("ann"), [(case, 1)])
     bob = buy(add_member("bob"), [(case, 1)], blemishes: true)

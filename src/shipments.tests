@@ -3,8 +3,7 @@ import tasks
 import unicode
 import server/scenarios { Reply }
 import ./harness {
-  add_member, add_volunteer, buy, deliver, forward, given, parcel_of, case, conflict, grade,
-  organizer, plate, receive, with_server,
+  add_member, add_volunteer, case, conflict, grade, organizer, plate, receive, with_server,
 }
 
 with scenarios
@@ -138,49 +137,5 @@ test "when two inspectors record one box at once, one is refused" {
     }))
 
     expect statuses.sorted() == [201, 409]
-  })
-}
-
-test "a corrected grade takes parts back from the latest payers" {
-  with_server(() => {
-    ann = add_member("ann")
-    orders = [false, false, false, true].map(blemishes => buy(ann, [(case, 1)], blemishes))
-    id = deliver(case, 3)
-    first = parcel_of(orders[0])
-
-    expect grade(organizer(), id, case, 1, 2).status() == 204
-    expect orders.map(order => given(order)) == ["case 1+0", "", "", "case 0+1"]
-    expect parcel_of(orders[0]) == first
-
-    // The last payer's case has only changed grade, so it stays theirs.
-    expect grade(organizer(), id, case, 3).status() == 204
-    expect orders.map(order => given(order)) == ["case 1+0", "case 1+0", "", "case 1+0"]
-  })
-}
-
-test "a correction costs the later payer their part, whichever grade each of them held" {
-  is_good_lost = each(true, false)
-  with_server(() => {
-    ann = add_member("ann")
-    orders = [true, is_good_lost].map(blemishes => buy(ann, [(case, 1), (plate, 1)], blemishes))
-    _ = deliver(plate, 2)
-    id = deliver(case, 1, blemished: 1)
-    (lost, left) = if is_good_lost { ("1+0", "0+1") } else { ("0+1", "1+0") }
-    expect orders.map(order => given(order)) == ["case {lost}, plate 1+0", "case {left}, plate 1+0"]
-
-    (good, blemished) = if is_good_lost { (0, 1) } else { (1, 0) }
-    expect grade(organizer(), id, case, good, blemished, missing: 1).status() == 204
-    expect orders.map(order => given(order)) == ["case {left}, plate 1+0", ""]
-  })
-}
-
-test "a correction can't take back what has gone" {
-  with_server(() => {
-    ann = add_member("ann")
-    orders = List.filled_by(2, _ => buy(ann, [(case, 1)]))
-    id = deliver(case, 2)
-    _ = forward(organizer(), parcel_of(orders[1]))
-    expect conflict(grade(organizer(), id, case, 0, 2)) == "parts_gone"
-    expect orders.map(order => given(order)) == ["case 1+0", "case 1+0"]
   })
 }
