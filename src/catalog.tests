@@ -52,3 +52,14 @@ test "a part is delayed only when the organizer says so, and until they say othe
     expect delays() == ["true", "false", "false"]
   })
 }
+
+test "a full catalog takes no more parts, but those in it can still be changed" {
+  with_server(() => {
+    for id in 3..=200 {
+      expect organizer().post("/parts", part("part {id}", 1)).int_at("id") == id
+    }
+
+    expect conflict(organizer().post("/parts", part("one more", 1))) == "too_many_parts"
+    expect organizer().put("/parts/200", part("renamed", 1)).status() == 204
+  })
+}

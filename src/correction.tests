@@ -22,6 +22,12 @@ fn waiting(order: Int, line: Int = 0) -> Int {
   organizer().get("/orders/{order}").int_at("lines.{line}.waiting")
 }
 
+// For an order of cases and plates.
+fn replacements_waiting(order: Int) -> List<Int> {
+  shown = organizer().get("/orders/{order}")
+  List.filled_by(2, line => shown.int_at("lines.{line}.replacements_waiting"))
+}
+
 test "a corrected grade takes parts back from the latest payers" {
   with_server(() => {
     ann = add_member("ann")
@@ -202,5 +208,64 @@ test "a parcel that goes back in stock doesn't make up a later payer's" {
     shipment = deliver(case, 4)
     expect grade(organizer(), shipment, case, 2, missing: 2).status() == 204
     expect outlook(ann) == "due, case aside 2" and given(bob) == ""
+  })
+}
+
+test "a correction that frees the reserve serves the next order, and undoing it takes nothing back" {
+  with_run(10, 10, () => {
+    orders = ["ann", "bob", "cy"].map(name => buy(add_member(name), [(case, 1)]))
+    shipment = deliver(case, 3, damaged: 1)
+    expect orders.map(id => given(id)) == ["case 1+0", "case 1+0", ""]
+    expect figure(case, "reserve") == 1 and figure(case, "factory_owes") == 7
+    (anns, bobs) = (parcel_of(orders[0]), parcel_of(orders[1]))
+
+    expect grade(organizer(), shipment, case, 3, missing: 1).status() == 204
+    expect given(orders[2]) == "case 1+0"
+    expect figure(case, "reserve") == 0 and figure(case, "factory_owes") == 7
+    cys = parcel_of(orders[2])
+
+    expect grade(organizer(), shipment, case, 3, damaged: 1).status() == 204
+    expect ["reserve", "in_stock.good", "factory_owes"].map(field => figure(case, field))
+      == [1, 0, 7]
+    expect orders.map(id => parcel_of(id)) == [anns, bobs, cys]
+  })
+}
+
+test "a replacement loses only what's gone, and is deleted once it's empty" {
+  with_run(10, 10, () => {
+    ann = add_member("ann")
+    order = buy(ann, [(case, 1), (plate, 1)])
+    _ = deliver_both("first", [1, 0, 0], [1, 0, 0])
+    first = parcel_of(order)
+    expect forward(organizer(), first).status() == 204
+    for part in [case, plate] { write_off(ann, first, part, 1) }
+
+    shipment = deliver_both("second", [1, 0, 0], [1, 0, 0])
+    expect given(order) == "case 1+0, plate 1+0 | case 1+0, plate 1+0"
+    replacement = parcel_of(order)
+
+    expect grade(organizer(), shipment, case, 0, missing: 1).status() == 204
+    expect is_deleted(replacement) and given(order) == "case 1+0, plate 1+0 | plate 1+0"
+    expect ann.get("/parcels/{parcel_of(order)}").json_at("is_replacement") == "true"
+    expect replacements_waiting(order) == [1, 0]
+
+    expect grade(organizer(), shipment, plate, 0, missing: 1).status() == 204
+    expect given(order) == "case 1+0, plate 1+0" and parcel_of(order) == first
+    expect replacements_waiting(order) == [1, 1]
+  })
+}
+
+test "a lot that's graded again before its shipment is in stock counts only as it was last graded" {
+  with_run(10, 10, () => {
+    ann = buy(add_member("ann"), [(case, 2)])
+    shipment = receive(organizer(), "both", [(case, 2), (plate, 1)]).int_at("id")
+    expect grade(organizer(), shipment, case, 0, damaged: 2).status() == 204
+    expect grade(organizer(), shipment, case, 2).status() == 204
+    expect given(ann) == "" and figure(case, "uninspected") == 2
+
+    expect grade(organizer(), shipment, plate, 1).status() == 204
+    expect given(ann) == "case 2+0"
+    expect ["graded.good", "graded.damaged", "reserve"].map(field => figure(case, field))
+      == [2, 0, 0]
   })
 }

@@ -4,7 +4,7 @@ import tasks
 import server/scenarios { Reply, TestClient }
 import ./harness {
   add_member, add_volunteer, buy, cancel, case, conflict, deliver, forward, given, organizer,
-  parcel_of, place, plate, undo, with_server, write_off,
+  parcel_of, place, plate, undo, with_run, with_server, write_off,
 }
 
 with scenarios
@@ -100,6 +100,26 @@ test "a new address repacks an unsent parcel, and gives an earlier payer none of
     repacked = parcel_of(orders[1])
     expect move_to(bob, orders[1], "2 Cap Road").status() == 204
     expect parcel_of(orders[1]) == repacked and forward(organizer(), repacked).status() == 204
+  })
+}
+
+test "a change that's empty or refused repacks nothing" {
+  with_run(10, 10, () => {
+    ann = add_member("ann")
+    order = buy(ann, [(case, 1)])
+    _ = deliver(case, 1)
+    labeled = parcel_of(order)
+
+    expect ann.patch("/orders/{order}", `{}`).status() == 204
+    for body in [`{"address":null}`, `{"accepts_splits":null}`] {
+      expect ann.patch("/orders/{order}", body).status() == 400
+    }
+
+    for address in ["", "é".repeat(501)] { expect move_to(ann, order, address).status() == 400 }
+    expect parcel_of(order) == labeled
+
+    expect move_to(ann, order, "é".repeat(500)).status() == 204
+    expect parcel_of(order) != labeled and given(order) == "case 1+0"
   })
 }
 

@@ -2,8 +2,8 @@ import keys
 import tasks
 import server/scenarios
 import ./harness {
-  add_member, add_volunteer, asia, case, conflict, order_body, organizer, pay, place, plate,
-  with_server,
+  add_member, add_volunteer, asia, cancel, case, conflict, order_body, organizer, pay, place, plate,
+  with_run, with_server,
 }
 
 with scenarios
@@ -44,6 +44,18 @@ test "an order has to make sense" {
 
     for _ in 0..max_orders_each { expect ann.post("/orders", good).status() == 201 }
     expect conflict(ann.post("/orders", good)) == "too_many_orders"
+  })
+}
+
+test "a quantity is at most 1,000,000, and canceled orders count toward an account's 20" {
+  with_run(10, 10, () => {
+    ann = add_member("ann")
+    expect ann.post("/orders", order_body([(case, 1_000_001)])).status() == 400
+    for _ in 0..20 {
+      expect cancel(ann, place(ann, [(case, 1_000_000)])).status() == 204
+    }
+
+    expect conflict(ann.post("/orders", order_body([(case, 1)]))) == "too_many_orders"
   })
 }
 

@@ -1,9 +1,11 @@
+import json
 import keys
 import tasks
-import server/scenarios { TestClient, anonymous, wait }
+import server/scenarios { Reply, TestClient, anonymous, wait }
 import ./harness {
   add_member, add_volunteer, asia, buy, case, confirm, conflict, deliver, figure, forward, given,
-  grade, organizer, parcel_of, report, retrack, rule_on, send_home, undo, with_server, write_off,
+  grade, organizer, parcel_of, report, retrack, rule_on, send_home, undo, with_run, with_server,
+  write_off,
 }
 
 with scenarios
@@ -70,6 +72,34 @@ test "as parcels arrive safely, the reserve goes to the orders that are left" {
   })
 }
 
+fn ids_in(page: Reply) -> List<Int> {
+  List.filled_by(page.int_at("items.size"), at => page.int_at("items.{at}.id"))
+}
+
+test "a volunteer lists parcels by status, by order and a page at a time" {
+  with_run(10, 10, () => {
+    vera = add_volunteer("vera")
+    orders = ["ann", "bob", "cy"].map(name => buy(add_member(name), [(case, 1)]))
+    _ = deliver(case, 3)
+    (anns, bobs, cys) = (parcel_of(orders[0]), parcel_of(orders[1]), parcel_of(orders[2]))
+    send_home(vera, anns)
+    expect forward(vera, bobs).status() == 204
+
+    expect ids_in(vera.get("/parcels?status=arrived")) == [anns]
+    expect ids_in(vera.get("/parcels?status=forwarded")) == [bobs]
+    expect ids_in(vera.get("/parcels?status=arrived&order_id={orders[1]}")).is_empty()
+
+    first = vera.get("/parcels?limit=2")
+    last = vera.get("/parcels?limit=2&after={first.text_at("next")}")
+    expect ids_in(first) == [anns, bobs] and ids_in(last) == [cys]
+    expect json.parse(last.body).at("next").opt_text() is none
+
+    for query in ["status=lost", "limit=0", "limit=101", "after=x"] {
+      expect vera.get("/parcels?{query}").status() == 400
+    }
+  })
+}
+
 // ## Undoing a forwarding
 
 data Sent { ann: TestClient, vera: TestClient, order: Int, shipment: Int, parcel: Int }
@@ -111,6 +141,19 @@ test "an undone parcel is as it was before, and can be forwarded again" {
     expect organizer().get("/accounts").text_at("items.{again.int_at("forwarded_by") - 1}.name")
       == "vic"
     expect (shown(bobs), organizer().get("/overview").body) == others
+  })
+}
+
+test "an undo that's sent again with its key doesn't undo a later forwarding" {
+  with_server(() => {
+    Sent { vera, parcel, .. } = send_a_case()
+    retrying = vera.with_header("idempotency-key", "undo")
+    expect undo(retrying, parcel).status() == 204
+    expect vera.post("/parcels/{parcel}/forwarding", `{"tracking":"T2"}`).status() == 204
+
+    expect undo(retrying, parcel).status() == 204
+    after = vera.get("/parcels/{parcel}")
+    expect after.text_at("status") == "forwarded" and after.text_at("tracking") == "T2"
   })
 }
 
