@@ -1,13 +1,13 @@
 // One whole allocation: who is due, what goes in parcels, and what's set aside.
-import ./allocation { Pile, Request, Share, completes, is_nothing, is_untouched }
+import ./allocation { Pile, Request, Share, Units, completes, is_nothing, is_untouched }
 import ./forecast { Outlook }
 
 // Each list has an item for each request. A share that isn't packed is set aside, so it stays in
 // stock and is never saved.
 pub data Plan { outlooks: List<Outlook>, shares: List<Share>, is_packed: List<Bool> }
 
-pub fn Plan.set_aside(self, at: Size, part: Size) -> Int {
-  if @is_packed[at] { 0 } else { @shares[at][part].total() }
+pub fn Plan.set_aside(self, at: Size, part: Size) -> Units {
+  if @is_packed[at] { Units { good: 0, blemished: 0 } } else { @shares[at][part] }
 }
 
 // Whether an order that refuses splits is completed though it isn't due, as it can be if it's first

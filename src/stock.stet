@@ -7,7 +7,7 @@ import server/row
 import ./access { Turn, User }
 import ./allocation { Request, Share, Units }
 import ./correction { Holding }
-import ./plan
+import ./plan { Plan }
 import ./supply { Supply }
 
 // The one way for a caller to save anything. Changes take turns, so what `make` reads is still true
@@ -137,8 +137,7 @@ fn allocate_once(edit tx: Tx, turn: Turn) -> Bool {
   parts = supplies(edit tx)
   if not is_any_wanted(parts) { return false }
 
-  queue = read_queue(edit tx, parts)
-  planned = plan.make(parts.map(part => part.pile()), queue)
+  (queue, planned) = plan_now(edit tx, parts)
   for at, share in planned.shares {
     if not planned.is_packed[at] { continue }
     contents = contents_of(share, parts)
@@ -160,13 +159,12 @@ pub fn prospects(edit tx: Tx, order_ids: Set<Int>) -> Map<Int, Prospect> {
   if order_ids.is_empty() { return found }
 
   parts = supplies(edit tx)
-  queue = read_queue(edit tx, parts)
-  planned = plan.make(parts.map(part => part.pile()), queue)
+  (queue, planned) = plan_now(edit tx, parts)
   for at, outlook in planned.outlooks {
     if order_ids.has(queue[at].order_id) and not queue[at].is_replacement {
       found[queue[at].order_id] = Prospect {
         is_due: outlook.is_due,
-        set_aside: by_id(parts, part => planned.set_aside(at, part)),
+        set_aside: by_id(parts, part => planned.set_aside(at, part).total()),
         uncovered: by_id(parts, part => outlook.uncovered[part]),
       }
     }
@@ -179,10 +177,10 @@ pub fn prospects(edit tx: Tx, order_ids: Set<Int>) -> Map<Int, Prospect> {
 pub fn set_aside(edit tx: Tx, parts: [Supply]) -> List<Int> {
   if not is_any_wanted(parts) { return List.filled(parts.size, 0) }
 
-  planned = plan.make(parts.map(part => part.pile()), read_queue(edit tx, parts))
+  (queue, planned) = plan_now(edit tx, parts)
   var totals = List<Int>.filled(parts.size, 0)
-  for at in 0..planned.shares.size {
-    for part, edit total in totals { total += planned.set_aside(at, part) }
+  for at in 0..queue.size {
+    for part, edit total in totals { total += planned.set_aside(at, part).total() }
   }
 
   totals
@@ -190,6 +188,14 @@ pub fn set_aside(edit tx: Tx, parts: [Supply]) -> List<Int> {
 
 fn by_id(parts: [Supply], count_at: fn(Size) -> Int) -> Map<Int, Int> {
   Map.of_pairs(List.filled_by(parts.size, at => (parts[at].part_id, count_at(at))))
+}
+
+// Returns the queue, and what an allocation that started now would do for each request in it.
+// `parts` has to be what `supplies` returns.
+fn plan_now(edit tx: Tx, parts: [Supply]) -> (List<Request>, Plan) {
+  queue = read_queue(edit tx, parts)
+  planned = plan.make(parts.map(part => part.pile()), queue)
+  (queue, planned)
 }
 
 // Returns a request for each order, or each order's replacements.
@@ -373,11 +379,12 @@ pub fn regrade(edit tx: Tx, turn: Turn, part_id: Int, before: Units, after: Unit
 // For each paid order, how much of the stock of the part at this position is the reserve, or is set
 // aside for earlier payers.
 fn held_back_by_order(edit tx: Tx, parts: [Supply], part: Size) -> Map<Int, Units> {
-  queue = read_queue(edit tx, parts)
-  planned = plan.make(parts.map(each => each.pile()), queue)
+  (queue, planned) = plan_now(edit tx, parts)
   var set_aside_for = Map<Int, Units>()
-  for at, share in planned.shares {
-    if not planned.is_packed[at] { set_aside_for[queue[at].order_id] = share[part] }
+  for at, request in queue {
+    if not request.is_replacement {
+      set_aside_for[request.order_id] = planned.set_aside(at, part)
+    }
   }
 
   paid = tx.all<Int>(
