@@ -7,7 +7,12 @@ limits src/main.stet
 
   // One file says which rows a statement can reach. Plain SQL can reach any (stet doc POSTGRES).
   only src/access may use server/tables
-  only src/stock may use src/access.take_turn, src/access.take_own_turn
+  only src/turns may use src/access.take_turn, src/access.take_own_turn
   only src/stock may use src/access.every_order, src/access.every_order_line
   only src/stock may use src/access.every_parcel, src/access.every_parcel_line, src/access.every_report
+
+  // These reach everyone's orders and parcels, so no file with routes may use them.
+  only src/prospects, src/regrading, src/turns may use src/stock.plan_now
+  only src/regrading, src/turns may use src/packing.add_parcel
+
   nobody may use db.unchecked

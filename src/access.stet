@@ -68,7 +68,7 @@ GroupOrder is tables.Shared { name = "group_order" }
 // works. A table can only be written through one, so the token can't be replaced before the commit.
 pub check Turn {}
 
-// package.stet lets only stock.stet call these. This one is for work that has no caller.
+// package.stet lets only turns.stet call these. This one is for work that has no caller.
 pub fn take_own_turn(edit tx: Tx) -> Turn {
   _ = row.required(tx.one<Int>("select id from {GroupOrder.rows()} for update"))
   Turn {}

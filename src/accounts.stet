@@ -10,7 +10,7 @@ import server/verbs { Verbs }
 import ./access { Organizer, Role }
 import ./api { Added, Name, Paging }
 import ./catalog
-import ./stock
+import ./turns
 
 pub fn add_routes(edit router: access.Router) {
   router.read("GET /accounts", list_accounts)
@@ -33,7 +33,7 @@ fn add_account(organizer: Organizer, edit outer: Tx, new: NewAccount) -> Created
     fail error.bad_request("A volunteer needs a region_id, and nobody else has one.")
   }
 
-  stock.change(edit outer, http.caller_of_staff(organizer), (tx, turn) => {
+  turns.change(edit outer, http.caller_of_staff(organizer), (tx, turn) => {
     if new.region_id is some(id) { catalog.check_region(edit tx, id) }
     Created(row.required(tx.execute_one<Added>("""
       insert into {turn.accounts(organizer)} (name, role, region_id)
@@ -49,7 +49,7 @@ fn replace_token(organizer: Organizer, edit outer: Tx, id: Int) -> http.Response
   }
 
   token = auth.new_token()
-  stock.change(edit outer, http.caller_of_staff(organizer), (tx, turn) => {
+  turns.change(edit outer, http.caller_of_staff(organizer), (tx, turn) => {
     tx.must_change(
       "update {turn.accounts(organizer)} set token_hash = {token.hash} where id = {id}"
     )

@@ -8,7 +8,7 @@ import server/row
 import server/verbs { Verbs }
 import ./access { Organizer, User }
 import ./api { Added, Count, Line, Name, Paging }
-import ./stock
+import ./turns
 
 pub fn add_routes(edit router: access.Router) {
   router.read("GET /parts", list_parts)
@@ -32,7 +32,7 @@ fn list_parts(_: User, paging: Paging) -> Page<Part> {
 }
 
 fn add_part(organizer: Organizer, edit outer: Tx, new: NewPart) -> Created<Added> {
-  stock.change(edit outer, http.caller_of_staff(organizer), (tx, turn) => {
+  turns.change(edit outer, http.caller_of_staff(organizer), (tx, turn) => {
     if row.required(tx.one<Int>("select count(*) from {access.parts()}")) >= max_parts {
       fail error.conflict("There are too many parts.", code: "too_many_parts")
     }
@@ -48,7 +48,7 @@ fn add_part(organizer: Organizer, edit outer: Tx, new: NewPart) -> Created<Added
 }
 
 fn change_part(organizer: Organizer, edit outer: Tx, id: Int, new: NewPart) {
-  stock.change(edit outer, http.caller_of_staff(organizer), (tx, turn) => {
+  turns.change(edit outer, http.caller_of_staff(organizer), (tx, turn) => {
     namesake = tx.one<Int>("select id from {access.parts()} where name = {new.name} and id <> {id}")
     if namesake is not none { fail api.name_taken() }
     tx.must_change("""
@@ -68,7 +68,7 @@ fn list_regions(_: User, paging: Paging) -> Page<Region> {
 }
 
 fn add_region(organizer: Organizer, edit outer: Tx, new: NewRegion) -> Created<Added> {
-  stock.change(edit outer, http.caller_of_staff(organizer), (tx, turn) => {
+  turns.change(edit outer, http.caller_of_staff(organizer), (tx, turn) => {
     added = tx.execute_one<Added>("""
       insert into {turn.regions(organizer)} (name) values ({new.name})
       on conflict (name) do nothing returning id

@@ -11,7 +11,7 @@ import ./access { Inspector, User }
 import ./api { Added, Paging, Quantity }
 import ./orders
 import ./parcels
-import ./stock
+import ./turns
 
 pub fn add_routes(edit router: access.Router) {
   router.read("GET /damage-reports", list_reports)
@@ -45,7 +45,7 @@ type Description = Text where 1 <= it.char_count() <= 1000
 data NewReport is Json { part_id: Int, quantity: Quantity, description: Description }
 
 fn report_damage(user: User, edit outer: Tx, id: Int, new: NewReport) -> Created<Added> {
-  stock.change(edit outer, user, (tx, turn) => {
+  turns.change(edit outer, user, (tx, turn) => {
     parcel = parcels.find(edit tx, user, id)
     access.check_is_member(user, orders.find(edit tx, user, parcel.order_id).member_id)
     if parcel.status == :allocated { fail parcels.not_forwarded() }
@@ -75,7 +75,7 @@ fn report_damage(user: User, edit outer: Tx, id: Int, new: NewReport) -> Created
 data Decision is Json { is_approved: Bool }
 
 fn decide(inspector: Inspector, edit outer: Tx, id: Int, decision: Decision) {
-  stock.change(edit outer, inspector.caller, (tx, turn) => {
+  turns.change(edit outer, inspector.caller, (tx, turn) => {
     report = error.found(tx.find<Report>(turn.reports(), id))
     access.check_may_decide(edit tx, inspector, report.order_id)
     if report.status != :open {

@@ -11,19 +11,20 @@ import server/http
 import ./access { Role }
 import ./accounts
 import ./catalog
-import ./database
-import ./overview
 import ./damage
+import ./database
 import ./order_changes
+import ./orders
+import ./overview
 import ./parcels
 import ./shipments
-import ./orders
 import ./stock
 import ./supply
+import ./turns
 
 // Whichever route releases extras, it has counted the stock in the same turn, and by that count the
 // release leaves every paid order and every reserve covered. One turn makes only one release.
-claim before overview.save_release(_, _, part_id, units) inside stock.change {
+claim before overview.save_release(_, _, part_id, units) inside turns.change {
   not overview.save_release called
     and last stock.supplies(_) returned supplies
     and supplies.find_where(each => each.part_id == part_id) is some(at)
@@ -62,10 +63,10 @@ pub fn main() {
   http_config.validate(host)
 
   // Nearly every write reads the whole stock, so serializable ones would keep undoing each other.
-  // They take turns under one lock instead, in `stock.change`.
+  // They take turns under one lock instead, in `turns.change`.
   var opened = db.open_from_settings(db.all_read_committed())
   opened.migrate<database.Migrations>()
-  with Db = opened { stock.catch_up() }
+  with Db = opened { turns.catch_up() }
 
   // Up to four cores serve requests. They share what's created above, and the database's
   // connections. Each has its own copy of anything that's created inside this call.

@@ -4,7 +4,8 @@ import server/db { Tx }
 import server/verbs { Verbs }
 import ./access { User }
 import ./orders { Address }
-import ./stock
+import ./packing
+import ./turns
 
 pub fn add_routes(edit router: access.Router) {
   router.change("PATCH /orders/:id", change_order)
@@ -16,7 +17,7 @@ Changes is Json { null_is_none = false }
 
 // Nobody can agree on a member's behalf, not even the organizer. The order keeps its place.
 fn change_order(user: User, edit outer: Tx, id: Int, changes: Changes) {
-  stock.change(edit outer, user, (tx, turn) => {
+  turns.change(edit outer, user, (tx, turn) => {
     order = orders.find(edit tx, user, id)
     access.check_is_member(user, order.member_id)
 
@@ -30,12 +31,12 @@ fn change_order(user: User, edit outer: Tx, id: Int, changes: Changes) {
       where id = {id}
       """)
 
-    if not accepts_blemishes { stock.take_back_blemished(edit tx, turn, id) }
-    if not accepts_splits { stock.keep_together(edit tx, turn, id) }
+    if not accepts_blemishes { packing.take_back_blemished(edit tx, turn, id) }
+    if not accepts_splits { packing.keep_together(edit tx, turn, id) }
 
     // A volunteer may have labeled its parcels already, and a forwarded one may come back.
     if address != order.address {
-      stock.repack_all(edit tx, turn, id)
+      packing.repack_all(edit tx, turn, id)
       tx.execute("""
         update {turn.parcels()} set has_old_address = true
         where order_id = {id} and status = 'forwarded'
@@ -46,11 +47,11 @@ fn change_order(user: User, edit outer: Tx, id: Int, changes: Changes) {
 
 // What has been forwarded stays with the member, and the rest is no longer owed.
 fn cancel_order(user: User, edit outer: Tx, id: Int) {
-  stock.change(edit outer, user, (tx, turn) => {
+  turns.change(edit outer, user, (tx, turn) => {
     order = orders.find(edit tx, user, id)
     access.check_may_cancel(user, order.member_id, is_paid: order.paid_position is not none)
     order.check_not_canceled()
     tx.must_change("update {turn.orders()} set canceled_at = now() where id = {id}")
-    stock.take_back(edit tx, turn, id)
+    packing.take_back(edit tx, turn, id)
   })
 }

@@ -10,7 +10,9 @@ import server/verbs { Verbs }
 import ./access { Organizer, User }
 import ./api { Added, Lines, Paging }
 import ./catalog
-import ./stock { Need, Prospect }
+import ./prospects { Prospect }
+import ./stock { Need }
+import ./turns
 
 pub fn add_routes(edit router: access.Router) {
   router.query("GET /orders", list_orders)
@@ -104,13 +106,13 @@ fn views_of(edit tx: Tx, user: User, orders: [Order]) -> List<OrderView> {
   )
 
   waiting_ids = needs.filter(need => not need.is_replacement).map(need => need.order_id)
-  prospects = stock.prospects(edit tx, Set.of(waiting_ids))
+  by_order = prospects.of_orders(edit tx, Set.of(waiting_ids))
 
   orders.map(order => {
     order.view(
       lines.filter(line => line.order_id == order.id),
       needs.filter(need => need.order_id == order.id),
-      prospects.get(order.id),
+      by_order.get(order.id),
     )
   })
 }
@@ -133,7 +135,7 @@ data NewOrder is Json {
 }
 
 fn place_order(user: User, edit outer: Tx, new: NewOrder) -> Created<Added> {
-  stock.change(edit outer, user, (tx, turn) => {
+  turns.change(edit outer, user, (tx, turn) => {
     catalog.check_region(edit tx, new.region_id)
     catalog.check_lines(edit tx, new.lines)
 
@@ -161,7 +163,7 @@ fn place_order(user: User, edit outer: Tx, new: NewOrder) -> Created<Added> {
 
 // Puts the order at the back of the queue.
 fn record_payment(organizer: Organizer, edit outer: Tx, id: Int) {
-  stock.change(edit outer, http.caller_of_staff(organizer), (tx, turn) => {
+  turns.change(edit outer, http.caller_of_staff(organizer), (tx, turn) => {
     order = error.found(tx.find<Order>(turn.orders(), id))
     order.check_not_canceled()
     if order.paid_position is not none {

@@ -9,8 +9,10 @@ import server/verbs { Verbs }
 import ./access { Organizer, Turn }
 import ./allocation { Units }
 import ./api { Added, Count, Paging }
+import ./prospects
 import ./stock
 import ./supply { ExtrasBlock, ReleaseRefusal }
+import ./turns
 
 pub fn add_routes(edit router: access.Router) {
   router.query("GET /overview", show_overview)
@@ -41,7 +43,7 @@ Overview is Json { writes_null = true }
 
 fn show_overview(_: Organizer, edit tx: Tx) -> Overview {
   supplies = stock.supplies(edit tx)
-  set_aside = stock.set_aside(edit tx, supplies)
+  set_aside = prospects.total_set_aside(edit tx, supplies)
   parts = List.filled_by(supplies.size, at => {
     part = supplies[at]
     PartView {
@@ -79,7 +81,7 @@ data NewRelease is Json { part_id: Int, good: Count = 0, blemished: Count = 0 }
 // The parts leave the stock for good.
 fn release_extras(organizer: Organizer, edit outer: Tx, new: NewRelease) -> Created<Added> {
   error.check(new.good + new.blemished > 0, "Release at least one part.")
-  stock.change(edit outer, http.caller_of_staff(organizer), (tx, turn) => {
+  turns.change(edit outer, http.caller_of_staff(organizer), (tx, turn) => {
     supplies = stock.supplies(edit tx)
     at = error.check_field(
       "part_id",

@@ -11,7 +11,8 @@ import server/verbs { Verbs }
 import ./access { User }
 import ./api { Name, Paging }
 import ./orders
-import ./stock
+import ./packing
+import ./turns
 
 pub fn add_routes(edit router: access.Router) {
   router.query("GET /parcels", list_parcels)
@@ -77,7 +78,7 @@ fn show_parcel(user: User, edit tx: Tx, id: Int) -> ParcelView {
 data Forwarding is Json { tracking: Name }
 
 fn record_forwarding(user: User, edit outer: Tx, id: Int, forwarding: Forwarding) {
-  stock.change(edit outer, user, (tx, turn) => {
+  turns.change(edit outer, user, (tx, turn) => {
     parcel = find(edit tx, user, id)
     access.check_handles(edit tx, user, parcel.order_id)
     if parcel.status != :allocated {
@@ -94,7 +95,7 @@ fn record_forwarding(user: User, edit outer: Tx, id: Int, forwarding: Forwarding
 }
 
 fn fix_tracking(user: User, edit outer: Tx, id: Int, forwarding: Forwarding) {
-  stock.change(edit outer, user, (tx, turn) => {
+  turns.change(edit outer, user, (tx, turn) => {
     parcel = find(edit tx, user, id)
     access.check_handles(edit tx, user, parcel.order_id)
     if parcel.status == :allocated { fail not_forwarded() }
@@ -103,7 +104,7 @@ fn fix_tracking(user: User, edit outer: Tx, id: Int, forwarding: Forwarding) {
 }
 
 fn undo_forwarding(user: User, edit outer: Tx, id: Int) {
-  stock.change(edit outer, user, (tx, turn) => {
+  turns.change(edit outer, user, (tx, turn) => {
     parcel = find(edit tx, user, id)
     access.check_handles(edit tx, user, parcel.order_id)
     match parcel.status {
@@ -123,21 +124,21 @@ fn undo_forwarding(user: User, edit outer: Tx, id: Int) {
       """))
 
     if has_old_address {
-      stock.relabel(edit tx, turn, parcel.order_id, id, parcel.is_replacement)
+      packing.relabel(edit tx, turn, parcel.order_id, id, parcel.is_replacement)
     }
 
     // While it was forwarded, it escaped any cancellation or change of mind.
     order = orders.find(edit tx, user, parcel.order_id)
-    if order.canceled_at is not none { stock.take_back(edit tx, turn, order.id) }
-    if not order.accepts_blemishes { stock.take_back_blemished(edit tx, turn, order.id) }
-    if not order.accepts_splits { stock.keep_together(edit tx, turn, order.id) }
+    if order.canceled_at is not none { packing.take_back(edit tx, turn, order.id) }
+    if not order.accepts_blemishes { packing.take_back_blemished(edit tx, turn, order.id) }
+    if not order.accepts_splits { packing.keep_together(edit tx, turn, order.id) }
   })
 }
 
 // Its parts then need no reserve. Anyone who sees the parcel may say so, since some members never
 // will.
 fn record_arrival(user: User, edit outer: Tx, id: Int) {
-  stock.change(edit outer, user, (tx, turn) => {
+  turns.change(edit outer, user, (tx, turn) => {
     match find(edit tx, user, id).status {
       :allocated => fail not_forwarded()
       :forwarded => tx.must_change("update {turn.parcels()} set status = 'arrived' where id = {id}")

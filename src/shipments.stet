@@ -12,7 +12,8 @@ import ./access { Inspector }
 import ./allocation { Units }
 import ./api { Added, Count, Lines, Name, Paging }
 import ./catalog
-import ./stock
+import ./regrading
+import ./turns
 
 pub fn add_routes(edit router: access.Router) {
   router.query("GET /shipments", list_shipments)
@@ -79,7 +80,7 @@ fn is_recorded(edit tx: Tx, reference: Str) -> Bool {
 }
 
 fn receive_shipment(inspector: Inspector, edit outer: Tx, new: NewShipment) -> Created<Added> {
-  stock.change(edit outer, inspector.caller, (tx, turn) => {
+  turns.change(edit outer, inspector.caller, (tx, turn) => {
     catalog.check_lines(edit tx, new.lines)
     if is_recorded(edit tx, new.reference) {
       fail error.conflict("That shipment is recorded.", code: "already_recorded")
@@ -104,7 +105,7 @@ fn receive_shipment(inspector: Inspector, edit outer: Tx, new: NewShipment) -> C
 
 // For one that was recorded by mistake.
 fn remove_shipment(inspector: Inspector, edit outer: Tx, id: Int) {
-  stock.change(edit outer, inspector.caller, (tx, turn) => {
+  turns.change(edit outer, inspector.caller, (tx, turn) => {
     if error.found(tx.find<Shipment>(access.shipments(), id)).is_inspected {
       fail error.conflict(
         "Its parts are in stock. Correct their grades instead.",
@@ -122,7 +123,7 @@ data Grades is Json { good: Count, blemished: Count = 0, damaged: Count = 0, mis
 // A shipment joins the stock all at once, with its last lot. Otherwise the lot that happened to be
 // graded first would go to later orders, while an earlier one's other parts sat on the bench.
 fn grade_lot(inspector: Inspector, edit outer: Tx, id: Int, part_id: Int, grades: Grades) {
-  stock.change(edit outer, inspector.caller, (tx, turn) => {
+  turns.change(edit outer, inspector.caller, (tx, turn) => {
     lot = error.found(
       tx.one<Lot>("select * from {access.lots()} where shipment_id = {id} and part_id = {part_id}")
     )
@@ -137,7 +138,7 @@ fn grade_lot(inspector: Inspector, edit outer: Tx, id: Int, part_id: Int, grades
     if error.found(tx.find<Shipment>(access.shipments(), id)).is_inspected {
       before = Units { good: lot.good, blemished: lot.blemished }
       after = Units { good: grades.good, blemished: grades.blemished }
-      stock.regrade(edit tx, turn, part_id, before, after)
+      regrading.regrade(edit tx, turn, part_id, before, after)
     }
 
     tx.must_change("""
