@@ -13,6 +13,6 @@ limits src/main.stet
 
   // These reach everyone's orders and parcels, so no file with routes may use them.
   only src/prospects, src/regrading, src/turns may use src/stock.plan_now
-  only src/regrading, src/turns may use src/packing.add_parcel
+  only src/regrading, src/turns, src/unsent may use src/packing.stet
 
   nobody may use db.unchecked

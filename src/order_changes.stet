@@ -3,9 +3,9 @@ import json { Json }
 import server/db { Tx }
 import server/verbs { Verbs }
 import ./access { User }
-import ./orders { Address }
-import ./packing
+import ./orders { Address, Order }
 import ./turns
+import ./unsent
 
 pub fn add_routes(edit router: access.Router) {
   router.change("PATCH /orders/:id", change_order)
@@ -21,27 +21,21 @@ fn change_order(user: User, edit outer: Tx, id: Int, changes: Changes) {
     order = orders.find(edit tx, user, id)
     access.check_is_member(user, order.member_id)
 
-    address = changes.address else order.address
-    accepts_blemishes = changes.accepts_blemishes else order.accepts_blemishes
-    accepts_splits = changes.accepts_splits else order.accepts_splits
+    changed = Order {
+      ..order,
+      address: changes.address else order.address,
+      accepts_blemishes: changes.accepts_blemishes else order.accepts_blemishes,
+      accepts_splits: changes.accepts_splits else order.accepts_splits,
+    }
+
     tx.must_change("""
       update {turn.own_orders(user)}
-      set address = {address}, accepts_blemishes = {accepts_blemishes},
-        accepts_splits = {accepts_splits}
+      set address = {changed.address}, accepts_blemishes = {changed.accepts_blemishes},
+        accepts_splits = {changed.accepts_splits}
       where id = {id}
       """)
 
-    if not accepts_blemishes { packing.take_back_blemished(edit tx, turn, id) }
-    if not accepts_splits { packing.keep_together(edit tx, turn, id) }
-
-    // A volunteer may have labeled its parcels already, and a forwarded one may come back.
-    if address != order.address {
-      packing.repack_all(edit tx, turn, id)
-      tx.execute("""
-        update {turn.parcels()} set has_old_address = true
-        where order_id = {id} and status = 'forwarded'
-        """)
-    }
+    unsent.follow_change(edit tx, turn, changed, has_moved: changed.address != order.address)
   })
 }
 
@@ -52,6 +46,6 @@ fn cancel_order(user: User, edit outer: Tx, id: Int) {
     access.check_may_cancel(user, order.member_id, is_paid: order.paid_position is not none)
     order.check_not_canceled()
     tx.must_change("update {turn.orders()} set canceled_at = now() where id = {id}")
-    packing.take_back(edit tx, turn, id)
+    unsent.take_back(edit tx, turn, id)
   })
 }

@@ -6,13 +6,12 @@ import json { Json }
 import sql { Row }
 import server/db { Page, Tx }
 import server/http
-import server/row
 import server/verbs { Verbs }
 import ./access { User }
 import ./api { Name, Paging }
 import ./orders
-import ./packing
 import ./turns
+import ./unsent
 
 pub fn add_routes(edit router: access.Router) {
   router.query("GET /parcels", list_parcels)
@@ -117,21 +116,7 @@ fn undo_forwarding(user: User, edit outer: Tx, id: Int) {
       fail error.conflict("That parcel has a damage report.", code: "has_report")
     }
 
-    has_old_address = row.required(tx.execute_one<Bool>("""
-      update {turn.parcels()}
-      set status = 'allocated', forwarded_at = null, forwarded_by = null, tracking = null
-      where id = {id} returning has_old_address
-      """))
-
-    if has_old_address {
-      packing.relabel(edit tx, turn, parcel.order_id, id, parcel.is_replacement)
-    }
-
-    // While it was forwarded, it escaped any cancellation or change of mind.
-    order = orders.find(edit tx, user, parcel.order_id)
-    if order.canceled_at is not none { packing.take_back(edit tx, turn, order.id) }
-    if not order.accepts_blemishes { packing.take_back_blemished(edit tx, turn, order.id) }
-    if not order.accepts_splits { packing.keep_together(edit tx, turn, order.id) }
+    unsent.undo_forwarding(edit tx, turn, orders.find(edit tx, user, parcel.order_id), id)
   })
 }
 

@@ -5,10 +5,11 @@ import server/db { Tx }
 import ./access { Turn }
 import ./allocation { Units }
 import ./correction { Holding }
-import ./packing { Content }
+import ./packing { Content, NewParcel }
 import ./stock
 import ./supply { Supply }
 
+// What one unsent parcel has of the part that was graded again.
 data Packed is Row {
   parcel_id: Int,
   order_id: Int,
@@ -59,17 +60,30 @@ pub fn regrade(edit tx: Tx, turn: Turn, part_id: Int, before: Units, after: Unit
     },
   })
 
-  var taken = List<Int>()
+  var old_ids = List<Int>(), new = List<NewParcel>()
   for at, kept in correction.divide(pool, queue) {
     parcel = parcels[at]
     if kept == parcel.units() { continue }
-    taken.push(parcel.parcel_id)
+    old_ids.push(parcel.parcel_id)
+
+    // Otherwise it's taken back whole, with its other parts.
     if kept.total() > 0 or queue[at].accepts_splits {
-      repack(edit tx, turn, parcel, Content { part_id, good: kept.good, blemished: kept.blemished })
+      new.push(corrected(edit tx, turn, parcel, part_id, kept))
     }
   }
 
-  tx.execute("delete from {turn.parcels()} where id = any({taken})")
+  packing.replace_parcels(edit tx, turn, old_ids, new)
+}
+
+// What a parcel would be with just `kept` of this part, and all its others.
+fn corrected(edit tx: Tx, turn: Turn, parcel: Packed, part_id: Int, kept: Units) -> NewParcel {
+  var contents = packing.contents_of(edit tx, turn, parcel.parcel_id)
+  contents.retain(content => content.part_id != part_id)
+  if kept.total() > 0 {
+    contents.push(Content { part_id, good: kept.good, blemished: kept.blemished })
+  }
+
+  NewParcel { order_id: parcel.order_id, is_replacement: parcel.is_replacement, contents }
 }
 
 // For each paid order, how much of the stock of the part at this position is the reserve, or is set
@@ -94,17 +108,4 @@ fn held_back_by_order(edit tx: Tx, turn: Turn, parts: [Supply], part: Size) -> M
   }
 
   held_back
-}
-
-// Adds a copy of a parcel with other counts of one part, unless that would be empty.
-fn repack(edit tx: Tx, turn: Turn, parcel: Packed, changed: Content) {
-  var contents = tx.all<Content>("""
-    select part_id, good, blemished from {turn.parcel_lines()}
-    where parcel_id = {parcel.parcel_id} and part_id <> {changed.part_id}
-    """)
-
-  if changed.good + changed.blemished > 0 { contents.push(changed) }
-  if not contents.is_empty() {
-    packing.add_parcel(edit tx, turn, parcel.order_id, parcel.is_replacement, contents)
-  }
 }

@@ -2,8 +2,8 @@
 import error
 import server/db { Tx }
 import ./access { Turn, User }
-import ./allocation { Share }
-import ./packing { Content }
+import ./allocation { Request, Share }
+import ./packing { Content, NewParcel }
 import ./stock
 import ./supply { Supply }
 
@@ -41,10 +41,9 @@ fn allocate_once(edit tx: Tx, turn: Turn) -> Bool {
   (queue, planned) = stock.plan_now(edit tx, parts)
   for at, share in planned.shares {
     if not planned.is_packed[at] { continue }
+    Request { order_id, is_replacement, .. } = queue[at]
     contents = contents_of(share, parts)
-    if not contents.is_empty() {
-      packing.add_parcel(edit tx, turn, queue[at].order_id, queue[at].is_replacement, contents)
-    }
+    packing.pack(edit tx, turn, NewParcel { order_id, is_replacement, contents })
   }
 
   planned.outruns_forecast(queue)
