@@ -24,13 +24,14 @@ pub fn Units.at_most(self, other: Units) -> Units {
 // Only the forecast counts those that are `coming`.
 pub data Pile { good: Size, blemished: Size, reserve: Size, is_finished: Bool, coming: Size = 0 }
 
-// What a paid order is still waiting for, or the replacements that it's owed. One that's due gets
-// its share even if it refuses splits and that doesn't complete it. plan.stet then sets that aside.
+// What a paid order is still waiting for, or the replacements that it's owed. It may be split if
+// it's for replacements, or if its member accepts splits. Otherwise it gets a share that doesn't
+// complete it only if it's due, and plan.stet then sets that aside.
 pub data Request {
   order_id: Int,
   wants: List<Size>,
   accepts_blemishes: Bool,
-  accepts_splits: Bool,
+  may_be_split: Bool,
   is_replacement: Bool = false,
   is_due: Bool = false,
 }
@@ -55,17 +56,23 @@ pub spec fn blemished_given(shares: [Share], part: Int) -> Int {
   shares.sum(share => if share.get(part) is some(units) { units.blemished } else { 0 })
 }
 
-// How many of a part a request could be given, once the `earlier` shares have been taken out. With
-// `draws`, that includes the reserve, as it always does for a replacement.
+// How many of these parts a request could be given. With `draws`, that includes the reserve, as it
+// always does for a replacement.
+spec fn usable(request: Request, good: Int, blemished: Int, reserve: Int, draws: Bool) -> Int {
+  held_back = if draws or request.is_replacement { 0 } else { reserve }
+  max(good - held_back, 0) + if request.accepts_blemishes { blemished } else { 0 }
+}
+
+// What's usable of a pile as it stands.
+spec fn available(request: Request, pile: Pile, draws: Bool) -> Int {
+  usable(request, pile.good, pile.blemished, pile.reserve, draws)
+}
+
+// What's usable of a part's pile once the `earlier` shares have been taken out.
 spec fn left_for(request: Request, part: Int, pile: Pile, earlier: [Share], draws: Bool) -> Int {
   good = pile.good - good_given(earlier, part)
-  blemished = if request.accepts_blemishes {
-    pile.blemished - blemished_given(earlier, part)
-  } else {
-    0
-  }
-
-  blemished + max(good - if draws or request.is_replacement { 0 } else { pile.reserve }, 0)
+  blemished = pile.blemished - blemished_given(earlier, part)
+  usable(request, good, blemished, pile.reserve, draws)
 }
 
 pub spec fn is_untouched(part: Int, earlier: [Share]) -> Bool {
@@ -154,21 +161,21 @@ pub fn allocate(stock: [Pile], queue: [Request]) -> List<Share> {
     }
   }
 
-  // A member who accepts a split, or is due, gets as much as is left for them.
+  // A request that may be split, or is due, gets as much as is left for it.
   claim every at, request in queue {
-    not (request.accepts_splits or request.is_due) or every part in 0..stock.size {
+    not (request.may_be_split or request.is_due) or every part in 0..stock.size {
       result[at][part].good + result[at][part].blemished
         == min(request.wants[part], offered(request, part, stock, queue, result[..at]))
     }
   }
 
-  // Nobody gets more than they're waiting for, or only some of it unless they're one of those.
+  // Nobody gets more than they're waiting for, or only some of it unless it's such a request.
   claim every at, request in queue {
     every part, units in result[at] { units.good + units.blemished <= request.wants[part] }
   }
 
   claim every at, request in queue {
-    request.accepts_splits
+    request.may_be_split
       or request.is_due
       or completes(result[at], request)
       or is_nothing(result[at])
@@ -214,7 +221,7 @@ pub fn allocate(stock: [Pile], queue: [Request]) -> List<Share> {
     share = share_for(request, left, good_needed, chances)
     prove is_served(share, stock, queue, shares) by {
       prove every part in 0..stock.size {
-        left_for(request, 0, left[part], [], chances[part].is_for(request.order_id))
+        available(request, left[part], chances[part].is_for(request.order_id))
           == offered(request, part, stock, queue, shares)
       }
     }
@@ -282,14 +289,14 @@ fn share_for(request: Request, stock: [Pile], good_needed: [Size], chances: [Cha
     pick(request, request.wants[part], stock[part], good_needed[part], draws)
   })
 
-  if request.accepts_splits or request.is_due or request.is_completed_by(offer) { return offer }
+  if request.may_be_split or request.is_due or request.is_completed_by(offer) { return offer }
   List.filled(stock.size, Units { good: 0, blemished: 0 })
 }
 
 // Returns as many of one part as the request can have, up to `wanted`. `good_needed` is how many
 // are still wanted by the members who refuse blemishes, wherever they are in the queue.
 fn pick(request: Request, wanted: Size, pile: Pile, good_needed: Size, draws: Bool) -> Units {
-  claim result.good + result.blemished == min(wanted, left_for(request, 0, pile, [], draws))
+  claim result.good + result.blemished == min(wanted, available(request, pile, draws))
 
   // Agreeing to blemishes costs a member a good part only if someone else needs it.
   claim if result.blemished > 0 { pile.good - result.good <= pile.reserve + good_needed }
@@ -325,9 +332,9 @@ pub proof fn nobody_waits_for_good(stock: [Pile], queue: [Request], shares: [Sha
       <= pile.good + if queue[at].accepts_blemishes { pile.blemished } else { 0 }
   }
 
-  claim not queue[at].accepts_splits or every part, pile in stock {
+  claim not queue[at].may_be_split or every part, pile in stock {
     shares[at][part].good + shares[at][part].blemished
-      == min(queue[at].wants[part], left_for(queue[at], part, pile, [], true))
+      == min(queue[at].wants[part], available(queue[at], pile, true))
   }
 
   prove every part in 0..stock.size {

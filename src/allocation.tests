@@ -7,11 +7,11 @@ fn finished(good: Size, blemished: Size = 0, reserve: Size = 0) -> Pile {
 }
 
 fn strict(wants: [Size]) -> Request {
-  Request { order_id: 0, wants: copy wants, accepts_blemishes: false, accepts_splits: false }
+  Request { order_id: 0, wants: copy wants, accepts_blemishes: false, may_be_split: false }
 }
 
 fn easy(wants: [Size]) -> Request { Request { ..strict(wants), accepts_blemishes: true } }
-fn split(wants: [Size]) -> Request { Request { ..strict(wants), accepts_splits: true } }
+fn split(wants: [Size]) -> Request { Request { ..strict(wants), may_be_split: true } }
 
 fn due(wants: [Size]) -> Request { Request { ..strict(wants), is_due: true } }
 
@@ -118,7 +118,7 @@ test "over a whole queue, the grades are divided fairly" (
     order_id: 0,
     wants: [order.wants[0], order.wants[1]],
     accepts_blemishes: order.accepts_blemishes,
-    accepts_splits: order.accepts_splits,
+    may_be_split: order.accepts_splits,
   })
 
   shares = allocate(stock, queue)

@@ -69,7 +69,7 @@ spec fn is_served(share: [Units], stock: [Pile], queue: [Request], earlier: [Sha
     request.wants[part] <= offered(request, part, stock, queue, earlier)
   }
 
-  takes_some = request.accepts_splits or request.is_due
+  takes_some = request.may_be_split or request.is_due
   is_whole = takes_some or completes(share, request) or is_nothing(share)
   completes(share, request) == is_on_offer and is_whole and every part, pile in stock {
     (units, most) = (share[part], offered(request, part, stock, queue, earlier))

@@ -49,8 +49,9 @@ pub fn pool_after(before: Units, after: Units, stock: Units, packed: Units) -> P
   }
 }
 
-// What one unsent parcel has of the part. `held_back` is how much it has to leave in stock.
-pub data Holding { units: Units, accepts_blemishes: Bool, accepts_splits: Bool, held_back: Units }
+// What one unsent parcel has of the part. `held_back` is how much it has to leave in stock. It may
+// be split if it's a replacement, or if its member accepts splits.
+pub data Holding { units: Units, accepts_blemishes: Bool, may_be_split: Bool, held_back: Units }
   where accepts_blemishes or units.blemished == 0
 
 spec fn count(units: Units) -> Int { units.good + units.blemished }
@@ -86,7 +87,7 @@ spec fn taken(queue: [Holding], kept: [Units], counts_refusers: Bool) -> Int {
   taken(queue[..queue.size - 1], kept[..kept.size - 1], counts_refusers)
     + if not (holding.accepts_blemishes or counts_refusers) {
       0
-    } else if holding.accepts_splits {
+    } else if holding.may_be_split {
       short
     } else {
       min(short, 1)
@@ -95,7 +96,7 @@ spec fn taken(queue: [Holding], kept: [Units], counts_refusers: Bool) -> Int {
 
 // The most that the parcels behind a short one may keep, of the grades that its member accepts.
 spec fn most_behind(holding: Holding) -> Int {
-  if holding.accepts_splits { 0 } else { count(holding.units) - 1 }
+  if holding.may_be_split { 0 } else { count(holding.units) - 1 }
 }
 
 // Whether a parcel is whole if the pool had enough for it after the `earlier` ones, and unchanged
@@ -128,7 +129,7 @@ pub fn divide(pool: Pool, queue: [Holding]) -> List<Units> {
   claim every at, holding in queue {
     count(result[at]) <= count(holding.units)
       and (holding.accepts_blemishes or result[at].blemished == 0)
-      and (holding.accepts_splits or not is_short(holding, result[at]) or count(result[at]) == 0)
+      and (holding.may_be_split or not is_short(holding, result[at]) or count(result[at]) == 0)
   }
 
   // No more is taken than the parcels lost. Nothing that only changed grade is taken from members
@@ -233,7 +234,7 @@ fn Pool.serve(edit self, holding: Holding) -> Units {
 
   so_far = own.plus(moved).plus(from_stock)
   from_later = holding.top_up(so_far, @packed)
-  if not holding.accepts_splits and so_far.total() + from_later.total() < holding.units.total() {
+  if not holding.may_be_split and so_far.total() + from_later.total() < holding.units.total() {
     // What it has goes back in stock, and not to the parcels behind it. They keep their own.
     return Units { good: 0, blemished: 0 }
   }

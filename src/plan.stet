@@ -14,7 +14,7 @@ pub fn Plan.set_aside(self, at: Size, part: Size) -> Units {
 // by its replacement. A later order may then stop being due, which frees what's set aside for it.
 pub fn Plan.outruns_forecast(self, queue: [Request]) -> Bool {
   any at, request in queue {
-    @is_packed[at] and not request.accepts_splits and not @outlooks[at].is_due
+    @is_packed[at] and not request.may_be_split and not @outlooks[at].is_due
   }
 }
 
@@ -24,9 +24,9 @@ pub fn make(stock: [Pile], queue: [Request]) -> Plan {
   claim result.shares == allocation.allocate(stock, with_due(queue, result.outlooks))
   claim result.is_packed.size == queue.size
 
-  // A member who refuses splits gets a parcel exactly if it completes their order.
+  // A request that can't be split gets a parcel exactly if that completes it.
   claim every at, request in queue {
-    result.is_packed[at] == (request.accepts_splits or completes(result.shares[at], request))
+    result.is_packed[at] == (request.may_be_split or completes(result.shares[at], request))
   }
 
   // Only an order that's due has anything set aside.
@@ -38,7 +38,7 @@ pub fn make(stock: [Pile], queue: [Request]) -> Plan {
   shares = allocation.allocate(stock, with_due(queue, outlooks))
 
   is_packed = List.filled_by(queue.size, at => {
-    queue[at].accepts_splits or queue[at].is_completed_by(shares[at])
+    queue[at].may_be_split or queue[at].is_completed_by(shares[at])
   })
 
   Plan { outlooks, shares, is_packed }

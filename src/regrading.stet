@@ -52,7 +52,7 @@ pub fn regrade(edit tx: Tx, turn: Turn, part_id: Int, before: Units, after: Unit
   queue = parcels.map(parcel => Holding {
     units: parcel.units(),
     accepts_blemishes: parcel.accepts_blemishes,
-    accepts_splits: parcel.accepts_splits or parcel.is_replacement,
+    may_be_split: parcel.accepts_splits or parcel.is_replacement,
     held_back: if parcel.is_replacement {
       Units { good: 0, blemished: 0 }
     } else {
@@ -67,7 +67,7 @@ pub fn regrade(edit tx: Tx, turn: Turn, part_id: Int, before: Units, after: Unit
     old_ids.push(parcel.parcel_id)
 
     // Otherwise it's taken back whole, with its other parts.
-    if kept.total() > 0 or queue[at].accepts_splits {
+    if kept.total() > 0 or queue[at].may_be_split {
       new.push(corrected(edit tx, turn, parcel, part_id, kept))
     }
   }

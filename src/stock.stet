@@ -130,7 +130,7 @@ fn read_queue(edit tx: Tx, parts: [Supply]) -> List<Request> {
       wants,
       is_replacement,
       accepts_blemishes,
-      accepts_splits: accepts_splits or is_replacement,
+      may_be_split: accepts_splits or is_replacement,
     })
   }
 
