@@ -1,4 +1,6 @@
 // Decides which unsent parcels bear the loss when a corrected grade leaves too few of a part.
+part correction_proof
+
 import ./allocation { Units }
 
 // What the unsent parcels can be made up from, once the stock and then the parcels have borne each
@@ -80,18 +82,28 @@ spec fn is_spared(pool: Pool, front: [Holding]) -> Bool {
   good_held(front) <= pool.packed.good and blemished_held(front) <= pool.packed.blemished
 }
 
-// How many parts these parcels are left short of, counting one for each that goes back whole.
-spec fn taken(queue: [Holding], kept: [Units], counts_refusers: Bool) -> Int {
+// How many of the parts that these parcels held are no longer packed.
+spec fn loss(pool: Pool, queue: [Holding]) -> Int {
+  good_held(queue) + blemished_held(queue) - count(pool.packed)
+}
+
+// How many parts a parcel is left short of. One that goes back whole counts as short of one.
+spec fn short_by(holding: Holding, kept: Units) -> Int {
+  short = count(holding.units) - count(kept)
+  if holding.may_be_split { short } else { min(short, 1) }
+}
+
+// How many parts all these parcels are left short of.
+spec fn taken(queue: [Holding], kept: [Units]) -> Int {
   (some(holding), some(units)) = (queue.last(), kept.last()) else return 0
-  short = count(holding.units) - count(units)
-  taken(queue[..queue.size - 1], kept[..kept.size - 1], counts_refusers)
-    + if not (holding.accepts_blemishes or counts_refusers) {
-      0
-    } else if holding.may_be_split {
-      short
-    } else {
-      min(short, 1)
-    }
+  taken(queue[..queue.size - 1], kept[..kept.size - 1]) + short_by(holding, units)
+}
+
+// The same, for just the parcels whose members accept blemishes.
+spec fn taken_from_accepters(queue: [Holding], kept: [Units]) -> Int {
+  (some(holding), some(units)) = (queue.last(), kept.last()) else return 0
+  taken_from_accepters(queue[..queue.size - 1], kept[..kept.size - 1])
+    + if holding.accepts_blemishes { short_by(holding, units) } else { 0 }
 }
 
 // The most that the parcels behind a short one may keep, of the grades that its member accepts.
@@ -120,8 +132,9 @@ pub fn divide(pool: Pool, queue: [Holding]) -> List<Units> {
       and queue[at - 1].held_back.blemished <= queue[at].held_back.blemished
   }
 
-  spec loss = good_held(queue) + blemished_held(queue) - count(pool.packed)
   claim result.size == queue.size
+
+  // No part is given twice.
   claim good_in(result) <= most_good(pool, 0) and blemished_in(result) <= most_blemished(pool, 0)
 
   // A parcel gains nothing, gets no blemish that its member refuses, and is split only if it may
@@ -134,8 +147,8 @@ pub fn divide(pool: Pool, queue: [Holding]) -> List<Units> {
 
   // No more is taken than the parcels lost. Nothing that only changed grade is taken from members
   // who accept both grades.
-  claim taken(queue, result, counts_refusers: true) <= loss
-  claim taken(queue, result, counts_refusers: false) <= max(loss - count(pool.moved), 0)
+  claim taken(queue, result) <= loss(pool, queue)
+  claim taken_from_accepters(queue, result) <= max(loss(pool, queue) - count(pool.moved), 0)
 
   // Nobody is left short while those behind them keep parts that could have helped.
   claim every at, holding in queue {
@@ -161,64 +174,19 @@ pub fn divide(pool: Pool, queue: [Holding]) -> List<Units> {
 
   var left = pool, kept = List<Units>()
   for at, holding in queue {
-    invariant kept.size == at
-    invariant left.packed.good <= good_held(queue[at..])
-    invariant left.packed.blemished <= blemished_held(queue[at..])
-    invariant left.stock.good <= pool.stock.good and left.stock.blemished <= pool.stock.blemished
-    invariant good_in(kept) + most_good(left, 0) <= most_good(pool, 0)
-    invariant blemished_in(kept) + most_blemished(left, 0) <= most_blemished(pool, 0)
-
-    invariant taken(queue[..at], kept, true) + lacking(left, queue[at..]) <= loss
-    invariant taken(queue[..at], kept, false) + lacking(left, queue[at..]) - count(left.moved)
-      <= loss - count(pool.moved)
-    invariant taken(queue[..at], kept, false) == 0 or count(left.moved) == 0
-
-    invariant every ahead in 0..at {
-      queue[ahead].held_back.good <= queue[at - 1].held_back.good
-        and queue[ahead].held_back.blemished <= queue[at - 1].held_back.blemished
-    }
-
-    invariant every ahead in 0..at {
-      not is_short(queue[ahead], kept[ahead])
-        or usable(
-          queue[ahead],
-          good_in(kept[ahead + 1..]) + most_good(left, queue[ahead].held_back.good),
-          blemished_in(kept[ahead + 1..]) + most_blemished(left, queue[ahead].held_back.blemished),
-        ) <= most_behind(queue[ahead])
-    }
-
-    invariant if is_spared(pool, queue[..at]) {
-      left.stock == pool.stock
-        and left.moved == pool.moved
-        and good_in(kept) == good_held(queue[..at])
-        and blemished_in(kept) == blemished_held(queue[..at])
-        and left.packed.good == pool.packed.good - good_in(kept)
-        and left.packed.blemished == pool.packed.blemished - blemished_in(kept)
-    }
-
-    invariant every ahead in 0..at {
-      if is_spared(pool, queue[..ahead]) {
-        held_back = queue[ahead].held_back
-        good_in(kept) + most_good(left, held_back.good) <= most_good(pool, held_back.good)
-          and blemished_in(kept) + most_blemished(left, held_back.blemished)
-            <= most_blemished(pool, held_back.blemished)
-      }
-    }
-
-    invariant (any ahead in 0..at { is_short(queue[ahead], kept[ahead]) })
-      or (good_in(kept) + most_good(left, 0) == most_good(pool, 0)
-        and blemished_in(kept) + most_blemished(left, 0) == most_blemished(pool, 0)
-        and good_in(kept) + left.packed.good >= pool.packed.good
-        and blemished_in(kept) + left.packed.blemished >= pool.packed.blemished)
+    // correction_proof.stet says which claim each of these supports.
+    invariant kept.size == at and is_left(left, pool, queue[at..])
+    invariant none_is_given_twice(left, pool, kept)
+    invariant only_the_loss_is_taken(left, pool, queue, kept)
+    invariant held_back_grows(queue, at) and short_parcels_came_first(left, queue, kept)
+    invariant spared_parcels_are_unchanged(left, pool, queue, kept)
+    invariant held_back_stays(left, pool, queue, kept)
+    invariant nothing_is_wasted(left, pool, queue, kept)
 
     kept.push(left.serve(holding))
   }
 
   kept
-}
-
-spec fn lacking(pool: Pool, queue: [Holding]) -> Int {
-  good_held(queue) + blemished_held(queue) - count(pool.packed)
 }
 
 // Takes out what the next parcel is left with. `packed` is then what the later parcels have.
