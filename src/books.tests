@@ -39,13 +39,15 @@ pub data Report {
   decision: Decision = :open,
 }
 
+pub type Status = allocated | forwarded | arrived
+
 pub data Line is Json { part_id: Int, good: Int, blemished: Int }
 
 pub data Parcel is Json {
   id: Int,
   order_id: Int,
   is_replacement: Bool,
-  status: Text,
+  status: Status,
   lines: List<Line>,
 }
 
@@ -68,7 +70,7 @@ pub type Situation =
   | set_aside_took_reserve
   | set_aside_a_blemish
   | allocated_twice
-  | repacked
+  | merged
   | moved_several_parcels
   | moved_a_replacement
   | correction_took_back
@@ -116,8 +118,10 @@ pub fn blemished_in(lines: [Line], part: Int) -> Int {
 
 pub fn all_in(lines: [Line], part: Int) -> Int { good_in(lines, part) + blemished_in(lines, part) }
 
+fn lines_in(parcels: [Parcel]) -> List<Line> { parcels.flat_map(parcel => parcel.lines) }
+
 pub fn Books.lines(self, is_wanted: fn(Parcel) -> Bool) -> List<Line> {
-  @parcels.filter(is_wanted).flat_map(parcel => parcel.lines)
+  lines_in(@parcels.filter(is_wanted))
 }
 
 pub fn Books.is_inspected(self, shipment: Int) -> Bool {
@@ -196,7 +200,7 @@ fn Books.not_written_off(self, parcel: Parcel, part: Int) -> Int {
 // The parcels that haven't arrived, apart from those that approved reports cover wholly.
 pub fn Books.awaited(self) -> List<Parcel> {
   @parcels.filter(parcel => {
-    parcel.status != "arrived" and parts.any(part => @not_written_off(parcel, part) > 0)
+    parcel.status != :arrived and parts.any(part => @not_written_off(parcel, part) > 0)
   })
 }
 
@@ -246,7 +250,7 @@ pub fn Books.is_all_covered(self) -> Bool {
 // ## Taking parcels back
 
 pub fn Parcel.is_unsent_for(self, order: Order) -> Bool {
-  @order_id == order.id and @status == "allocated"
+  @order_id == order.id and @status == :allocated
 }
 
 pub fn Books.take_back(edit self, order: Order) {
@@ -266,8 +270,8 @@ pub fn Books.follow_choices(edit self, order: Order) {
   if parts.any(part => @missing(order, part) > 0) {
     @take_back(order)
   } else if unsent.size > 1 {
-    @seen.add(:repacked)
-    held = unsent.flat_map(parcel => parcel.lines)
+    @seen.add(:merged)
+    held = lines_in(unsent)
     @take_back(order)
     @pack(order, false, parts.map(part => {
       Line { part_id: part, good: good_in(held, part), blemished: blemished_in(held, part) }
@@ -275,8 +279,8 @@ pub fn Books.follow_choices(edit self, order: Order) {
   }
 }
 
-// Follows a change of address.
-pub fn Books.relabel(edit self, order: Order) {
+// Repacks the unsent parcels, and marks the rest.
+pub fn Books.follow_new_address(edit self, order: Order) {
   @outdated.extend(
     @parcels
       .filter(parcel => parcel.order_id == order.id and parcel.id != 0)
@@ -293,7 +297,7 @@ pub fn Books.relabel(edit self, order: Order) {
 // Follows an undone forwarding.
 pub fn Books.unsend(edit self, order: Order, parcel: Parcel) {
   for edit each in @parcels {
-    if each.id == parcel.id { each.status = "allocated" }
+    if each.id == parcel.id { each.status = :allocated }
   }
 
   if @outdated.has(parcel.id) {
@@ -354,9 +358,8 @@ fn move_one(edit from: Line, edit line: Line, order: Order, stay: [Line] = []) -
 
 // The reserve, and what's set aside for those who paid before this order.
 fn Books.held_back_from(self, order: Order, part: Int) -> List<Line> {
-  earlier = @queue()[..(order.paid_position else panic("it has a parcel")) - 1].map(each => each.id)
-  @set_aside().filter(parcel => earlier.has(parcel.order_id)).flat_map(parcel => parcel.lines)
-    + [Line { part_id: part, good: @reserve(part), blemished: 0 }]
+  earlier = @queue()[..(order.paid_position else panic("it has a parcel")) - 1]
+  lines_for(@set_aside(), earlier) + [Line { part_id: part, good: @reserve(part), blemished: 0 }]
 }
 
 // Follows a grade that the lots already have, and returns whether it's allowed. `before` is the
@@ -405,7 +408,7 @@ pub fn Books.make_up(edit self, before: Books, part: Int) -> Bool {
       }
     }
 
-    if @repack_with(order, parcel, line) {
+    if @leave_with(order, parcel, line) {
       if others != lines { @seen.add(:correction_changed_grade) }
       lines = others
     } else if others != lines {
@@ -414,7 +417,7 @@ pub fn Books.make_up(edit self, before: Books, part: Int) -> Bool {
   }
 
   if @parcels.size < count
-      and @parcels.any(parcel => parcel.is_replacement and parcel.status == "allocated") {
+      and @parcels.any(parcel => parcel.is_replacement and parcel.status == :allocated) {
     @seen.add(:correction_left_replacement)
   }
 
@@ -422,7 +425,7 @@ pub fn Books.make_up(edit self, before: Books, part: Int) -> Bool {
 }
 
 // Leaves a parcel with this line for the part. Returns false if it goes back in stock instead.
-fn Books.repack_with(edit self, order: Order, parcel: Parcel, line: Line) -> Bool {
+fn Books.leave_with(edit self, order: Order, parcel: Parcel, line: Line) -> Bool {
   if line == line_of(parcel.lines, line.part_id) { return true }
 
   @parcels.retain(each => each.id != parcel.id)
@@ -444,16 +447,16 @@ fn Books.repack_with(edit self, order: Order, parcel: Parcel, line: Line) -> Boo
 
 // ## Allocating
 
-fn Books.pack(
-  edit self,
-  order: Order,
-  is_replacement: Bool,
-  lines: [Line],
-  status: Str = "allocated",
-) {
+fn Books.pack(edit self, order: Order, is_replacement: Bool, lines: [Line]) {
   held = lines.filter(line => line.good + line.blemished > 0)
   if held.is_empty() { return }
-  @parcels.push(Parcel { id: 0, order_id: order.id, is_replacement, status, lines: held })
+  @parcels.push(Parcel {
+    id: 0,
+    order_id: order.id,
+    is_replacement,
+    status: :allocated,
+    lines: held,
+  })
 }
 
 fn Books.waiting_for_good(self, part: Int) -> Int {
@@ -530,16 +533,23 @@ fn Books.due_orders(self) -> List<Int> {
   forecast.keys().filter(id => forecast[id].all((_, uncovered) => uncovered == 0))
 }
 
+// The lines that are set aside, for each order's id.
+type SetAside = Map<Int, List<Line>>
+
+fn lines_for(set_aside: SetAside, orders: [Order]) -> List<Line> {
+  orders.flat_map(order => set_aside.get(order.id) else [])
+}
+
 // Serves the replacements and then the orders, each in the sequence of their payments. What's set
 // aside is packed like the rest until the end, when it's put back and returned.
-fn Books.allocate(edit self) -> List<Parcel> {
+fn Books.allocate(edit self) -> SetAside {
   start = copy self
   due = @due_orders()
   reserves = Map.of(parts, part => (part, @reserve(part)))
   for order in @queue() { @pack(order, true, @offer(reserves, order, true, [])) }
 
   finished = parts.filter(part => start.is_finished(part))
-  var needed_earlier = Set<Int>()
+  var needed_earlier = Set<Int>(), held_for = Set<Int>()
   for order in @queue() {
     fresh = @parcels[start.parcels.size..]
     open = finished.filter(part => {
@@ -554,17 +564,25 @@ fn Books.allocate(edit self) -> List<Parcel> {
     if @is_completed_from(order, lines) or order.wish.splits {
       @pack(order, false, lines)
     } else if due.has(order.id) {
-      @pack(order, false, lines, "set aside")
+      @pack(order, false, lines)
+      held_for.add(order.id)
     }
   }
 
-  set_aside = @parcels.filter(parcel => parcel.status == "set aside")
-  @parcels.retain(parcel => parcel.status != "set aside")
+  var set_aside = SetAside()
+  for parcel in @parcels.split_off(start.parcels.size) {
+    if parcel.is_replacement or not held_for.has(parcel.order_id) {
+      @parcels.push(parcel)
+    } else {
+      set_aside[parcel.order_id] = parcel.lines
+    }
+  }
+
   set_aside
 }
 
 // What an allocation that started now would set aside.
-fn Books.set_aside(self) -> List<Parcel> {
+fn Books.set_aside(self) -> SetAside {
   var again = copy self
   again.allocate()
 }
@@ -599,9 +617,9 @@ fn Books.allocate_and_check(edit self) -> Bool {
   @parcels.size > before.parcels.size
 }
 
-fn Books.situations_set_aside(self, before: Books, set_aside: [Parcel]) -> List<Situation> {
+fn Books.situations_set_aside(self, before: Books, set_aside: SetAside) -> List<Situation> {
   var found = List<Situation>()
-  lines = set_aside.flat_map(parcel => parcel.lines)
+  lines = lines_for(set_aside, @orders)
   if lines.any(line => line.blemished > 0) { found.push(:set_aside_a_blemish) }
   if parts.any(part => good_in(lines, part) > max(@good(part) - @reserve(part), 0)) {
     found.push(:set_aside_took_reserve)
@@ -678,7 +696,7 @@ fn Books.situations(self, before: Books) -> List<Situation> {
 
 fn Books.check_overview(self) {
   overview = organizer().get("/overview")
-  set_aside = @set_aside().flat_map(parcel => parcel.lines)
+  set_aside = lines_for(@set_aside(), @orders)
   for at, part in parts {
     expect overview.int_at("parts.{at}.set_aside") == all_in(set_aside, part)
     expect overview.int_at("parts.{at}.in_stock.good") == @good(part)
@@ -727,9 +745,8 @@ pub fn Books.is_over(self) -> Bool {
     and @reports.all(report => report.decision != :open)
 }
 
-// How many of a part in these parcels the order would accept.
-fn Order.usable(self, part: Int, parcels: [Parcel]) -> Int {
-  lines = parcels.flat_map(parcel => parcel.lines)
+// How many of a part in these lines the order would accept.
+fn Order.usable(self, part: Int, lines: [Line]) -> Int {
   if @wish.blemishes { all_in(lines, part) } else { good_in(lines, part) }
 }
 
@@ -751,7 +768,7 @@ pub fn Books.check_correction(self, before: Books, part: Int) {
     // Nobody behind them has an unsent part that they'd accept, unless that couldn't have helped.
     behind =
       turns[at + 1..].flat_map(((later, as_replacement)) => @unsent_at(later, as_replacement))
-    expect order.usable(part, behind) < if may_split { 1 } else { lost[part] }
+    expect order.usable(part, lines_in(behind)) < if may_split { 1 } else { lost[part] }
 
     short = if may_split { lost[part] } else { 1 }
     taken += short
@@ -769,7 +786,7 @@ pub fn Books.check_correction(self, before: Books, part: Int) {
 
 // The harm that must never happen, whatever `allocate` says. `before` is the books just before
 // that, and `set_aside` is what it set aside.
-fn Books.check_rules(self, before: Books, set_aside: [Parcel]) {
+fn Books.check_rules(self, before: Books, set_aside: SetAside) {
   fresh = @parcels[before.parcels.size..]
   for part in parts {
     expect @orders.all(order => @missing(order, part) >= 0 and @missing(order, part, true) >= 0)
@@ -784,7 +801,7 @@ fn Books.check_rules(self, before: Books, set_aside: [Parcel]) {
     for order in @orders {
       // A replacement waits only if no usable part is in stock, and none has just gone to an order.
       if @missing(order, part, is_replacement: true) > 0 {
-        usable = order.usable(part, fresh.filter(parcel => not parcel.is_replacement))
+        usable = order.usable(part, lines_in(fresh.filter(parcel => not parcel.is_replacement)))
         expect usable == 0 and @good(part) == 0
         expect not order.wish.blemishes or @blemished(part) == 0
       }
@@ -795,9 +812,7 @@ fn Books.check_rules(self, before: Books, set_aside: [Parcel]) {
   for at, order in queue {
     // The books without what's set aside for earlier payers, which this order can't have.
     var rest = copy self
-    rest.parcels.extend(
-      set_aside.filter(parcel => queue[..at].any(earlier => earlier.id == parcel.order_id))
-    )
+    for earlier in queue[..at] { rest.pack(earlier, false, lines_for(set_aside, [earlier])) }
 
     // An order that accepts splits has all that's left for it.
     for part in parts.filter(part => order.wish.splits and @missing(order, part) > 0) {
@@ -819,21 +834,20 @@ fn Books.check_rules(self, before: Books, set_aside: [Parcel]) {
       expect unsent.count(parcel => not parcel.is_replacement) <= if is_waiting { 0 } else { 1 }
     }
 
-    passing = fresh.filter(
-      parcel => not parcel.is_replacement
-        and queue[at + 1..].any(later => later.id == parcel.order_id)
-    )
+    passed_with = lines_in(fresh.filter(parcel => {
+      not parcel.is_replacement and queue[at + 1..].any(later => later.id == parcel.order_id)
+    }))
+
     if is_waiting {
-      passed_with = passing.flat_map(parcel => parcel.lines)
       expect not rest.could_complete(order, passed_with)
       expect not @is_completed_from(order, passed_with)
       expect not (@is_over() and @is_completed_from(order, @shelf()))
     }
 
     // Only a due order has parts set aside, and nobody passes it with a part that it still lacks.
-    own = set_aside.filter(parcel => parcel.order_id == order.id)
+    own = lines_for(set_aside, [order])
     expect own.is_empty() or (due.has(order.id) and is_waiting and not order.wish.splits)
-    for part in parts.filter(part => due.has(order.id) and order.usable(part, passing) > 0) {
+    for part in parts.filter(part => due.has(order.id) and order.usable(part, passed_with) > 0) {
       expect order.usable(part, own) == @missing(order, part)
     }
   }
@@ -857,7 +871,7 @@ fn Books.check_orders(self, client: TestClient, orders: [Order]) {
   for at, order in orders {
     is_waiting = forecast.has(order.id)
     expect shown[at].is_due == if is_waiting { some(due.has(order.id)) } else { none }
-    held = set_aside.filter(parcel => parcel.order_id == order.id).flat_map(parcel => parcel.lines)
+    held = lines_for(set_aside, [order])
     for line in shown[at].lines {
       expect line.set_aside == all_in(held, line.part_id)
       expect line.uncovered == if is_waiting { forecast[order.id][line.part_id] } else { 0 }

@@ -3,7 +3,9 @@
 import json
 import keys
 import server/scenarios { TestClient }
-import ./books { Books, Few, Line, Lot, Member, Order, Parcel, Report, Situation, Wish, parts }
+import ./books {
+  Books, Few, Line, Lot, Member, Order, Parcel, Report, Situation, Status, Wish, parts,
+}
 import ./harness { add_member, case, conflict, organizer, plate, with_server }
 
 with scenarios
@@ -11,7 +13,16 @@ with Keys, keys.KeyChecks = harness.fake_keys()
 
 type Pick = u8  // It chooses among the orders, lots, parcels or reports that there are.
 
+table Part | id: Int {
+  case     | harness.case
+  plate    | harness.plate
+}
+
 data Grades { good: Few, blemished: Few, damaged: Few }
+
+// A lot that's received and graded in one step. It has a good part, so it's never empty.
+data Delivery { good: OneOrMore, blemished: Few, damaged: Few }
+type OneOrMore = Int where 1 <= it <= 4
 
 type Step =
   | place(Wish)
@@ -20,10 +31,10 @@ type Step =
   | prefer(Pick, blemishes: Bool?, splits: Bool?, house: Few?)
   | move(Pick, house: Few)  // Every order begins at house 1.
   | cancel(Pick)
-  | receive(cases: Few, plates: Few)
+  | receive_pairs(cases: Few, plates: Few)  // Twice this many come, and await their grades.
   | remove(Pick)
   | grade(Pick, Grades, is_rest_missing: Bool)
-  | deliver(cases: Grades?, plates: Grades?)
+  | deliver(cases: Delivery?, plates: Delivery?)
   | forward(Pick)
   | retrack(Pick)
   | undo(Pick)
@@ -31,9 +42,9 @@ type Step =
   | report(Pick, line: Pick, quantity: Few, is_approved: Bool?)
   | decide(Pick, is_approved: Bool)
   | lose(Pick)  // All that's in the parcel is reported, and that's approved.
-  | release(is_case: Bool, good: Few, blemished: Few)
-  | set_debt(is_case: Bool, Few)  // The factory is to make just this many more.
-  | delay(is_case: Bool, is_delayed: Bool)
+  | release(Part, good: Few, blemished: Few)
+  | set_debt(Part, Few)  // The factory is to make just this many more.
+  | delay(Part, is_delayed: Bool)
   | confirm_all
   | wind_up
 
@@ -42,10 +53,6 @@ data History { members: List<TestClient>, books: Books = Books {} }
 
 fn pick_from<T: Copy>(items: [T], pick: Pick) -> T? {
   if items.is_empty() { none } else { items[Int(pick) % items.size] }
-}
-
-fn part_for(is_case: Bool) -> Int {
-  if is_case { case } else { plate }
 }
 
 fn History.perform(edit self, step: Step) {
@@ -61,7 +68,7 @@ fn History.perform(edit self, step: Step) {
     }
     :move(pick, house) => @move(pick_from(@books.orders, pick) else return, house)
     :cancel(pick) => @cancel(pick_from(@books.orders, pick) else return)
-    :receive(cases, plates) => _ = @receive(cases * 2, plates * 2)
+    :receive_pairs(cases, plates) => _ = @receive(cases * 2, plates * 2)
     :remove(pick) => @remove((pick_from(@books.lots, pick) else return).shipment)
     :grade(pick, grades, is_rest_missing) => {
       lot = pick_from(@books.lots, pick) else return
@@ -74,7 +81,7 @@ fn History.perform(edit self, step: Step) {
     :deliver(cases, plates) => {
       @deliver(
         [cases, plates].map(
-          lot => lot.map(it => (it.good + 1, Int(it.blemished), Int(it.damaged))) else (0, 0, 0)
+          lot => lot.map(it => (Int(it.good), Int(it.blemished), Int(it.damaged))) else (0, 0, 0)
         )
       )
     }
@@ -94,21 +101,17 @@ fn History.perform(edit self, step: Step) {
     :lose(pick) => {
       parcel = pick_from(@books.parcels, pick) else return
       @forward(parcel)
-      sent = Parcel { ..parcel, status: "forwarded" }
+      sent = Parcel { ..parcel, status: :forwarded }
       for line in parcel.lines {
         @decide(@report(sent, line.part_id, line.good + line.blemished) else continue, true)
       }
     }
-    :release(is_case, good, blemished) => {
-      if good + blemished > 0 {
-        @release(Line { part_id: part_for(is_case), good, blemished })
-      }
+    :release(part, good, blemished) => {
+      if good + blemished > 0 { @release(Line { part_id: part.id, good, blemished }) }
     }
-    :set_debt(is_case, debt) => {
-      @set_ordered(part_for(is_case), @books.graded_good(part_for(is_case)) + debt)
-    }
-    :delay(is_case, is_delayed) => @set_delayed(part_for(is_case), is_delayed)
-    :confirm_all => for parcel in @books.parcels.filter(parcel => parcel.status != "arrived") {
+    :set_debt(part, debt) => { @set_ordered(part.id, @books.graded_good(part.id) + debt) }
+    :delay(part, is_delayed) => @set_delayed(part.id, is_delayed)
+    :confirm_all => for parcel in @books.parcels.filter(parcel => parcel.status != :arrived) {
       @confirm(parcel)
     }
     :wind_up => @wind_up()
@@ -183,7 +186,7 @@ fn History.prefer(edit self, order: Order, blemishes: Bool?, splits: Bool?, hous
     }
 
     @order(order.id).address = new
-    @books.relabel(order)
+    @books.follow_new_address(order)
   }
 
   @books.settle()
@@ -281,7 +284,7 @@ fn History.deliver(edit self, counts: [(Int, Int, Int)]) {
 
 // ## Parcels, reports and extras
 
-fn History.advance(edit self, id: Int, from: Str, to: Str) {
+fn History.advance(edit self, id: Int, from: Status, to: Status) {
   for edit parcel in @books.parcels {
     if parcel.id == id and parcel.status == from { parcel.status = to }
   }
@@ -291,15 +294,15 @@ fn History.advance(edit self, id: Int, from: Str, to: Str) {
 
 fn History.forward(edit self, parcel: Parcel) {
   expect harness.forward(organizer(), parcel.id).status()
-    == if parcel.status == "allocated" { 204 } else { 409 }
-  @advance(parcel.id, "allocated", "forwarded")
+    == if parcel.status == :allocated { 204 } else { 409 }
+  @advance(parcel.id, :allocated, :forwarded)
 }
 
 // The books don't change, so no part may move.
 fn History.retrack(edit self, parcel: Parcel) {
   before = organizer().get("/parcels/{parcel.id}")
   reply = harness.retrack(organizer(), parcel.id, "fixed")
-  if parcel.status == "allocated" {
+  if parcel.status == :allocated {
     expect conflict(reply) == "not_forwarded"
   } else {
     expect reply.status() == 204
@@ -312,9 +315,9 @@ fn History.retrack(edit self, parcel: Parcel) {
 
 fn History.undo(edit self, parcel: Parcel) {
   reply = harness.undo(organizer(), parcel.id)
-  if parcel.status == "allocated" {
+  if parcel.status == :allocated {
     expect conflict(reply) == "not_forwarded"
-  } else if parcel.status == "arrived" {
+  } else if parcel.status == :arrived {
     expect conflict(reply) == "already_arrived"
   } else if @books.reports.any(report => report.parcel == parcel.id) {
     expect conflict(reply) == "has_report"
@@ -327,14 +330,14 @@ fn History.undo(edit self, parcel: Parcel) {
 }
 
 fn History.confirm(edit self, parcel: Parcel) {
-  if parcel.status == "allocated" { @forward(parcel) }
+  if parcel.status == :allocated { @forward(parcel) }
   expect harness.confirm(@member_of(parcel.order_id), parcel.id).status()
-    == if parcel.status == "arrived" { 409 } else { 204 }
-  @advance(parcel.id, "forwarded", "arrived")
+    == if parcel.status == :arrived { 409 } else { 204 }
+  @advance(parcel.id, :forwarded, :arrived)
 }
 
 fn History.report(edit self, parcel: Parcel, part: Int, quantity: Int) -> Report? {
-  if parcel.status == "allocated" { @forward(parcel) }
+  if parcel.status == :allocated { @forward(parcel) }
   earlier = @books.reports
     .filter(each => each.parcel == parcel.id and each.part == part and each.decision != :rejected)
     .sum(each => each.quantity)
@@ -411,7 +414,7 @@ type FewSteps = List<Step> where it.size <= 6
 test "every rule holds after every step" (
   wishes: [Wish; 4],
   payments: [Pick; 3],
-  installment: [Grades; 2],
+  installment: [Delivery; 2],
   rest: Steps,
 ) {
   set_time_limit(5m)
@@ -424,7 +427,7 @@ test "every rule holds after every step" (
 // The factory has sent all that it owes, and all but one order have arrived.
 test "every rule holds at the end of a run" (
   earlier: Wish,
-  installment: [Grades; 2],
+  installment: [Delivery; 2],
   last: Wish,
   rest: FewSteps,
 ) {
@@ -432,8 +435,8 @@ test "every rule holds at the end of a run" (
   steps: List<Step> = [
     :buy(earlier),
     :deliver(installment[0], installment[1]),
-    :set_debt(true, 0),
-    :set_debt(false, 0),
+    :set_debt(:case, 0),
+    :set_debt(:plate, 0),
     :confirm_all,
     :buy(last),
   ]
@@ -444,20 +447,20 @@ test "every rule holds at the end of a run" (
 // parts.
 test "no order is left waiting for parts that are in stock" (
   wishes: [Wish; 3],
-  installment: [Grades; 2],
+  installment: [Delivery; 2],
   rest: FewSteps,
 ) {
   set_time_limit(5m)
   var steps: List<Step> = wishes.map(wish => Step.buy(wish))
-  lots = installment.map(lot => Grades { ..lot, damaged: max(lot.damaged, 1) })
-  steps.extend([:set_debt(true, 1), :set_debt(false, 1), :deliver(lots[0], lots[1])])
+  lots = installment.map(lot => Delivery { ..lot, damaged: max(lot.damaged, 1) })
+  steps.extend([:set_debt(:case, 1), :set_debt(:plate, 1), :deliver(lots[0], lots[1])])
   _ = play(steps + rest + [:wind_up])
 }
 
 // A parcel is lost, and its replacement may be too. Then a last order is paid for.
 test "no order is left waiting for a parcel that's lost" (
   wishes: [Wish; 3],
-  installments: [Grades; 4],
+  installments: [Delivery; 4],
   lost: [Pick; 2],
   rest: FewSteps,
 ) {
@@ -471,31 +474,31 @@ test "no order is left waiting for a parcel that's lost" (
 // The cases come first, and so few more parts are coming that only some of the orders are due.
 test "every rule holds while parts are set aside, and nobody is stranded" (
   wishes: [Wish; 4],
-  first: Grades,
+  first: Delivery,
   debts: [Few; 2],
   rest: FewSteps,
 ) {
   set_time_limit(5m)
-  var steps: List<Step> = [:set_debt(false, debts[1])]
+  var steps: List<Step> = [:set_debt(:plate, debts[1])]
   for wish in wishes {
     steps.push(:buy(Wish { ..wish, cases: wish.cases / 3 + 1, plates: wish.plates / 2 }))
   }
 
-  steps.extend([:deliver(first, none), :set_debt(true, debts[0])])
+  steps.extend([:deliver(first, none), :set_debt(:case, debts[0])])
   _ = play(steps + rest + [:wind_up])
 }
 
 // Every order wants a case, so that each correction has several parcels to choose from.
 test "every rule holds after a correction" (
   wishes: [Wish; 4],
-  installment: [Grades; 2],
+  installment: [Delivery; 2],
   corrections: [Grades; 2],
   rest: FewSteps,
 ) {
   set_time_limit(5m)
   var steps: List<Step> = wishes.map(wish => Step.buy(Wish { ..wish, cases: wish.cases / 3 + 1 }))
-  steps.push(:deliver(Grades { ..installment[0], damaged: 0 }, installment[1]))
-  for corrected in corrections { steps.push(:grade(0, corrected, true)) }
+  steps.push(:deliver(Delivery { ..installment[0], damaged: 0 }, installment[1]))
+  for corrected in corrections { steps.push(:grade(0, corrected, is_rest_missing: true)) }
   _ = play(steps + rest)
 }
 
@@ -503,7 +506,7 @@ test "every rule holds after a correction" (
 // that the first one's corrections leave short.
 test "every rule holds when a parcel is made up" (
   wishes: [Wish; 4],
-  installments: [Grades; 3],
+  installments: [Delivery; 3],
   reported: Pick?,
   corrections: [Grades; 2],
 ) {
@@ -515,18 +518,21 @@ test "every rule holds when a parcel is made up" (
     blemishes: wish.blemishes or wish.member != :ann,
   }))
 
-  first = Grades { ..installments[0], good: installments[0].good / 2, damaged: 0 }
+  first = Delivery { ..installments[0], good: installments[0].good.ceil_div(2), damaged: 0 }
   steps.push(:deliver(first, installments[1]))
-  if reported is some(pick) { steps.push(:report(pick, 0, 1, true)) }
+  if reported is some(pick) {
+    steps.push(:report(pick, line: 0, quantity: 1, is_approved: true))
+  }
+
   steps.push(:deliver(installments[2], none))
-  for corrected in corrections { steps.push(:grade(0, corrected, true)) }
+  for corrected in corrections { steps.push(:grade(0, corrected, is_rest_missing: true)) }
   _ = play(steps)
 }
 
 // The parts come in two installments, so that an order may have several parcels when it moves.
 test "every rule holds after a new address" (
   wishes: [Wish; 3],
-  installments: [Grades; 3],
+  installments: [Delivery; 3],
   changes: [(Pick, Bool?, Bool?, Few); 2],
   rest: FewSteps,
 ) {
@@ -543,7 +549,7 @@ test "every rule holds after a new address" (
 // Parcels are forwarded, their orders change, and then each has its tracking fixed and is undone.
 test "every rule holds after a forwarding is undone" (
   wishes: [Wish; 2],
-  installments: [Grades; 3],
+  installments: [Delivery; 3],
   changes: [(Pick, Bool?, Bool?, Few?); 2],
   canceled: Pick?,
   rest: FewSteps,
@@ -574,146 +580,189 @@ fn grades(good: Few, blemished: Few = 0, damaged: Few = 0) -> Grades {
   Grades { good, blemished, damaged }
 }
 
-// A shipment of cases. A delivery has one more good part than its grades say.
-fn cases(good: Few, blemished: Few = 0, damaged: Few = 0) -> Step {
-  :deliver(grades(good - 1, blemished, damaged), none)
+fn delivery(good: OneOrMore, blemished: Few = 0, damaged: Few = 0) -> Delivery {
+  Delivery { good, blemished, damaged }
+}
+
+// A shipment that has only cases.
+fn cases(good: OneOrMore, blemished: Few = 0, damaged: Few = 0) -> Step {
+  :deliver(delivery(good, blemished, damaged), none)
+}
+
+fn choose(order: Pick, blemishes: Bool? = none, splits: Bool? = none, house: Few? = none) -> Step {
+  :prefer(order, blemishes, splits, house)
 }
 
 fn steps_to(situation: Situation) -> List<Step> {
-  (one, replace) = (Step.buy(wish(1)), Step.report(0, 0, 1, true))
+  (one, replace) = (Step.buy(wish(1)), Step.report(0, line: 0, quantity: 1, is_approved: true))
   match situation {
     :served_before_an_earlier_id => [:place(wish(1)), one, :pay(0), cases(1)]
-    :order_passed => [:delay(false, true), :buy(wish(1, 1)), one, cases(1)]
+    :order_passed => [:delay(:plate, is_delayed: true), :buy(wish(1, 1)), one, cases(1)]
     :part_of_a_split => [:buy(wish(3, 1, splits: true)), one, cases(2)]
-    :part_of_a_replacement => [:buy(wish(2)), cases(2), :report(0, 0, 2, true), cases(1)]
-    :replacement_went_first => [:delay(true, true), :buy(wish(2)), one, cases(1), replace, cases(3)]
-    :first_order_took_reserve => [cases(2, damaged: 1), :buy(wish(2)), :set_debt(true, 0)]
+    :part_of_a_replacement => [
+      :buy(wish(2)),
+      cases(2),
+      :report(0, line: 0, quantity: 2, is_approved: true),
+      cases(1),
+    ]
+    :replacement_went_first => [
+      :delay(:case, is_delayed: true),
+      :buy(wish(2)),
+      one,
+      cases(1),
+      replace,
+      cases(3),
+    ]
+    :first_order_took_reserve => [cases(2, damaged: 1), :buy(wish(2)), :set_debt(:case, 0)]
     :first_order_left_some_reserve => [
       cases(3, 1, 3),
       :buy(wish(3, blemishes: true)),
-      :set_debt(true, 0),
+      :set_debt(:case, 0),
     ]
     :first_order_was_owed_a_replacement => [
       :buy(wish(3, splits: true)),
       cases(1),
       replace,
       :confirm_all,
-      :set_debt(true, 3),
+      :set_debt(:case, 3),
       cases(3),
     ]
     :first_order_left_others_waiting => [
       cases(2, damaged: 1),
       :buy(wish(2)),
       :buy(wish(2)),
-      :set_debt(true, 0),
+      :set_debt(:case, 0),
     ]
     :first_order_gave_way => [
-      :delay(true, true),
+      :delay(:case, is_delayed: true),
       :buy(wish(2)),
       :buy(wish(3, splits: true)),
       cases(1),
       replace,
       :confirm_all,
-      :set_debt(true, 3),
+      :set_debt(:case, 3),
       cases(3, damaged: 3),
     ]
     :first_order_gave_way_to_a_due_one => [
-      :delay(false, true),
+      :delay(:plate, is_delayed: true),
       :buy(wish(2, 1)),
       :buy(wish(3, splits: true)),
       cases(1),
       replace,
       :confirm_all,
-      :set_debt(true, 3),
-      :delay(false, false),
+      :set_debt(:case, 3),
+      :delay(:plate, is_delayed: false),
       cases(3, damaged: 3),
     ]
     :set_aside_held_up_another => [:buy(wish(1, 1)), one, cases(1)]
-    :set_aside_took_reserve => [:buy(wish(1, 1)), one, :set_debt(true, 1), cases(1, damaged: 1)]
+    :set_aside_took_reserve => [:buy(wish(1, 1)), one, :set_debt(:case, 1), cases(1, damaged: 1)]
     :set_aside_a_blemish => [:buy(wish(1, 1, blemishes: true)), one, cases(1, 1)]
     // The second order isn't due, but is first by its replacement, and so is completed. That leaves
     // the third no longer due, and the plate that was set aside for it is free for the fourth.
     :allocated_twice => [
       :buy(wish(3, splits: true)),
-      :buy(wish(2, 1, true, true)),
+      :buy(wish(2, 1, blemishes: true, splits: true)),
       :buy(wish(0, 2)),
       :buy(wish(0, 1)),
-      :receive(1, 0),
-      :grade(0, grades(0, 1), true),
+      :receive_pairs(1, 0),
+      :grade(0, grades(0, 1), is_rest_missing: true),
       replace,
       :confirm_all,
-      :prefer(1, none, false, none),
-      :set_debt(true, 3),
-      :set_debt(false, 2),
-      :deliver(grades(2, damaged: 3), grades(1)),
+      choose(1, splits: false),
+      :set_debt(:case, 3),
+      :set_debt(:plate, 2),
+      :deliver(delivery(3, damaged: 3), delivery(2)),
     ]
-    :repacked => [:buy(wish(2, splits: true)), cases(1), cases(1), :prefer(0, none, false, none)]
-    :moved_several_parcels => [:buy(wish(3, 1, true, true)), cases(1), cases(1, 1), :move(0, 2)]
-    :moved_a_replacement => [one, cases(2), replace, :cancel(0), :move(0, 2)]
+    :merged => [:buy(wish(2, splits: true)), cases(1), cases(1), choose(0, splits: false)]
+    :moved_several_parcels => [
+      :buy(wish(3, 1, blemishes: true, splits: true)),
+      cases(1),
+      cases(1, 1),
+      :move(0, house: 2),
+    ]
+    :moved_a_replacement => [one, cases(2), replace, :cancel(0), :move(0, house: 2)]
     :correction_took_back => [
       :place(wish(1)),
       one,
       :pay(0),
       cases(2),
-      :grade(0, grades(1, 1), false),
+      :grade(0, grades(1, 1), is_rest_missing: false),
     ]
-    :correction_took_replacement => [one, cases(3), replace, one, :grade(0, grades(1, 2), false)]
+    :correction_took_replacement => [
+      one,
+      cases(3),
+      replace,
+      one,
+      :grade(0, grades(1, 2), is_rest_missing: false),
+    ]
     :correction_left_replacement => [
       one,
       one,
       cases(3),
-      :report(1, 0, 1, true),
-      :grade(0, grades(2, 1), false),
+      :report(1, line: 0, quantity: 1, is_approved: true),
+      :grade(0, grades(2, 1), is_rest_missing: false),
     ]
     :correction_split => [
       :buy(wish(3, 1, splits: true)),
-      :deliver(grades(2), grades(0)),
-      :grade(0, grades(2), false),
+      :deliver(delivery(3), delivery(1)),
+      :grade(0, grades(2), is_rest_missing: false),
     ]
     :correction_moved_a_part => [
       :buy(wish(2, blemishes: true)),
       cases(1, 1, 1),
       cases(1),
-      :grade(0, grades(2), false),
+      :grade(0, grades(2), is_rest_missing: false),
     ]
     :correction_used_stock => [
       :buy(wish(2, blemishes: true)),
       cases(1, 1),
       cases(3),
-      :grade(0, grades(1), true),
+      :grade(0, grades(1), is_rest_missing: true),
     ]
     :correction_spared_a_later_parcel => [
       :buy(wish(3, blemishes: true)),
       cases(3),
       one,
-      :prefer(1, true, none, none),
-      :receive(1, 0),
-      :grade(1, grades(0, 1), true),
-      :grade(0, grades(1), true),
+      choose(1, blemishes: true),
+      :receive_pairs(1, 0),
+      :grade(1, grades(0, 1), is_rest_missing: true),
+      :grade(0, grades(1), is_rest_missing: true),
     ]
     :correction_changed_grade => [
       :buy(wish(1, blemishes: true)),
       one,
       cases(1, 1),
-      :grade(0, grades(1), true),
+      :grade(0, grades(1), is_rest_missing: true),
     ]
-    :correction_refused => [one, cases(1), :forward(0), :grade(0, grades(0, 1), false)]
-    :released => [one, cases(3, 1, 1), :release(true, 1, 1)]
+    :correction_refused => [
+      one,
+      cases(1),
+      :forward(0),
+      :grade(0, grades(0, 1), is_rest_missing: false),
+    ]
+    :released => [one, cases(3, 1, 1), :release(:case, good: 1, blemished: 1)]
     :undone => [one, cases(1), :forward(0), :undo(0)]
-    :undo_repacked => [one, cases(1), :forward(0), :move(0, 2), :undo(0)]
-    :undo_repacked_a_replacement => [one, cases(2), replace, :forward(1), :move(0, 2), :undo(1)]
+    :undo_repacked => [one, cases(1), :forward(0), :move(0, house: 2), :undo(0)]
+    :undo_repacked_a_replacement => [
+      one,
+      cases(2),
+      replace,
+      :forward(1),
+      :move(0, house: 2),
+      :undo(1),
+    ]
     :undo_took_back_a_blemish => [
-      :buy(wish(2, 0, true, true)),
+      :buy(wish(2, 0, blemishes: true, splits: true)),
       cases(1, 1),
       :forward(0),
-      :prefer(0, false, none, none),
+      choose(0, blemishes: false),
       :undo(0),
     ]
     :undo_took_back_a_split => [
       :buy(wish(2, splits: true)),
       cases(1),
       :forward(0),
-      :prefer(0, none, false, none),
+      choose(0, splits: false),
       :undo(0),
     ]
     :undo_took_back_a_canceled_parcel => [one, one, cases(1), :forward(0), :cancel(0), :undo(0)]
@@ -722,7 +771,7 @@ fn steps_to(situation: Situation) -> List<Step> {
       cases(1),
       :forward(0),
       cases(1),
-      :prefer(0, none, false, 2),
+      choose(0, splits: false, house: 2),
       :undo(0),
     ]
   }
