@@ -1,7 +1,59 @@
-// The tables.
+// The tables, and the rules that the database checks before each commit.
 import server/db
 import server/db_rules
 import server/idempotency_sql
+
+// The rules that are in force today, besides the tables' own constraints. Each is the step with
+// that name below, and every other rule there has been dropped. A test keeps this list true.
+const rules_in_force: List<Text> = [
+  // No unsent parcel has a blemish that its member refuses.
+  "no_unagreed_blemishes",
+
+  // Unless its member accepts splits, an order has at most one unsent parcel besides replacements,
+  // and that brings it up to as many parts as were ordered.
+  "splits_are_agreed",
+
+  // No more parts are given out or released than were graded in fully inspected shipments.
+  "only_stock_is_given",
+  "inspected_when_graded",
+
+  // Nobody gets more than they paid for plus their approved replacements.
+  "no_more_than_paid_for",
+
+  // A payment's place in the sequence never changes.
+  "paid_position_is_final",
+
+  // No shipment is added with another's reference, whatever the case of A to Z or the white space
+  // at either end.
+  "a_pasted_box_is_recorded_once",
+
+  // An address doesn't change while a parcel that was packed earlier is still unsent, and one that
+  // was forwarded at the time is never recorded as forwarded again.
+  "a_new_address_repacks",
+  "a_new_address_marks_parcels",
+  "an_old_address_is_not_used",
+
+  // While a parcel is forwarded or has arrived, it isn't deleted, and its lines aren't added to or
+  // changed.
+  "forwarded_parcels_stay",
+  "sent_parcels_get_no_lines",
+  "sent_lines_are_final",
+
+  // A parcel that has arrived, or has a damage report, never becomes unsent.
+  "arrived_or_reported_stays_sent",
+
+  // A report is never decided by the account that placed its order.
+  "someone_else_decides",
+
+  // When extras are released, no paid order or replacement is waiting, and every reserve is
+  // covered.
+  "extras_wait_for_orders",
+  "extras_keep_the_reserve",
+
+  // A release is never changed or deleted.
+  "releases_are_final",
+  "releases_stay",
+]
 
 pub type Migrations {}
 

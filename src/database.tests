@@ -31,6 +31,20 @@ fn new_release(part: Int, good: Int, blemished: Int = 0) -> sql.Statement {
   "insert into extras_release (part_id, good, blemished) values ({part}, {good}, {blemished})"
 }
 
+// The library keeps a rule by triggers, whose names are st_rule_, the rule's name and a number.
+test "the rules that are listed as in force are exactly those that the database has" {
+  with_server(() => {
+    with db.Pool = db.new_pool(), Db = test_db.of_scene() {
+      installed = db.transaction(tx => tx.all<Text>("""
+        select distinct substring(tgname::text from '^st_rule_(.*)_[0-9]+$') from pg_trigger
+        where starts_with(tgname::text, 'st_rule_')
+        """))
+
+      expect installed.sorted() == rules_in_force.sorted()
+    }
+  })
+}
+
 test "the database itself refuses a write that breaks a rule" {
   with_server(() => {
     ann = add_member("ann")
