@@ -71,7 +71,7 @@ test "a stranger can't tell what was ordered, or where it's going" {
 }
 
 // An inspector sees the report, and still mustn't learn more from it.
-test "nor the address or the tracking of a parcel that was reported damaged" {
+test "a stranger can't tell the address or the tracking of a parcel that was reported damaged" {
   set_time_limit(5m)
   two_worlds.run(with_server, worlds => {
     ann = add_member("ann")

@@ -47,7 +47,7 @@ test "a good part is left for a member who refuses blemishes" {
   expect shown([pile(1, 1)], [easy([1]), strict([1]), easy([1])]) == "0+1, 1+0, 0+0"
 }
 
-test "but it isn't kept from an earlier payer who has no other" {
+test "a good part isn't kept from an earlier payer who has no other" {
   expect shown([pile(1)], [easy([1]), strict([1])]) == "1+0, 0+0"
 }
 

@@ -11,9 +11,24 @@ import ./main
 with scenarios
 with Keys, keys.KeyChecks = harness.fake_keys()
 
-// The database has `rows`, and the migrations up to first_token_is_a_setting. `main` runs the rest.
-fn with_old_rows(rows: Sql, scene: fn()) {
-  test_db.run(main.main, database.Migrations.steps[..32], inserts: [rows], scene)
+// The earlier builds, and how many of the migrations each had run.
+table Build         | migrations: Size {
+  before_repacking  | 32  // Up to first_token_is_a_setting.
+  before_delays     | 35  // Up to a_box_is_recorded_once.
+  before_undoing    | 36  // Up to add_delay.
+  before_write_offs | 41  // Up to dropping sent_parcels_stay_sent.
+}
+
+// The database is as this build left it, with these rows. `main` runs the rest of the migrations.
+fn with_old_rows(build: Build, rows: [Sql], scene: fn()) {
+  test_db.run(main.main, database.Migrations.steps[..build.migrations], inserts: rows, scene)
+}
+
+fn forwarding_of(parcel_ids: List<Int>) -> Sql {
+  """
+    update parcel set status = 'forwarded', forwarded_at = now(), forwarded_by = 1, tracking = 'T'
+    where id = any({parcel_ids})
+    """
 }
 
 const stalled_orders: Sql = """
@@ -28,11 +43,13 @@ const stalled_orders: Sql = """
   """
 
 test "orders that an earlier build left stalled are served without waiting for a write" {
-  with_old_rows(stalled_orders, () => { expect [1, 2].map(id => given(id)) == ["case 2+0", ""] })
+  with_old_rows(:before_repacking, [stalled_orders], () => {
+    expect [1, 2].map(id => given(id)) == ["case 2+0", ""]
+  })
 }
 
 test "an earlier build's parts aren't delayed" {
-  with_old_rows(stalled_orders, () => {
+  with_old_rows(:before_repacking, [stalled_orders], () => {
     expect organizer().get("/parts").json_at("items.0.is_delayed") == "false"
   })
 }
@@ -52,7 +69,7 @@ const passed_order: Sql = """
   """
 
 test "the allocation at startup sets parts aside, and takes no parcel back for that" {
-  with_old_rows(passed_order, () => {
+  with_old_rows(:before_repacking, [passed_order], () => {
     expect [1, 2, 3, 4].map(id => given(id)) == ["", "", "case 1+0", ""]
     expect [1, 2].map(id => harness.outlook(id)) == ["due, case aside 1", "due"]
     expect harness.parcel_of(3) == 2  // The upgrade repacks it, and nothing else does.
@@ -73,14 +90,8 @@ const two_parcels: Sql = """
   insert into parcel_line select id, order_id, 1, 1, 0 from added
   """
 
-const first_is_forwarded: Sql = """
-  update parcel set status = 'forwarded', forwarded_at = now(), forwarded_by = 1, tracking = 'T'
-  where id = 1
-  """
-
 test "a parcel that an earlier build forwarded may have an old address, so an undo repacks it" {
-  inserts: List<Sql> = [two_parcels, first_is_forwarded]
-  test_db.run(main.main, database.Migrations.steps[..32], inserts: inserts, () => {
+  with_old_rows(:before_repacking, [two_parcels, forwarding_of([1])], () => {
     expect undo(organizer(), 1).status() == 204 and forward(organizer(), 1).status() == 404
     expect given(1) == "case 1+0"
 
@@ -105,14 +116,9 @@ const three_parcels: Sql = """
   insert into parcel_line values (1, 1, 1, 1, 1), (1, 1, 2, 1, 0), (2, 2, 1, 1, 0), (3, 3, 1, 1, 0)
   """
 
-const third_is_forwarded: Sql = """
-  update parcel set status = 'forwarded', forwarded_at = now(), forwarded_by = 1, tracking = 'T'
-  where id = 3
-  """
-
 test "an earlier build's unsent parcels are repacked, once" {
-  inserts: List<Sql> = [three_parcels, third_is_forwarded]
-  test_db.run(main.main, database.Migrations.steps[..each(32, 41)], inserts: inserts, () => {
+  build = each(Build.before_repacking, Build.before_write_offs)
+  with_old_rows(build, [three_parcels, forwarding_of([3])], () => {
     for id in [1, 2] {
       expect organizer().get("/parcels/{id}").status() == 404
       expect forward(organizer(), id).status() == 404
@@ -153,17 +159,12 @@ const parcels_of_each_kind: Sql = """
   select id, 1, 1, sign(id % 3), sign(2 - id % 3) from parcel where id > 1
   """
 
-const all_are_forwarded: Sql = """
-  update parcel set status = 'forwarded', forwarded_at = now(), forwarded_by = 1, tracking = 'T'
-  where id > 1
-  """
-
 // The database may have been through any of these builds, and that build may have forwarded them.
 test "no parcel that may have an old label is recorded as forwarded after an upgrade" {
-  (steps, is_forwarded) = (database.Migrations.steps[..each(32, 35, 36, 41)], each(false, true))
-  var inserts: List<Sql> = [parcels_of_each_kind]
-  if is_forwarded { inserts.push(all_are_forwarded) }
-  test_db.run(main.main, steps, inserts: inserts, () => {
+  (build, is_forwarded) = (each(Build.all), each(false, true))
+  var rows: List<Sql> = [parcels_of_each_kind]
+  if is_forwarded { rows.push(forwarding_of([2, 3, 4, 5, 6, 7])) }
+  with_old_rows(build, rows, () => {
     for id in 2..=7 {
       expect undo(organizer(), id).status() == if is_forwarded { 204 } else { 404 }
       expect forward(organizer(), id).status() == 404
@@ -185,8 +186,8 @@ const packed_since_repacking_began: Sql = """
   """
 
 test "a forwarded parcel whose label can be trusted still keeps its id when it's undone" {
-  inserts: List<Sql> = [two_parcels, packed_since_repacking_began, first_is_forwarded]
-  test_db.run(main.main, database.Migrations.steps[..41], inserts: inserts, () => {
+  rows: List<Sql> = [two_parcels, packed_since_repacking_began, forwarding_of([1])]
+  with_old_rows(:before_write_offs, rows, () => {
     expect undo(organizer(), 1).status() == 204 and harness.parcel_of(1) == 1
   })
 }
@@ -198,7 +199,7 @@ const doubled_shipment: Sql = """
   """
 
 test "a shipment that an earlier build recorded twice is kept, and isn't recorded again" {
-  with_old_rows(doubled_shipment, () => {
+  with_old_rows(:before_repacking, [doubled_shipment], () => {
     listed = organizer().get("/shipments")
     expect [0, 1].map(at => listed.text_at("items.{at}.reference")) == ["First", "first "]
     expect conflict(receive(organizer(), "FIRST", [(case, 4)])) == "already_recorded"
@@ -216,8 +217,8 @@ const pasted_shipment: Sql = """
   insert into lot select id, 1, 4, null, 0, 0, 0, 0 from added
   """
 
-test "so is one that it recorded again with a line break" {
-  test_db.run(main.main, database.Migrations.steps[..41], inserts: [pasted_shipment], () => {
+test "a shipment that an earlier build recorded again with a line break is kept, and not repeated" {
+  with_old_rows(:before_write_offs, [pasted_shipment], () => {
     listed = organizer().get("/shipments")
     expect [0, 1].map(at => listed.text_at("items.{at}.reference")) == ["Box 7", "Box 7\n"]
     expect harness.grade(organizer(), 2, case, 4).status() == 204
