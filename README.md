@@ -1,50 +1,94 @@
 # A Group Order Arrives Short
 
-An HTTP service on Postgres that follows one keyboard group order from the factory to its members.
-Inspectors grade each installment. The service gives the parts to paid orders in payment sequence,
-sets parts aside for early payers whose other parts are still coming, and holds back replacements
-according to the damage so far. Regional volunteers record forwarding, and the organizer sees what
-the factory owes and when extras can be sold. NOTES.md has the exact rules.
+Hundreds of keyboard hobbyists pool their money for one factory run, which arrives in installments
+with some parts flawed. This HTTP service follows that run from the factory to its members, and
+divides the parts fairly. It keeps its data in Postgres, with one group order in each database.
 
-Each database holds one group order, and the organizer makes the accounts. The service handles no
-money, so the payment sequence is the one in which the organizer records the payments. A shipment's
-parts join the stock together, when its last lot is graded, and grading a lot again corrects it. A
-parcel that's taken back or repacked is deleted, so its id gets 404.
+## How it works
+1. The organizer lists the parts that were ordered from the factory, and makes everyone's account.
+2. A member places an order, and says whether they accept *blemishes*, which are cosmetic flaws, and
+   *splits*, which means getting the order in several parcels.
+3. The organizer records the payment, which puts the order at the back of the queue. The service
+   itself handles no money.
+4. An inspector records each shipment, and grades each part in it as good, blemished, damaged or
+   missing. The shipment joins the stock once all of it is graded. Grading a part again corrects it.
+5. After every change, the service *allocates*: it goes down the queue and packs the stock into parcels.
+6. A volunteer of the order's region forwards each parcel, and someone records its arrival. A member
+   can report parts as damaged or lost, and gets replacements if an inspector approves.
+7. Once every paid order and the reserve are covered, the organizer can release the *extras* for sale.
 
-## Running it
-Build it with `stet build`, and give it an empty database on Postgres 14 or later. It creates its
-own tables, and listens on 127.0.0.1:8080 unless HOST and PORT say otherwise. Several copies can
-share a database.
+An order that can't be completed is passed, but two things keep stock from later orders. The *reserve*
+is the good parts that are held back for replacements, according to the damage so far. It opens to one
+order at a time once a part is *finished*, which means that none is still owed, uninspected, on the way
+or in an open report. And an order is *due* if the stock and the parts that are still coming would
+complete it in its turn. If its member refuses splits, the parts that are here are *set aside* for it.
+
+NOTES.md has the exact rules, and AGENTS.md says how to work on the code.
+
+## An order from payment to arrival
+Run this in the project's folder. `stet run` starts a Postgres of its own for trying things out, and
+keeps its data between runs. The ids below suppose that this is the first run.
 
     export ORGANIZER_TOKEN=$(openssl rand -hex 16)
-    DATABASE_URL=postgres://localhost/group_order tmp/main &
+    stet run &
+    until curl -sf -o /dev/null 127.0.0.1:8080/healthz; do sleep 1; done
 
-Then, as the organizer, order a case, record its payment, and grade a shipment that arrives short:
+    call() { curl -s -H "Authorization: Bearer $1" "127.0.0.1:8080$2" "${@:3}"; echo; }
+    organizer() { call "$ORGANIZER_TOKEN" "$@"; }
 
-    api() { curl -s -H "Authorization: Bearer $ORGANIZER_TOKEN" "127.0.0.1:8080$@"; echo; }
-    api /regions --json '{"name": "Europe"}'
-    api /parts --json '{"name": "case", "ordered": 12}'
-    api /orders --json '{"region_id": 1, "address": "1 Key Street", "accepts_blemishes": false,
+    # The organizer orders 12 cases, and adds a member and a volunteer.
+    organizer /regions --json '{"name": "Europe"}'
+    organizer /parts --json '{"name": "case", "ordered": 12}'
+    organizer /accounts --json '{"name": "Ann", "role": "member"}'
+    organizer /accounts --json '{"name": "Vera", "role": "volunteer", "region_id": 1}'
+    ann=$(organizer /accounts/2/token -X POST | cut -d '"' -f 4)
+    vera=$(organizer /accounts/3/token -X POST | cut -d '"' -f 4)
+
+    # Ann orders a case, and pays for it.
+    call "$ann" /orders --json '{"region_id": 1, "address": "1 Key Street", "accepts_blemishes": false,
       "accepts_splits": false, "lines": [{"part_id": 1, "quantity": 1}]}'
-    api /orders/1/payment -X POST
-    api /shipments --json '{"reference": "first", "lines": [{"part_id": 1, "quantity": 10}]}'
-    api /shipments/1/grades/1 -X PUT --json '{"good": 7, "blemished": 2, "damaged": 1}'
-    api /parcels     # The order has a parcel with one good case.
-    api /overview    # The factory owes 5, the reserve is 1, and 5 good cases are extras.
+    organizer /orders/1/payment -X POST
 
-**After an upgrade to this version, volunteers have to list their parcels again,** and check each
-label against its order's address. Its first start gives every unsent parcel a new id, because an
-earlier version may have packed it for an old address. Stop the earlier version first, since that start
-took about 12 s for 300 parcels of 200 parts, and gives up if it keeps holding up another copy.
+    # Only 10 cases come, and 3 of them are flawed.
+    organizer /shipments --json '{"reference": "first", "lines": [{"part_id": 1, "quantity": 10}]}'
+    organizer /shipments/1/grades/1 -X PUT --json '{"good": 7, "blemished": 2, "damaged": 1}'
+    organizer /overview    # The factory owes 5, the reserve is 1, and 5 good cases are extras.
+
+    # Vera forwards Ann's parcel, and Ann says that it has come.
+    call "$vera" '/parcels?status=allocated'    # Parcel 1 has one good case.
+    call "$vera" /parcels/1/forwarding --json '{"tracking": "RR123"}'
+    call "$ann" /parcels/1/arrival -X POST
+    call "$ann" /parcels/1    # Its status is "arrived".
+
+    kill %%    # This stops the service.
+
+## Running it for real
+`stet build` writes the program to tmp/main. Start it with DATABASE_URL naming an empty database on
+Postgres 14 or later, and with a secret of at least 16 bytes in ORGANIZER_TOKEN. It creates its own
+tables, and listens on 127.0.0.1:8080 unless HOST and PORT say otherwise. Several copies can share a
+database.
+
+**An organizer can sign in as any member, by issuing a token for that account,** which ends the
+member's own token. They can then do whatever the member can, such as agree to blemishes or change
+the address. The same goes for an inspector's account. So the rules are about accounts, and don't hold
+back an organizer who uses someone else's.
+
+**If you upgrade from a build that lacks the migration `repack_unsent_parcels` in src/database.stet,
+volunteers have to list their parcels again,** and check each label against its order's address. The
+first start gives every unsent parcel a new id with the same parts, because such a build may have
+packed it for an old address. Stop the earlier build first. That start took about 12 s for 300 parcels
+of 200 parts, and it gives up if it keeps holding up another copy.
+
+All writes take turns, and each recounts the stock. On four cores, a grade that allocates to 300
+members took about 0.5 s, and about 3 s for 2,000. If 300 members each order all 200 parts, it took 6
+to 10 s, and a correction that changed every parcel took 14 s. With 900 such members a grade takes
+about as long as a request's limit of 30 s. Past that it gets 503 and saves nothing, so a run of that
+size has to be recorded as several smaller shipments. Reading a waiting order or the overview doesn't
+take a turn. It took 0.03 s with 300 members who each wait for 10 parts, and up to 0.4 s for all 200.
 
 ## Routes
 Every route but `GET /healthz` needs a bearer token. The organizer may do whatever an inspector or a
 volunteer may, and any account may place orders. A `?` marks a field that can be left out.
-
-**An organizer can sign in as any member, by issuing a token for that account,** which ends the
-member's own token. They can then do whatever the member can, such as agree to blemishes or change
-the address. The same goes for an inspector's account, so the rules below are about accounts, and
-don't hold back an organizer who uses someone else's.
 
 | Route | Who | Body, or what it shows |
 |-|-|-|
@@ -72,120 +116,64 @@ don't hold back an organizer who uses someone else's.
 | `GET /overview` | organizer | `extras_blocked_by`, and each part's `factory_owes`, `set_aside`, `reserve`, `shortfall` and `extras` |
 | `GET`, `POST /extras` | organizer | `part_id`, `good?`, `blemished?` |
 
-A list has up to 100 `items`, and a `next` to send as `?after=`. A refusal has an `error`, and a 409
-also has a `code`. To retry a write safely, send it with an `Idempotency-Key` header.
+A list has `items`, and a `next` to send as `?after=` if there are more. Send `?limit=`, from 1 to
+100, to say how many items a page may have. Without it, a page has up to 100. A refusal has an
+`error`, and a 409 also has a `code`. To retry a write safely, send it with an `Idempotency-Key` header.
 
-## What's proved, and what's tested
-The proofs are about the counts and the queue that the code is given, and about calls that return,
-so not counts that overflow. **None of them sees what a SQL statement does.** Counting the parts,
-putting the queue in payment sequence, handing both to the proved code and saving its answer are only
-tested, or checked by the database.
+An unsent parcel's contents never change. If they have to, or its order gets a new address, it's
+deleted and its id gets 404, so list the order's parcels again to see what has taken its place.
 
-**Proved,** for one allocation of any stock to any queue (src/allocation.stet, src/forecast.stet and
-src/plan.stet). Here a part counts as given whether it's packed or set aside. NOTES.md explains *due*,
-*finished* and the *forecast*.
-- Nobody is given a blemished part without having agreed to it.
-- No part is given twice, and nobody gets more than they're waiting for.
-- An order is completed exactly when those ahead of it left enough, counting a reserve only if it may
-  draw on that. So it's passed only if it can't be completed.
-- A member who refuses splits gets a parcel only if it has all that they're waiting for. Replacements
-  are the exception, and go as parts turn up.
-- An order that accepts splits, or is due, is given all that's left for it.
-- An order is due exactly if the forecast completes it, and `uncovered` is what it lacks at its turn
-  there. Only a due order that refuses splits and isn't completed has anything set aside.
-- While a due order lacks a part after its turn, nobody behind it is given one that it would accept,
-  except as a replacement.
-- A part's reserve goes only to replacements, or to the first order to get any of it once it's finished.
-- Later orders never get reserves that would have completed an earlier one, except as replacements.
-- Once every part is finished, the first order that the stock could complete is completed, unless one
-  ahead of it has just been given something. If nothing is coming and there's nothing to pack, then
-  nothing is set aside, and no order waits that the stock could complete.
+## What's proved, and what's only tested
+`stet prove` checks the proofs, and `stet test --scripts` runs the tests. The proofs cover the code
+that decides, for any counts and any queue that it's given, unless a count overflows. **None of them
+sees what a SQL statement does.**
+
+**These are proved of each allocation,** in src/allocation.stet, src/forecast.stet and src/plan.stet.
+A part counts as given whether it's packed or set aside.
+- Nobody is given a blemish that they refuse, or more than they're waiting for. No part is given twice.
+- An order is passed only if those ahead of it left too few parts that it may have. If it accepts
+  splits or is due, it's given as many as are left for it.
+- Apart from replacements, a member who refuses splits gets a parcel only if it completes their order.
+- Only a due order has parts set aside. While it lacks a part, no later order is given one that it
+  would accept, except as a replacement. What's due and `uncovered` is worked out as NOTES.md says.
+- The reserve goes only to replacements, or to the first order to get a finished part. No later order
+  gets a reserve that would have completed an earlier one, except as a replacement.
+- Once every part is finished and nothing is left to pack, no order waits that the stock could complete.
 - While a blemished part is left, a member who accepts those takes no good one that's needed by the
-  reserve, or by a later member who refuses blemishes.
+  reserve, or by a later member who refuses them.
 
-**Proved,** for dividing one part among the unsent parcels when its grade is corrected
-(src/correction.stet):
+**These are proved of dividing one part among the unsent parcels when its grade is corrected,** in
+src/correction.stet.
 - A correction is refused exactly if a grade loses more than the stock and the unsent parcels have.
 - No part is given twice, no parcel grows, and nobody is switched to a blemish that they refuse.
-- Parcels are left short of no more parts than the grades lost, less what their stock bore. Members who
-  accept blemishes are left short of no more than are gone altogether. A parcel that can't be split
+- Parcels are left short of no more parts than are gone from their grades. One that can't be split
   keeps all of the part or none, and counts as short of one.
-- Behind a short parcel that can be split, no parcel keeps a part that its member would accept. Behind
-  one that goes back in stock, they keep fewer of those than it held.
-- The stock that's held back from the first parcel that the loss reaches goes to no parcel.
-- Up to the first that's left short, a parcel is whole if there was enough for it, and it changes only
-  if the parcels have too few of its own grades.
+- No parcel is left short while later ones keep enough to fill it, in grades that its member accepts.
+  Up to the first that's short, each is made whole if there's enough for it, and changes only if the
+  parcels have too few of its own grades.
 
-It's only tested that what's held back is the reserve and what's set aside for earlier payers, that
-each later parcel keeps to its own such count, that the three sources are used in turn, and that a
-parcel keeps its other parts.
-
-**Proved,** for any counts (src/supply.stet and src/shortfall_proof.stet):
-- The reserve is the least whole number that covers the open reports, and the expected damage to the
-  parts that are on the way or could be sent. The stock may hold fewer than that.
-- A part is finished exactly when none is owed, uninspected, on the way or in an open report.
-- The factory owes what was ordered, less what was graded good or is still to be inspected. What's
-  coming is what awaits inspection, and what's owed unless the part is delayed.
-- Extras are offered only when no paid order is waiting and every part's reserve is covered. What's
-  offered is then all that can go while leaving the reserve covered.
-- A release passes its check exactly if no paid order is waiting, the parts are in stock and every
-  reserve is still covered afterward. An order isn't waiting once it's packed, but it can be again
-  after the release, as when its member stops accepting blemishes.
-- The shortfall is the fewest good parts that cover every paid order and the reserve, at today's
-  damage rate. If that many of each part come, all good, and nothing else changes, the allocation
-  completes every order and replacement and leaves the reserve covered. That supposes that the counts
+**These are proved of the overview and the extras,** in src/supply.stet and src/main.stet.
+- The reserve is the least whole number that covers the open reports and the expected damage, though
+  the stock may hold fewer. The factory owes what was ordered and isn't graded good or awaiting a grade.
+- The `shortfall` is the fewest good parts that cover every paid order and the reserve at today's damage
+  rate. If they come and nothing else changes, every order is completed. That supposes that the counts
   agree with the queue, and that no report was approved for a part that was never in stock.
+- Whichever route releases extras, that same write has counted the stock, and by that count no paid
+  order is waiting and every reserve stays covered. An order can be waiting again afterward, as when
+  its member stops accepting blemishes.
 
-**Proved,** for every route (src/main.stet): a write releases extras at most once, and only if the
-release passes that check on the stock as that same write last counted it.
+**The database checks some rules again before each commit,** such as those on consent and on giving a
+part once. The top of src/database.stet lists them.
 
-**Checked by the database before each commit,** whichever route made it (src/database.stet):
-- No unsent parcel has a blemish that its member refuses.
-- Unless its member accepts splits, an order has at most one unsent parcel besides replacements, and
-  that brings it up to as many parts as were ordered.
-- No more parts are given out or released than were graded in fully inspected shipments.
-- Nobody gets more than they paid for plus their approved replacements.
-- No shipment is added with another's reference, whatever the case of A to Z or the white space at
-  either end.
-- An address doesn't change while a parcel that was packed earlier is still unsent, and one that was
-  on its way at the time is never recorded as forwarded again.
-- A report is never decided by the account that placed its order.
-- When extras are released, no paid order or replacement is waiting, and every reserve is covered.
-- A release and a payment's place in the sequence never change. While a parcel is forwarded or has
-  arrived, it isn't deleted, and its lines aren't added to or changed.
-- A parcel that has arrived, or has a damage report, never becomes unsent.
-
-**Only tested:** that the queue is in payment sequence with replacements first; that the saved parcels
-keep to that sequence and to the reserve; finding, deleting and repacking the parcels that are taken
-back or readdressed, including after an undone forwarding; that spare good parts go to the earliest
-payers; that a write leaves nothing more to pack; showing what's due, set aside and uncovered; that
-parts in an approved report aren't on the way; that fixing the tracking changes nothing else;
-repacking after an upgrade; who may see and do what, such as undo a forwarding; and callers who act at
-the same time.
-- Generated histories (src/main.tests) have three members and two parts. After each write, every
-  parcel, what each order has waiting, set aside and uncovered, whether it's due, and the overview's
-  figures have to match books that the test keeps itself (src/books.tests). Each history ends by
-  delivering the shortfall.
-- The histories also check that a new address moves no part and ends each unsent parcel's id, and that
-  once a run is over no order waits that the stock could complete, even if a parcel was lost. They fix
-  the tracking and undo forwardings after new addresses, changes of mind and cancellations, and no
-  canceled order may then have an unsent parcel besides replacements.
-- Two scenes are played with different addresses, orders or tracking, and strangers have to get the
-  same replies. Strangers can still tell how many orders there are from the ids, and how much those
-  ahead of them want of a part from their own wait and their `uncovered`.
-- Each write is sent with a token that's replaced while it's under way, and has to get 401.
-- src/upgrade.tests starts the server on an earlier build's stalled orders, parcels and doubled
-  shipments. It tries the old id of each kind of parcel, from each of four earlier schemas.
-- test/full_size.py takes 300 members through two copies of the built server.
-  test/early_payers.py sets parts aside for 300, and reads an order in under half a second.
-  test/largest_allocation.py allocates all 200 parts to 300 members with one grade, undoes
-  the forwarding of such a parcel, and corrects a grade that changes nearly all of them.
-
-All writes take turns, and each recounts the stock. On four cores, a grade that allocates
-to all 300 members took about 0.5 s. It took about 3 s for 2,000 members, and 6 to 10 s for 300 who each
-ordered all 200 parts, where a correction that changed every parcel took 14 s. With 900 such members a
-grade takes about as long as a request's limit of 30 s. Past that it gets 503 and saves nothing, so a
-run of that size has to be recorded as several smaller shipments.
-
-Reading a waiting order, or the overview, works out an allocation without taking a turn. That took
-0.03 s with 300 members who each wait for 10 parts, and 0.2 to 0.4 s if each waits for all 200.
+**Everything else is only tested.** That includes counting the parts, putting the queue in payment
+sequence with replacements first, saving and showing what the proved code decides, and giving spare
+good parts to the earliest payers. It includes which stock a correction may use and in what sequence,
+and that a corrected parcel keeps its other parts. It also includes taking parcels back, new addresses,
+undoing, fixing the tracking, upgrades, who may see and do what, and callers who act at the same time.
+- src/main.tests plays generated histories of three members and two parts. After each write, the
+  parcels, the orders and the overview have to match books that the test keeps itself.
+- src/access.tests checks that strangers can't tell an order's parts, address or tracking. They can
+  still tell how many orders there are from the ids, and how much those ahead of them want of a part
+  from their own wait and their `uncovered`.
+- src/upgrade.tests starts the service on the rows of four earlier builds, and the scripts in test/
+  take 300 members and 200 parts through two copies of the built program.
